@@ -1,0 +1,23 @@
+# Notes
+
+## Open questions about the spec
+- **What does the size limit count, and how large is it?** The spec gives no number. Here it's
+  `max_nodes`, the number of nodes in the result, original and added together. The caller sets it,
+  and it's 100,000 by default. A result of exactly that size is allowed.
+- **Does an empty graph get a node?** The textbook completion has one. But the spec says that nothing
+  is added if every pair already has a join and a meet, and an empty graph has no pairs. So it stays
+  empty, and has no top or bottom.
+- **Is "a is an a" a cycle?** Here it is, and it's refused like any other.
+
+## Rules that must always hold
+1. One of my nodes lies below another afterward exactly when it did before.
+2. Every pair in the result has one join and one meet, and those are what the queries answer.
+3. No node is added that could be left out. If my hierarchy was complete, nothing is added.
+4. The edges that I get back are all the direct ones, and no others.
+5. A new node's description says truly which of my nodes lie above and below it.
+6. I get the whole hierarchy if it fits my limit. If it doesn't, or my edges have a cycle, I get an
+   error and no hierarchy.
+
+## Other rules
+- Names are compared byte for byte, and any text is a name, even an empty one.
+- A graph that has a cycle and is also too large is reported as a cycle.
