@@ -1,0 +1,64 @@
+// Gives the caller's nodes numbers, so that each has a lower one than its parents.
+import graph { Graph }
+
+pub data Numbering {
+  // A name's position is its number.
+  names: Set<Text>,
+  parents: List<List<Size>>,
+}
+
+// The edges lead around in a circle. Each name has an edge to the next, and the last to the first.
+pub data Cycle { names: List<Text> }
+
+Cycle is Shown {
+  fn text(self) -> Text {
+    "the is-a edges form a cycle: {(@names + @names.first_items(1)).join(" -> ")}"
+  }
+}
+
+// Each edge is a child and its parent. `nodes` may name more nodes, or the same ones.
+pub fn Numbering.new(edges: [(Text, Text)], nodes: [Text]) -> Numbering fails Cycle {
+  // At first, a name is known by when it was first seen.
+  var seen = Set.of(nodes)
+  for (child, parent) in edges {
+    seen.add(child)
+    seen.add(parent)
+  }
+
+  var children = List.filled(seen.size, List<Int>())
+  for (child, parent) in edges {
+    children[number_in(seen, parent)].push(number_in(seen, child))
+  }
+
+  order = depth_first(Graph.of_lists(children)) catch cycle {
+    fail Cycle { names: cycle.nodes.reversed().map(node => seen.key_at(node)) }
+  }
+
+  names = Set<Text>.of(order.map(node => copy seen.key_at(node)))
+  var parents = List.filled(names.size, List<Size>())
+  for (child, parent) in edges {
+    parents[number_in(names, child)].push(number_in(names, parent))
+  }
+
+  Numbering { names, parents }
+}
+
+fn number_in(names: Set<Text>, name: Str) -> Size {
+  names.position(name) else panic("every name in an edge was added")
+}
+
+// Lists the nodes with children first. Any such order would give the right answers, but this one
+// keeps a NumberSet's runs few. A subtree is one run, and so is a long line of ancestors, because
+// the tallest child comes last, next to its parent.
+fn depth_first(children: Graph) -> List<u32> fails graph.Cycle {
+  var heights = List.filled(children.node_count, 0)
+  for node in children.reverse_toposort() {
+    for child in children.successors(node) {
+      heights[node] = max(heights[node], heights[child] + 1)
+    }
+  }
+
+  // Starting from the tallest means that each search starts at a node with no parent.
+  starts = List.filled_by(children.node_count, node => node).sorted_by(node => -heights[node])
+  children.with_sorted_edges((a, b) => heights[a] < heights[b]).postorder(starts)
+}
