@@ -1,0 +1,42 @@
+type Node = Int where 0 <= it < 8
+
+// Each pair is an edge from its lower number to its higher one.
+fn parents_from(pairs: [(Node, Node)]) -> List<List<Size>> {
+  var parents = List.filled(8, List<Size>())
+  for (a, b) in pairs {
+    if a != b { parents[min(a, b)].push(max(a, b)) }
+  }
+
+  parents
+}
+
+fn has_path(parents: [List<Size>], from: Size, to: Size) -> Bool {
+  from == to or parents[from].any(parent => has_path(parents, parent, to))
+}
+
+test "a node is below another exactly if a path leads there" (pairs: List<(Node, Node)>) {
+  parents = parents_from(pairs)
+  order = Order(parents)
+  for a in 0..8 {
+    for b in 0..8 {
+      expect order.above[a].has(b) == has_path(parents, a, b)
+      expect order.below[b].has(a) == has_path(parents, a, b)
+    }
+  }
+}
+
+test "a set's extremes and bounds match their definitions" (
+  pairs: List<(Node, Node)>,
+  picks: List<Node>,
+) {
+  parents = parents_from(pairs)
+  order = Order(parents)
+  set = NumberSet.union(picks.map(node => NumberSet.only(node)))
+  members = set.list()
+  highest = members.filter(a => members.all(b => a == b or not has_path(parents, a, b)))
+  lowest = members.filter(a => members.all(b => a == b or not has_path(parents, b, a)))
+  bounds = order.everything().list().filter(b => members.all(a => has_path(parents, a, b)))
+  expect order.highest(set).sorted() == highest
+  expect order.lowest(set).sorted() == lowest
+  expect order.upper_bounds(set).list() == bounds
+}
