@@ -2,3 +2,82 @@
 // one nearest common descendant. That's its Dedekind-MacNeille completion.
 
 pub module
+
+import ./core/lattice { Lattice }
+import ./core/numbering { Numbering }
+import ./core/order { Order }
+
+// The edges lead around in a circle, whose nodes are in `names`.
+pub type Cycle = numbering.Cycle
+
+// The result would have more than `max_nodes` nodes.
+pub type TooLarge = lattice.TooLarge
+
+// A completion can be exponentially larger than its input, so there has to be some limit.
+pub const default_max_nodes = 100_000
+
+// An original or added node. It only has a meaning in the Hierarchy that it came from. Indexes
+// count from 0 with no gaps, so one can be a position in a list of your own.
+pub type Node { pub readonly index: Size }
+
+Node is Equal
+
+// A completed hierarchy. It never changes once it's built.
+pub type Hierarchy { names: Set<Text>, lattice: Lattice }
+
+// Completes the hierarchy that the edges describe. An edge is `(child, parent)`, as in
+// `("cat", "mammal")`, and may be repeated or implied by others. List any node that has no edges in
+// `nodes`. `max_nodes` limits the original and added nodes together.
+pub fn complete(
+  edges: [(Text, Text)],
+  nodes: [Text] = [],
+  max_nodes: Size = default_max_nodes,
+) -> Hierarchy fails Cycle | TooLarge {
+  Numbering { names, parents } = Numbering(edges, nodes)
+
+  // This spares the work of following the edges.
+  if names.size > max_nodes { fail TooLarge { max_nodes } }
+
+  Hierarchy { names, lattice: Lattice(Order(parents), max_nodes) }
+}
+
+// Returns how many nodes there are, both original and added.
+pub fn Hierarchy.size(self) -> Size { @lattice.cuts.size }
+
+// Returns the original nodes, and then the added ones.
+pub fn Hierarchy.nodes(self) -> List<Node> { List.filled_by(@size(), index => Node { index }) }
+
+pub fn Hierarchy.added(self) -> List<Node> {
+  List.filled_by(@size() - @names.size, offset => Node { index: @names.size + offset })
+}
+
+// Returns the original node that has this name.
+pub fn Hierarchy.find(self, name: Str) -> Node? { Node { index: try @names.position(name) } }
+
+// Returns an original node's name, or none for an added node.
+pub fn Hierarchy.name(self, node: Node) -> Str? {
+  require node.index < @size()
+
+  if node.index < @names.size { @names.key_at(node.index) } else { none }
+}
+
+// Returns true if `lower` lies below `upper`, or is the same node.
+pub fn Hierarchy.is_a(self, lower: Node, upper: Node) -> Bool {
+  require lower.index < @size(), upper.index < @size()
+
+  @lattice.is_below(lower.index, upper.index)
+}
+
+// Returns the nearest common ancestor. If one of the two lies above the other, it's that one.
+pub fn Hierarchy.join(self, a: Node, b: Node) -> Node {
+  require a.index < @size(), b.index < @size()
+
+  Node { index: @lattice.join(a.index, b.index) }
+}
+
+// Returns the nearest common descendant. If one of the two lies below the other, it's that one.
+pub fn Hierarchy.meet(self, a: Node, b: Node) -> Node {
+  require a.index < @size(), b.index < @size()
+
+  Node { index: @lattice.meet(a.index, b.index) }
+}

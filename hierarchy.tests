@@ -1,0 +1,58 @@
+const pets: List<(Text, Text)> = [
+  ("cat", "mammal"),
+  ("cat", "pet"),
+  ("dog", "mammal"),
+  ("dog", "pet"),
+]
+
+fn Hierarchy.node(self, name: Str) -> Node { @find(name) else panic("no node is named {name}") }
+
+// Each of n items is below all but one of n kinds. The completion has 2^n nodes.
+fn crown(n: Size) -> List<(Text, Text)> {
+  var edges = List<(Text, Text)>()
+  for item in 0..n {
+    for kind in 0..n {
+      if item != kind { edges.push(("item {item}", "kind {kind}")) }
+    }
+  }
+
+  edges
+}
+
+test "two items that share two parents get one node between them" {
+  h = complete(pets)
+  middle = h.join(h.node("cat"), h.node("dog"))
+  expect middle == h.meet(h.node("mammal"), h.node("pet"))
+  expect h.name(middle) is none and h.added().has(middle)
+  expect h.is_a(h.node("cat"), middle) and not h.is_a(middle, h.node("cat"))
+  expect h.size() == 7  // The other two are a top and a bottom.
+}
+
+test "nothing is added to a diamond, a single node or an empty graph" {
+  diamond = complete([("low", "left"), ("low", "right"), ("left", "high"), ("right", "high")])
+  expect diamond.added().is_empty()
+  expect diamond.name(diamond.join(diamond.node("left"), diamond.node("right"))) == "high"
+  expect complete([], nodes: ["alone"]).size() == 1
+  expect complete([], max_nodes: 0).size() == 0
+}
+
+test "names are compared exactly" {
+  h = complete([("a", "A"), ("A", "")])
+  expect h.size() == 3 and h.name(h.node("")) == ""
+  expect h.find("a ") is none
+}
+
+test "the limit counts every node, and can be reached" {
+  expect complete(crown(6), max_nodes: 64).size() == 64
+  expect complete(crown(6), max_nodes: 63) fails TooLarge { max_nodes: 63 }
+  expect complete([("a", "b")], max_nodes: 1) fails TooLarge { max_nodes: 1 }
+  expect "{TooLarge { max_nodes: 63 }}".contains("max_nodes, which is 63")
+}
+
+test "a completion of 2^60 nodes is refused without being built" {
+  expect complete(crown(60), max_nodes: 500) fails TooLarge { max_nodes: 500 }
+}
+
+test "a cycle is refused, even in a graph that's too large" {
+  expect complete([("a", "b"), ("b", "a")], max_nodes: 1) fails Cycle { names: ["b", "a"] }
+}

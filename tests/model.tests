@@ -1,0 +1,127 @@
+// Checks the package against the spec's own words, by brute force, using only its public calls.
+import hierarchy { Hierarchy, Node, TooLarge }
+import random
+
+// `is_below[a][b]` says whether node a is below or equal to node b.
+type Relation = List<List<Bool>>
+
+fn reachability(size: Size, edges: [(Int, Int)]) -> Relation {
+  var is_below = List.filled_by(size, a => List.filled_by(size, b => a == b))
+  for (child, parent) in edges { is_below[child][parent] = true }
+  for middle in 0..size {
+    for a in 0..size {
+      for b in 0..size {
+        if is_below[a][middle] and is_below[middle][b] { is_below[a][b] = true }
+      }
+    }
+  }
+
+  is_below
+}
+
+// Any completion needs a separate node for each different set of lower bounds that some of the
+// original nodes have, so this is the least size that one can be.
+fn fewest_nodes(is_below: Relation) -> Size {
+  if is_below.is_empty() { return 0 }
+  all = List.filled_by(is_below.size, node => node)
+  var bounds = Set<List<Int>>()
+  for subset in 0..1 << is_below.size {
+    chosen = all.filter(node => ((subset >> node) & 1) == 1)
+    bounds.add(all.filter(a => chosen.all(b => is_below[a][b])))
+  }
+
+  bounds.size
+}
+
+fn check_joins_and_meets(h: Hierarchy, is_below: Relation) {
+  nodes = h.nodes()
+  for a, first in nodes {
+    for b, second in nodes {
+      expect (is_below[a][b] and is_below[b][a]) == (a == b)
+      join = h.join(first, second).index
+      meet = h.meet(first, second).index
+      for c in 0..nodes.size {
+        expect is_below[join][c] == (is_below[a][c] and is_below[b][c])
+        expect is_below[c][meet] == (is_below[c][a] and is_below[c][b])
+      }
+    }
+  }
+}
+
+// Completes a graph that has no cycle, and checks every rule on the result.
+fn check(size: Size, edges: [(Int, Int)]) {
+  names: List<Text> = List.filled_by(size, node => "n{node}")
+  named_edges: List<(Text, Text)> = edges.map(((child, parent)) => ("n{child}", "n{parent}"))
+  before = reachability(size, edges)
+  fewest = fewest_nodes(before)
+  if fewest > 0 {
+    expect hierarchy.complete(named_edges, names, max_nodes: fewest - 1) fails TooLarge { .. }
+  }
+
+  h = hierarchy.complete(named_edges, names, max_nodes: fewest)
+  nodes = h.nodes()
+  expect h.size() == fewest and nodes.size == fewest
+  expect h.added() == nodes.filter(node => h.name(node) is none)
+
+  originals = names.map(name => h.find(name) else panic("{name} was lost"))
+  after = nodes.map(a => nodes.map(b => h.is_a(a, b)))
+  for a, first in originals {
+    expect h.name(first) == names[a]
+    for b, second in originals { expect after[first.index][second.index] == before[a][b] }
+  }
+
+  check_joins_and_meets(h, after)
+}
+
+test "every graph of up to five nodes" {
+  set_time_limit(120s)
+  for size in 0..=5 {
+    var pairs = List<(Int, Int)>()
+    for parent in 0..size {
+      for child in 0..parent { pairs.push((child, parent)) }
+    }
+
+    for subset in 0..1 << pairs.size {
+      var edges = List<(Int, Int)>()
+      for at, pair in pairs {
+        if ((subset >> at) & 1) == 1 { edges.push(pair) }
+      }
+
+      check(size, edges)
+    }
+  }
+}
+
+type Small = Int where 0 <= it < 9
+
+test "graphs with repeated edges, in any order" (pairs: List<(Small, Small)>) {
+  set_time_limit(120s)
+  check(9, pairs.filter(((a, b)) => a != b).map(((a, b)) => (max(a, b), min(a, b))))
+}
+
+// Two layers with many edges between them need the most new nodes.
+test "five items of five kinds, with or without a top and a bottom" (
+  seed: u32,
+  has_top: Bool,
+  has_bottom: Bool,
+) {
+  set_time_limit(120s)
+  var rng = random.new(seed), edges = List<(Int, Int)>(), size = 10
+  for item in 0..5 {
+    for kind in 5..10 {
+      if rng.below(3) > 0 { edges.push((item, kind)) }
+    }
+  }
+
+  if has_top {
+    for node in 0..size { edges.push((node, size)) }
+    size += 1
+  }
+
+  if has_bottom {
+    for node in 0..size { edges.push((size, node)) }
+    size += 1
+  }
+
+  check(size, edges)
+}
