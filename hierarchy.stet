@@ -3,6 +3,7 @@
 
 pub module
 
+import ./core/edges as direct
 import ./core/lattice { Lattice }
 import ./core/numbering { Numbering }
 import ./core/order { Order }
@@ -22,8 +23,16 @@ pub type Node { pub readonly index: Size }
 
 Node is Equal
 
+// The child is directly below the parent, with no node between them.
+pub data Edge { child: Node, parent: Node }
+
 // A completed hierarchy. It never changes once it's built.
-pub type Hierarchy { names: Set<Text>, lattice: Lattice }
+pub type Hierarchy {
+  names: Set<Text>,
+  lattice: Lattice,
+  children_of: List<List<Size>>,
+  parents_of: List<List<Size>>,
+}
 
 // Completes the hierarchy that the edges describe. An edge is `(child, parent)`, as in
 // `("cat", "mammal")`, and may be repeated or implied by others. List any node that has no edges in
@@ -38,7 +47,10 @@ pub fn complete(
   // This spares the work of following the edges.
   if names.size > max_nodes { fail TooLarge { max_nodes } }
 
-  Hierarchy { names, lattice: Lattice(Order(parents), max_nodes) }
+  completed = Lattice(Order(parents), max_nodes)
+  children_of = List.filled_by(completed.cuts.size, node => direct.children(completed, node))
+  parents_of = order.turned_around(children_of)
+  Hierarchy { names, lattice: completed, children_of, parents_of }
 }
 
 // Returns how many nodes there are, both original and added.
@@ -80,4 +92,40 @@ pub fn Hierarchy.meet(self, a: Node, b: Node) -> Node {
   require a.index < @size(), b.index < @size()
 
   Node { index: @lattice.meet(a.index, b.index) }
+}
+
+// Returns the node that's above all the others, or none if the hierarchy is empty.
+pub fn Hierarchy.top(self) -> Node? {
+  Node { index: try @parents_of.find_where(parents => parents.is_empty()) }
+}
+
+// Returns the node that's below all the others, or none if the hierarchy is empty.
+pub fn Hierarchy.bottom(self) -> Node? {
+  Node { index: try @children_of.find_where(children => children.is_empty()) }
+}
+
+// Returns the nodes that are directly above this one.
+pub fn Hierarchy.parents(self, node: Node) -> List<Node> {
+  require node.index < @size()
+
+  @parents_of[node.index].map(index => Node { index })
+}
+
+// Returns the nodes that are directly below this one.
+pub fn Hierarchy.children(self, node: Node) -> List<Node> {
+  require node.index < @size()
+
+  @children_of[node.index].map(index => Node { index })
+}
+
+// Returns each direct edge once. One of the original edges is left out if a longer path implies it.
+pub fn Hierarchy.edges(self) -> List<Edge> {
+  var found = List<Edge>()
+  for child, parents in @parents_of {
+    for parent in parents {
+      found.push(Edge { child: Node { index: child }, parent: Node { index: parent } })
+    }
+  }
+
+  found
 }

@@ -36,6 +36,14 @@ test "nothing is added to a diamond, a single node or an empty graph" {
   expect complete([], max_nodes: 0).size() == 0
 }
 
+test "an edge that's repeated, or implied by others, isn't returned" {
+  h = complete([("cat", "animal"), ("cat", "mammal"), ("mammal", "animal"), ("cat", "mammal")])
+  expect h.edges() == [
+    Edge { child: h.node("cat"), parent: h.node("mammal") },
+    Edge { child: h.node("mammal"), parent: h.node("animal") },
+  ]
+}
+
 test "names are compared exactly" {
   h = complete([("a", "A"), ("A", "")])
   expect h.size() == 3 and h.name(h.node("")) == ""

@@ -14,7 +14,11 @@ pub fn Order.new(parents: [List<Size>]) -> Order {
     parents[node].all(parent => node < parent < parents.size)
   }
 
-  Order { size: parents.size, above: ancestors(parents), below: descendants(children_of(parents)) }
+  Order {
+    size: parents.size,
+    above: ancestors(parents),
+    below: descendants(turned_around(parents)),
+  }
 }
 
 fn ancestors(parents: [List<Size>]) -> List<NumberSet> {
@@ -36,13 +40,14 @@ fn gathered(sets: [NumberSet], node: Size, neighbors: [Size]) -> NumberSet {
   NumberSet.union(parts)
 }
 
-fn children_of(parents: [List<Size>]) -> List<List<Size>> {
-  var children = List.filled(parents.size, List<Size>())
-  for child in 0..parents.size {
-    for parent in parents[child] { children[parent].push(child) }
+// Turns every edge around, which gives each node's children from its parents, or the opposite.
+pub fn turned_around(targets: [List<Size>]) -> List<List<Size>> {
+  var sources = List.filled(targets.size, List<Size>())
+  for source in 0..targets.size {
+    for target in targets[source] { sources[target].push(source) }
   }
 
-  children
+  sources
 }
 
 pub fn Order.everything(self) -> NumberSet { NumberSet.range(0, @size) }

@@ -1,5 +1,5 @@
 // Checks the package against the spec's own words, by brute force, using only its public calls.
-import hierarchy { Hierarchy, Node, TooLarge }
+import hierarchy { Edge, Hierarchy, Node, TooLarge }
 import random
 
 // `is_below[a][b]` says whether node a is below or equal to node b.
@@ -48,6 +48,29 @@ fn check_joins_and_meets(h: Hierarchy, is_below: Relation) {
   }
 }
 
+fn sorted(nodes: [Node]) -> List<Node> { nodes.sorted_by(node => node.index) }
+
+fn check_edges(h: Hierarchy, is_below: Relation) {
+  nodes = h.nodes()
+  var direct = List<Edge>()
+  for a, child in nodes {
+    for b, parent in nodes {
+      // Only the two ends lie between the ends of a direct edge.
+      between = nodes.count(c => is_below[a][c.index] and is_below[c.index][b])
+      if between == 2 { direct.push(Edge { child, parent }) }
+    }
+  }
+
+  expect h.edges().sorted_by(edge => (edge.child.index, edge.parent.index)) == direct
+  for node in nodes {
+    expect sorted(h.parents(node)) == direct.filter(e => e.child == node).map(e => e.parent)
+    expect sorted(h.children(node)) == direct.filter(e => e.parent == node).map(e => e.child)
+  }
+
+  expect h.top() == nodes.first_where(top => is_below.all(row => row[top.index]))
+  expect h.bottom() == nodes.first_where(bottom => not is_below[bottom.index].has(false))
+}
+
 // Completes a graph that has no cycle, and checks every rule on the result.
 fn check(size: Size, edges: [(Int, Int)]) {
   names: List<Text> = List.filled_by(size, node => "n{node}")
@@ -71,6 +94,11 @@ fn check(size: Size, edges: [(Int, Int)]) {
   }
 
   check_joins_and_meets(h, after)
+  check_edges(h, after)
+
+  // The result is complete, so completing it again changes nothing.
+  again = hierarchy.complete(h.edges().map(edge => ("{edge.child.index}", "{edge.parent.index}")))
+  expect again.added().is_empty() and again.edges().size == h.edges().size
 }
 
 test "every graph of up to five nodes" {
