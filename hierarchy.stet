@@ -26,6 +26,9 @@ Node is Equal
 // The child is directly below the parent, with no node between them.
 pub data Edge { child: Node, parent: Node }
 
+// Where a node stands among the original nodes. Both lists of names are sorted.
+pub data Description { above: List<Text>, below: List<Text> }
+
 // A completed hierarchy. It never changes once it's built.
 pub type Hierarchy {
   names: Set<Text>,
@@ -128,4 +131,40 @@ pub fn Hierarchy.edges(self) -> List<Edge> {
   }
 
   found
+}
+
+// Returns the nearest original nodes above and below a node. An added node is the meet of those
+// above it and the join of those below it, so no two added nodes have the same description.
+pub fn Hierarchy.describe(self, node: Node) -> Description {
+  require node.index < @size()
+
+  (above, below) = @lattice.originals_around(node.index)
+  Description {
+    above: @sorted_names(@lattice.order.lowest(above)),
+    below: @sorted_names(@lattice.order.highest(below)),
+  }
+}
+
+// Returns all the original nodes above and below a node, however far away they are.
+pub fn Hierarchy.describe_fully(self, node: Node) -> Description {
+  require node.index < @size()
+
+  (above, below) = @lattice.originals_around(node.index)
+  Description { above: @sorted_names(above.list()), below: @sorted_names(below.list()) }
+}
+
+fn Hierarchy.sorted_names(self, originals: [Size]) -> List<Text> {
+  originals.map(original => copy @names.key_at(original)).sorted()
+}
+
+// Returns text to show for a node: an original's name, or else `(top)`, `(bottom)`, or the nearest
+// originals above it, as in `(mammal & pet)`. Your own names could look like these, so identify a
+// node by its Node and not by its label.
+pub fn Hierarchy.label(self, node: Node) -> Text {
+  require node.index < @size()
+
+  if @name(node) is some(name) { return name }
+  if @parents_of[node.index].is_empty() { return "(top)" }
+  if @children_of[node.index].is_empty() { return "(bottom)" }
+  "({@describe(node).above.join(" & ")})"
 }

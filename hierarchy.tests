@@ -28,6 +28,15 @@ test "two items that share two parents get one node between them" {
   expect h.size() == 7  // The other two are a top and a bottom.
 }
 
+test "a new node is described by what lies above and below it" {
+  h = complete(pets + [("mammal", "animal"), ("tabby", "cat")])
+  middle = h.join(h.node("tabby"), h.node("dog"))
+  expect h.describe(middle) == Description { above: ["mammal", "pet"], below: ["cat", "dog"] }
+  expect h.describe_fully(middle)
+    == Description { above: ["animal", "mammal", "pet"], below: ["cat", "dog", "tabby"] }
+  expect h.added().map(node => h.label(node)).sorted() == ["(bottom)", "(mammal & pet)", "(top)"]
+}
+
 test "nothing is added to a diamond, a single node or an empty graph" {
   diamond = complete([("low", "left"), ("low", "right"), ("left", "high"), ("right", "high")])
   expect diamond.added().is_empty()

@@ -79,3 +79,9 @@ pub fn Lattice.meet(self, a: Size, b: Size) -> Size {
   shared = @cuts[a].below.intersection(@cuts[b].below)
   @by_below.get(shared) else panic("every cut has a node")
 }
+
+// Returns the original nodes above a node, and those below it, leaving out the node itself.
+pub fn Lattice.originals_around(self, node: Size) -> (NumberSet, NumberSet) {
+  itself = NumberSet.only(node)
+  (@cuts[node].above.without(itself), @cuts[node].below.without(itself))
+}

@@ -1,5 +1,5 @@
 // Checks the package against the spec's own words, by brute force, using only its public calls.
-import hierarchy { Edge, Hierarchy, Node, TooLarge }
+import hierarchy { Description, Edge, Hierarchy, Node, TooLarge }
 import random
 
 // `is_below[a][b]` says whether node a is below or equal to node b.
@@ -71,6 +71,26 @@ fn check_edges(h: Hierarchy, is_below: Relation) {
   expect h.bottom() == nodes.first_where(bottom => not is_below[bottom.index].has(false))
 }
 
+fn names_of(h: Hierarchy, nodes: [Node]) -> List<Text> { nodes.map(node => h.label(node)).sorted() }
+
+fn check_descriptions(h: Hierarchy, originals: [Node], is_below: Relation) {
+  for node in h.nodes() {
+    above = originals.filter(other => other != node and is_below[node.index][other.index])
+    below = originals.filter(other => other != node and is_below[other.index][node.index])
+    expect h.describe_fully(node)
+      == Description { above: names_of(h, above), below: names_of(h, below) }
+
+    lowest = above.filter(a => above.all(b => a == b or not is_below[b.index][a.index]))
+    highest = below.filter(a => below.all(b => a == b or not is_below[a.index][b.index]))
+    expect h.describe(node)
+      == Description { above: names_of(h, lowest), below: names_of(h, highest) }
+  }
+
+  added = h.added()
+  expect added.all(a => added.all(b => a == b or h.describe(a) != h.describe(b)))
+  expect Set.of(names_of(h, h.nodes())).size == h.size()
+}
+
 // Completes a graph that has no cycle, and checks every rule on the result.
 fn check(size: Size, edges: [(Int, Int)]) {
   names: List<Text> = List.filled_by(size, node => "n{node}")
@@ -95,6 +115,7 @@ fn check(size: Size, edges: [(Int, Int)]) {
 
   check_joins_and_meets(h, after)
   check_edges(h, after)
+  check_descriptions(h, originals, after)
 
   // The result is complete, so completing it again changes nothing.
   again = hierarchy.complete(h.edges().map(edge => ("{edge.child.index}", "{edge.parent.index}")))
