@@ -59,10 +59,10 @@ fn Lattice.add(edit self, take cut: Cut, max_nodes: Size) fails TooLarge {
   @cuts.push(cut)
 }
 
-// Returns the highest original nodes that aren't above this node. Whatever is lower than the node
-// is also below one of these, so its meets with them are all the steps down that need to be tried.
+// Returns some original nodes that aren't above this node. Whatever is lower than the node is also
+// below one of these, so its meets with them are all the steps down that need to be tried.
 pub fn Lattice.rivals(self, node: Size) -> List<Size> {
-  @order.highest(@order.everything().without(@cuts[node].above))
+  @order.rivals(@cuts[node].below, @cuts[node].above)
 }
 
 // Returns true if `lower` is below `upper`, or is the same node.

@@ -60,5 +60,7 @@ fn depth_first(children: Graph) -> List<u32> fails graph.Cycle {
 
   // Starting from the tallest means that each search starts at a node with no parent.
   starts = List.filled_by(children.node_count, node => node).sorted_by(node => -heights[node])
+
+  // allow(slow-guard): it checks the starts once, in less time than it took to sort them.
   children.with_sorted_edges((a, b) => heights[a] < heights[b]).postorder(starts)
 }

@@ -80,3 +80,17 @@ pub fn Order.upper_bounds(self, nodes: NumberSet) -> NumberSet {
   for node in @highest(nodes) { bounds = bounds.intersection(@above[node]) }
   bounds
 }
+
+// Returns some of the nodes that aren't in `upper`. For any node that isn't, the part of `lower`
+// that's below it is all below one of these.
+//
+// The highest nodes outside `upper` would do, but those are all the siblings of all the ancestors,
+// which makes a wide hierarchy take quadratic time. So one node is chosen to account for much of
+// `lower`, usually its tallest child, and only the ancestors of what's left are considered.
+pub fn Order.rivals(self, lower: NumberSet, upper: NumberSet) -> List<Size> {
+  first =
+    lower.without(upper).greatest() else @everything().without(upper).greatest() else return []
+  rest = @lowest(lower.without(@below[first]))
+  others = NumberSet.union(rest.map(node => @above[node]))
+  [first] + @highest(others.without(upper))
+}
