@@ -7,89 +7,291 @@ data Run { start: u32, end: u32 }
 // The runs are in order, and none is empty or touches the next. So a set has only one form, and can
 // be a Map's key. They're frozen so that copies of a set share them.
 pub type NumberSet { runs: Frozen<List<Run>> }
+  claim are_apart(@runs[..])
+
+pub spec fn NumberSet.has(self, number: Int) -> Bool {
+  opaque
+  covers(@runs[..], number)
+}
+
+spec fn covers(runs: [Run], number: Int) -> Bool {
+  any run in runs { run.start <= number < run.end }
+}
+
+spec fn are_apart(runs: [Run]) -> Bool {
+  (every run in runs { run.start < run.end }) and every j in 0..runs.size {
+    every i in 0..j { runs[i].end < runs[j].start }
+  }
+}
 
 // Returns the numbers from `start` up to `end`, which is left out.
 pub fn NumberSet.range(start: Size, end: Size) -> NumberSet {
+  claim every n: Int { result.has(n) == (start <= n < end) }
+
   var runs = List<Run>()
   if start < end { runs.push(Run { start: u32(start), end: u32(end) }) }
   NumberSet { runs: Frozen.of(runs) }
 }
 
-pub fn NumberSet.only(number: Size) -> NumberSet { NumberSet.range(number, number + 1) }
+pub fn NumberSet.only(number: Size) -> NumberSet {
+  claim every n: Int { result.has(n) == (n == number) }
+
+  NumberSet.range(number, number + 1)
+}
 
 // Returns the numbers that are in any of the sets.
 pub fn NumberSet.union(sets: [NumberSet]) -> NumberSet {
+  claim every n: Int {
+    result.has(n) == any set in sets { set.has(n) }
+  }
+
   var pieces = List<Run>()
-  for set in sets { pieces.extend(set.runs[..]) }
+  for at, set in sets {
+    invariant every piece in pieces { piece.start < piece.end }
+    invariant every n: Int {
+      covers(pieces, n) == any i in 0..at { sets[i].has(n) }
+    }
+
+    pieces.extend(set.runs[..])
+  }
+
+  spec unsorted = pieces
   pieces.sort_by(piece => piece.start)
+  prove every n: Int { covers(pieces, n) == covers(unsorted, n) }
+  NumberSet { runs: Frozen.of(merged(pieces)) }
+}
+
+// Joins the pieces that overlap or touch.
+fn merged(pieces: [Run]) -> List<Run> {
+  proved require every piece in pieces { piece.start < piece.end }
+  proved require every j in 0..pieces.size {
+    every i in 0..j { pieces[i].start <= pieces[j].start }
+  }
+
+  claim are_apart(result)
+  claim every n: Int { covers(result, n) == covers(pieces, n) }
 
   var runs = List<Run>()
-  for piece in pieces {
+  for at, piece in pieces {
+    invariant are_apart(runs)
+    invariant runs.size == 0 or (at > 0 and runs[runs.size - 1].start <= pieces[at - 1].start)
+    invariant every n: Int { covers(runs, n) == covers(pieces[..at], n) }
+
+    spec before = runs
     if edit runs.last() is some(last) and piece.start <= last.end {
       last.end = max(last.end, piece.end)
     } else {
       runs.push(piece)
     }
+
+    prove every n: Int {
+      covers(runs, n) == (covers(before, n) or piece.start <= n < piece.end)
+    }
   }
 
-  NumberSet { runs: Frozen.of(runs) }
+  runs
 }
 
-pub fn NumberSet.has(self, number: Int) -> Bool {
-  at = @runs.partition_point(run => run.end <= number)
-  at < @runs.size and @runs[at].start <= number
+pub fn NumberSet.least(self) -> Size? {
+  claim if result is some(least) { @has(least) }
+  claim every n: Int {
+    if @has(n) { result is some(least) and least <= n }
+  }
+
+  (try @runs.first()).start
 }
 
-pub fn NumberSet.least(self) -> Size? { (try @runs.first()).start }
+pub fn NumberSet.greatest(self) -> Size? {
+  claim if result is some(greatest) { @has(greatest) }
+  claim every n: Int {
+    if @has(n) { result is some(greatest) and 0 <= n <= greatest }
+  }
 
-pub fn NumberSet.greatest(self) -> Size? { Int((try @runs.last()).end) - 1 }
+  Int((try @runs.last()).end) - 1
+}
 
 // Returns the numbers in ascending order.
 pub fn NumberSet.list(self) -> List<Size> {
+  claim every n in result { @has(n) }
+  claim every n: Size {
+    if @has(n) { result.has(n) }
+  }
+
   var numbers = List<Size>()
-  for run in @runs {
-    for number in Int(run.start)..Int(run.end) { numbers.push(number) }
+  for at, run in @runs[..] {
+    invariant every n in numbers { covers(@runs[..], n) }
+    invariant every n: Size {
+      if covers(@runs[..at], n) { numbers.has(n) }
+    }
+
+    for number in Int(run.start)..Int(run.end) {
+      invariant every n in numbers { covers(@runs[..], n) }
+      invariant every n: Size {
+        if covers(@runs[..at], n) or run.start <= n < number { numbers.has(n) }
+      }
+
+      numbers.push(number)
+    }
   }
 
   numbers
 }
 
 pub fn NumberSet.intersection(self, other: NumberSet) -> NumberSet {
+  claim every n: Int { result.has(n) == (@has(n) and other.has(n)) }
+
   // Only the first list is walked in full, so that should be the shorter one.
   if @runs.size <= other.runs.size { @clipped_to(other) } else { other.clipped_to(self) }
 }
 
 fn NumberSet.clipped_to(self, other: NumberSet) -> NumberSet {
+  claim every n: Int { result.has(n) == (@has(n) and other.has(n)) }
+
   var runs = List<Run>()
-  for run in @runs {
-    for window in other.overlapping(run) {
-      runs.push(Run { start: max(run.start, window.start), end: min(run.end, window.end) })
-    }
+  for at, run in @runs[..] {
+    invariant are_apart(runs)
+    invariant runs.size == 0 or (at > 0 and runs[runs.size - 1].end <= @runs[at - 1].end)
+    invariant every n: Int { covers(runs, n) == (covers(@runs[..at], n) and other.has(n)) }
+
+    push_inside(edit runs, run, other.overlapping(run))
   }
 
   NumberSet { runs: Frozen.of(runs) }
+}
+
+// Pushes the parts of `span` that are inside the windows.
+fn push_inside(edit runs: List<Run>, span: Run, windows: [Run]) {
+  proved require can_push(runs, span, windows)
+  claim are_apart(runs) and ends_by(runs, span.end)
+  claim every n: Int {
+    covers(runs, n) == (covers(old runs, n) or (span.start <= n < span.end and covers(windows, n)))
+  }
+
+  for at, window in windows {
+    invariant are_apart(runs) and ends_by(runs, span.end)
+    invariant ends_by(runs, if at == 0 { span.start - 1 } else { windows[at - 1].end })
+    invariant every n: Int {
+      covers(runs, n)
+        == (covers(old runs, n) or (span.start <= n < span.end and covers(windows[..at], n)))
+    }
+
+    push_run(edit runs, max(span.start, window.start), min(span.end, window.end))
+  }
 }
 
 // Returns the numbers that aren't in `other`.
 pub fn NumberSet.without(self, other: NumberSet) -> NumberSet {
+  claim every n: Int { result.has(n) == (@has(n) and not other.has(n)) }
+
   var runs = List<Run>()
-  for run in @runs {
-    var start = run.start
-    for hole in other.overlapping(run) {
-      if start < hole.start { runs.push(Run { start, end: hole.start }) }
-      start = hole.end
+  for at, run in @runs[..] {
+    invariant are_apart(runs)
+    invariant runs.size == 0 or (at > 0 and runs[runs.size - 1].end <= @runs[at - 1].end)
+    invariant every n: Int {
+      covers(runs, n) == (covers(@runs[..at], n) and not other.has(n))
     }
 
-    if start < run.end { runs.push(Run { start, end: run.end }) }
+    push_outside(edit runs, run, other.overlapping(run))
   }
 
   NumberSet { runs: Frozen.of(runs) }
 }
 
+// Pushes the parts of `span` that are outside the holes.
+fn push_outside(edit runs: List<Run>, span: Run, holes: [Run]) {
+  proved require can_push(runs, span, holes)
+  claim are_apart(runs) and ends_by(runs, span.end)
+  claim every n: Int {
+    covers(runs, n)
+      == (covers(old runs, n) or (span.start <= n < span.end and not covers(holes, n)))
+  }
+
+  var start = span.start
+  for at, hole in holes {
+    invariant start == if at == 0 { span.start } else { holes[at - 1].end }
+    invariant are_apart(runs) and ends_by(runs, span.end) and ends_by(runs, start - 1)
+    invariant every n: Int {
+      covers(runs, n)
+        == (covers(old runs, n)
+          or (span.start <= n < min(start, span.end) and not covers(holes, n)))
+    }
+
+    prove every n in start..hole.start { not covers(holes, n) }
+    prove every n in hole.start..hole.end { covers(holes, n) }
+    push_run(edit runs, start, hole.start)
+    start = hole.end
+  }
+
+  prove every n in start..span.end { not covers(holes, n) }
+  push_run(edit runs, start, span.end)
+}
+
+// Pushes a run, unless it would be empty.
+fn push_run(edit runs: List<Run>, start: u32, end: u32) {
+  proved require are_apart(runs) and ends_by(runs, start - 1)
+  claim are_apart(runs)
+  claim runs == if start < end { old runs + [Run { start, end }] } else { old runs }
+  claim every n: Int { covers(runs, n) == (covers(old runs, n) or start <= n < end) }
+
+  if start < end { runs.push(Run { start, end }) }
+}
+
+spec fn ends_by(runs: [Run], limit: Int) -> Bool {
+  runs.size == 0 or runs[runs.size - 1].end <= limit
+}
+
+// The span comes after the runs, and each of the others overlaps it.
+spec fn can_push(runs: [Run], span: Run, others: [Run]) -> Bool {
+  are_apart(runs)
+    and ends_by(runs, span.start - 1)
+    and span.start < span.end
+    and are_apart(others)
+    and every other in others { other.start < span.end and span.start < other.end }
+}
+
 // Returns the runs that share a number with `span`.
 fn NumberSet.overlapping(self, span: Run) -> [Run] {
+  claim are_apart(result)
+  claim every run in result { run.start < span.end and span.start < run.end }
+  claim every n: Int {
+    if span.start <= n < span.end { covers(result, n) == @has(n) }
+  }
+
   first = @runs.partition_point(run => run.end <= span.start)
   var end = first
-  while end < @runs.size and @runs[end].start < span.end { end += 1 }
+  while end < @runs.size and @runs[end].start < span.end {
+    invariant first <= end <= @runs.size and every i in first..end { @runs[i].start < span.end }
+
+    end += 1
+  }
+
   @runs[first..end]
+}
+
+// A set has only one form, so a Map finds it however it was made.
+pub proof fn same_members(a: NumberSet, b: NumberSet) {
+  require every n: Int { a.has(n) == b.has(n) }
+  claim a == b
+
+  prove every n: Int { covers(a.runs[..], n) == covers(b.runs[..], n) } by {
+    prove a.has(n) == b.has(n)
+  }
+
+  same_runs(a.runs[..], b.runs[..])
+}
+
+proof fn same_runs(a: [Run], b: [Run]) {
+  require are_apart(a), are_apart(b), every n: Int { covers(a, n) == covers(b, n) }
+  claim a == b
+  decreases a.size
+
+  if a.size > 0 { prove covers(a, a[0].start) and not covers(a, a[0].end) }
+  if b.size > 0 { prove covers(b, b[0].start) and not covers(b, b[0].end) }
+  if a.size > 0 and b.size > 0 {
+    prove a[0].start == b[0].start
+    prove a[0] == b[0]
+    prove every n: Int { covers(a[1..], n) == (covers(a, n) and n > a[0].end) }
+    prove every n: Int { covers(b[1..], n) == (covers(b, n) and n > b[0].end) }
+    same_runs(a[1..], b[1..])
+  }
 }

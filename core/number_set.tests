@@ -22,9 +22,6 @@ test "a set has the numbers that it was made of" (word: u32) {
   numbers = members(word)
   expect set.list() == numbers
   expect set.least() == numbers.min() and set.greatest() == numbers.max()
-  for number in -1..34 {
-    expect set.has(number) == numbers.any(member => member == number)
-  }
 }
 
 test "sets combine as words of bits do" (a: u32, b: u32) { check_pair(a, b) }

@@ -19,8 +19,8 @@ test "a node is below another exactly if a path leads there" (pairs: List<(Node,
   order = Order(parents)
   for a in 0..8 {
     for b in 0..8 {
-      expect order.above[a].has(b) == has_path(parents, a, b)
-      expect order.below[b].has(a) == has_path(parents, a, b)
+      expect order.above[a].list().has(b) == has_path(parents, a, b)
+      expect order.below[b].list().has(a) == has_path(parents, a, b)
     }
   }
 }
