@@ -1,4 +1,6 @@
 // The partial order that the caller's edges describe, on the original nodes alone.
+part proofs/paths
+
 import ./number_set { NumberSet }
 
 // A node counts as being above and below itself.
@@ -7,55 +9,217 @@ pub type Order {
   pub readonly above: List<NumberSet>,
   pub readonly below: List<NumberSet>,
 }
+  claim @above.size == @size and @below.size == @size
+  claim every a in 0..@size { @above[a].has(a) }
+  claim every a in 0..@size {
+    every b: Int {
+      if @above[a].has(b) { a <= b < @size and @below[b].has(a) }
+    }
+  }
+  claim every b in 0..@size {
+    every a: Int {
+      if @below[b].has(a) { 0 <= a <= b and @above[a].has(b) }
+    }
+  }
+  claim every a in 0..@size {
+    every b in 0..@size {
+      every c in 0..@size {
+        if @above[a].has(b) and @above[b].has(c) { @above[a].has(c) }
+      }
+    }
+  }
+
+pub spec fn Order.is_below(self, lower: Int, upper: Int) -> Bool {
+  0 <= lower < @size and 0 <= upper < @size and @above[lower].has(upper)
+}
+
+// Whether zero or more edges lead up from one node to another.
+pub spec fn has_path(parents: [List<Size>], from: Int, to: Int) -> Bool {
+  decreases parents.size - from
+
+  from == to
+    or (0 <= from < parents.size and any parent in parents[from] {
+      from < parent < parents.size and has_path(parents, parent, to)
+    })
+}
+
+pub spec fn is_numbered(parents: [List<Size>]) -> Bool {
+  every node in 0..parents.size {
+    every parent in parents[node] { node < parent < parents.size }
+  }
+}
+
+// Whether the two graphs have the same edges, in opposite directions.
+pub spec fn are_opposite(targets: [List<Size>], sources: [List<Size>]) -> Bool {
+  sources.size == targets.size
+    and (every b in 0..sources.size {
+      every a in sources[b] { a < targets.size and targets[a].has(b) }
+    })
+    and (every a in 0..targets.size {
+      every b in targets[a] { b < sources.size and sources[b].has(a) }
+    })
+}
 
 // Follows the edges. Each node has to have a lower number than its parents.
 pub fn Order.new(parents: [List<Size>]) -> Order {
   require every node in 0..parents.size {
-    parents[node].all(parent => node < parent < parents.size)
+    every parent in parents[node] { node < parent < parents.size }
   }
 
-  Order {
-    size: parents.size,
-    above: ancestors(parents),
-    below: descendants(turned_around(parents)),
+  claim result.size == parents.size
+  claim every a in 0..parents.size {
+    every b in 0..parents.size { result.is_below(a, b) == has_path(parents, a, b) }
   }
+
+  prove every a in 0..parents.size {
+    every b: Int {
+      if has_path(parents, a, b) { a <= b < parents.size }
+    }
+  } by {
+    path_rises(parents, a, b)
+  }
+
+  prove every a in 0..parents.size {
+    every b in 0..parents.size {
+      every c in 0..parents.size {
+        if has_path(parents, a, b) and has_path(parents, b, c) { has_path(parents, a, c) }
+      }
+    }
+  } by {
+    paths_join(parents, a, b, c)
+  }
+
+  Order { size: parents.size, above: ancestors(parents), below: descendants(parents) }
 }
 
 fn ancestors(parents: [List<Size>]) -> List<NumberSet> {
-  var above = List.filled_by(parents.size, node => NumberSet.only(node))
-  for node in reverse 0..parents.size { above[node] = gathered(above, node, parents[node]) }
+  proved require is_numbered(parents)
+  claim result.size == parents.size
+  claim every a in 0..parents.size {
+    every b: Int { result[a].has(b) == has_path(parents, a, b) }
+  }
+
+  var above = List.filled(parents.size, NumberSet.range(0, 0))
+  for node in reverse 0..parents.size {
+    invariant above.size == parents.size
+    invariant every a in node..parents.size {
+      every b: Int { above[a].has(b) == has_path(parents, a, b) }
+    }
+
+    above[node] = gathered(above, node, parents[node])
+  }
+
   above
 }
 
-fn descendants(children: [List<Size>]) -> List<NumberSet> {
-  var below = List.filled_by(children.size, node => NumberSet.only(node))
-  for node in 0..children.size { below[node] = gathered(below, node, children[node]) }
+fn descendants(parents: [List<Size>]) -> List<NumberSet> {
+  proved require is_numbered(parents)
+  claim result.size == parents.size
+  claim every b in 0..parents.size {
+    every a: Int {
+      result[b].has(a) == (0 <= a < parents.size and has_path(parents, a, b))
+    }
+  }
+
+  children = turned_around(parents)
+  var below = List.filled(parents.size, NumberSet.range(0, 0))
+  for node in 0..parents.size {
+    invariant below.size == parents.size
+    invariant every b in 0..node {
+      every a: Int {
+        below[b].has(a) == (0 <= a < parents.size and has_path(parents, a, b))
+      }
+    }
+
+    proof paths_into(parents, children, node)
+    prove every child in children[node] { child < node }
+    below[node] = gathered(below, node, children[node])
+  }
+
   below
 }
 
-// Returns the union of a node's set and those of its neighbors.
+// Returns a node, together with all that's in its neighbors' sets.
 fn gathered(sets: [NumberSet], node: Size, neighbors: [Size]) -> NumberSet {
-  var parts: List<NumberSet> = [sets[node]]
-  for neighbor in neighbors { parts.push(sets[neighbor]) }
+  proved require every neighbor in neighbors { neighbor < sets.size }
+  claim every n: Int {
+    result.has(n) == (n == node or any neighbor in neighbors { sets[neighbor].has(n) })
+  }
+
+  parts = neighbors.map(neighbor => sets[neighbor]) + [NumberSet.only(node)]
+  prove parts[neighbors.size].has(node)
+  prove every i, neighbor in neighbors { parts[i] == sets[neighbor] }
   NumberSet.union(parts)
 }
 
 // Turns every edge around, which gives each node's children from its parents, or the opposite.
 pub fn turned_around(targets: [List<Size>]) -> List<List<Size>> {
+  claim are_opposite(targets, result)
+
   var sources = List.filled(targets.size, List<Size>())
   for source in 0..targets.size {
-    for target in targets[source] { sources[target].push(source) }
+    invariant sources.size == targets.size
+    invariant every b in 0..sources.size {
+      every a in sources[b] { a < targets.size and targets[a].has(b) }
+    }
+
+    invariant every a in 0..source {
+      every b in targets[a] { b < sources.size and sources[b].has(a) }
+    }
+
+    for at, target in targets[source] {
+      invariant sources.size == targets.size
+      invariant every b in 0..sources.size {
+        every a in sources[b] { a < targets.size and targets[a].has(b) }
+      }
+
+      invariant every a in 0..source {
+        every b in targets[a] { b < sources.size and sources[b].has(a) }
+      }
+
+      invariant every b in targets[source][..at] { b < sources.size and sources[b].has(source) }
+
+      sources[target].push(source)
+    }
   }
 
   sources
 }
 
-pub fn Order.everything(self) -> NumberSet { NumberSet.range(0, @size) }
+pub fn Order.everything(self) -> NumberSet {
+  claim every n: Int { result.has(n) == (0 <= n < @size) }
+
+  NumberSet.range(0, @size)
+}
 
 // Returns the members of `nodes` that are below no other member.
 pub fn Order.highest(self, nodes: NumberSet) -> List<Size> {
+  claim every top in result { nodes.has(top) }
+  claim every top in result {
+    every n: Int {
+      if nodes.has(n) and @is_below(top, n) { n == top }
+    }
+  }
+
+  claim every n: Int {
+    if nodes.has(n) {
+      any top in result { @is_below(n, top) }
+    }
+  }
+
   var found = List<Size>(), rest = nodes
   while rest.greatest() is some(node) {
+    invariant every top in found { nodes.has(top) }
+    invariant every top in found {
+      every n: Int {
+        if nodes.has(n) and @is_below(top, n) { n == top }
+      }
+    }
+
+    invariant every n: Int {
+      rest.has(n) == (nodes.has(n) and not any top in found { @is_below(n, top) })
+    }
+
     found.push(node)
     rest = rest.without(@below[node])
   }
@@ -65,8 +229,32 @@ pub fn Order.highest(self, nodes: NumberSet) -> List<Size> {
 
 // Returns the members of `nodes` that are above no other member.
 pub fn Order.lowest(self, nodes: NumberSet) -> List<Size> {
+  claim every low in result { nodes.has(low) }
+  claim every low in result {
+    every n: Int {
+      if nodes.has(n) and @is_below(n, low) { n == low }
+    }
+  }
+
+  claim every n: Int {
+    if nodes.has(n) {
+      any low in result { @is_below(low, n) }
+    }
+  }
+
   var found = List<Size>(), rest = nodes
   while rest.least() is some(node) {
+    invariant every low in found { nodes.has(low) }
+    invariant every low in found {
+      every n: Int {
+        if nodes.has(n) and @is_below(n, low) { n == low }
+      }
+    }
+
+    invariant every n: Int {
+      rest.has(n) == (nodes.has(n) and not any low in found { @is_below(low, n) })
+    }
+
     found.push(node)
     rest = rest.without(@above[node])
   }
@@ -74,11 +262,35 @@ pub fn Order.lowest(self, nodes: NumberSet) -> List<Size> {
   found
 }
 
+// Whether a node is above all of `nodes`.
+pub spec fn Order.is_upper_bound(self, bound: Int, nodes: NumberSet) -> Bool {
+  0 <= bound < @size and every n: Int {
+    if nodes.has(n) { @is_below(n, bound) }
+  }
+}
+
 // Returns the nodes that are above all of `nodes`.
 pub fn Order.upper_bounds(self, nodes: NumberSet) -> NumberSet {
+  claim every n: Int { result.has(n) == @is_upper_bound(n, nodes) }
+
+  tops = @highest(nodes)
   var bounds = @everything()
-  for node in @highest(nodes) { bounds = bounds.intersection(@above[node]) }
+  for at, top in tops {
+    invariant every n: Int {
+      bounds.has(n) == (0 <= n < @size and every i in 0..at { @is_below(tops[i], n) })
+    }
+
+    bounds = bounds.intersection(@above[top])
+  }
+
   bounds
+}
+
+// Whether `upper` is above each member of `nodes` that `other` is above.
+pub spec fn Order.accounts_for(self, upper: Int, other: Int, nodes: NumberSet) -> Bool {
+  every n: Int {
+    if nodes.has(n) and @is_below(n, other) { @is_below(n, upper) }
+  }
 }
 
 // Returns some of the nodes that aren't in `upper`. For any node that isn't, the part of `lower`
@@ -88,9 +300,31 @@ pub fn Order.upper_bounds(self, nodes: NumberSet) -> NumberSet {
 // which makes a wide hierarchy take quadratic time. So one node is chosen to account for much of
 // `lower`, usually its tallest child, and only the ancestors of what's left are considered.
 pub fn Order.rivals(self, lower: NumberSet, upper: NumberSet) -> List<Size> {
+  claim every rival in result { rival < @size and not upper.has(rival) }
+  claim every other in 0..@size {
+    upper.has(other) or any rival in result { @accounts_for(rival, other, lower) }
+  }
+
   first =
     lower.without(upper).greatest() else @everything().without(upper).greatest() else return []
   rest = @lowest(lower.without(@below[first]))
-  others = NumberSet.union(rest.map(node => @above[node]))
-  [first] + @highest(others.without(upper))
+  lineages = rest.map(node => @above[node])
+  others = NumberSet.union(lineages).without(upper)
+  prove every i, node in rest {
+    every n: Int { lineages[i].has(n) == @is_below(node, n) }
+  }
+
+  prove every other in 0..@size {
+    upper.has(other) or others.has(other) or @accounts_for(first, other, lower)
+  }
+
+  found = [first] + @highest(others)
+  prove found[0] == first
+  prove every other in 0..@size {
+    if others.has(other) {
+      any rival in found { @is_below(other, rival) }
+    }
+  }
+
+  found
 }

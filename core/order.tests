@@ -10,8 +10,8 @@ fn parents_from(pairs: [(Node, Node)]) -> List<List<Size>> {
   parents
 }
 
-fn has_path(parents: [List<Size>], from: Size, to: Size) -> Bool {
-  from == to or parents[from].any(parent => has_path(parents, parent, to))
+fn search(parents: [List<Size>], from: Size, to: Size) -> Bool {
+  from == to or parents[from].any(parent => search(parents, parent, to))
 }
 
 test "a node is below another exactly if a path leads there" (pairs: List<(Node, Node)>) {
@@ -19,8 +19,8 @@ test "a node is below another exactly if a path leads there" (pairs: List<(Node,
   order = Order(parents)
   for a in 0..8 {
     for b in 0..8 {
-      expect order.above[a].list().has(b) == has_path(parents, a, b)
-      expect order.below[b].list().has(a) == has_path(parents, a, b)
+      expect order.above[a].list().has(b) == search(parents, a, b)
+      expect order.below[b].list().has(a) == search(parents, a, b)
     }
   }
 }
@@ -33,9 +33,9 @@ test "a set's extremes and bounds match their definitions" (
   order = Order(parents)
   set = NumberSet.union(picks.map(node => NumberSet.only(node)))
   members = set.list()
-  highest = members.filter(a => members.all(b => a == b or not has_path(parents, a, b)))
-  lowest = members.filter(a => members.all(b => a == b or not has_path(parents, b, a)))
-  bounds = order.everything().list().filter(b => members.all(a => has_path(parents, a, b)))
+  highest = members.filter(a => members.all(b => a == b or not search(parents, a, b)))
+  lowest = members.filter(a => members.all(b => a == b or not search(parents, b, a)))
+  bounds = order.everything().list().filter(b => members.all(a => search(parents, a, b)))
   expect order.highest(set).sorted() == highest
   expect order.lowest(set).sorted() == lowest
   expect order.upper_bounds(set).list() == bounds
