@@ -1,4 +1,6 @@
 // The Dedekind-MacNeille completion of an Order. It has one node for each of the order's cuts.
+part proofs/cuts
+
 import ./number_set { NumberSet }
 import ./order { Order }
 
@@ -6,12 +8,48 @@ import ./order { Order }
 // `below` has all those that are below the whole of `above`. A node has to stand between the two.
 pub data Cut { below: NumberSet, above: NumberSet }
 
+spec fn is_cut(order: Order, cut: Cut) -> Bool {
+  opaque
+  (every n: Int { cut.above.has(n) == order.is_upper_bound(n, cut.below) })
+    and every n: Int { cut.below.has(n) == order.is_lower_bound(n, cut.above) }
+}
+
 // A node is a position in `cuts`. The original nodes keep their numbers, and the added ones follow.
 pub type Lattice {
   pub readonly order: Order,
   pub readonly cuts: List<Cut>,
   by_below: Map<NumberSet, Size>,
   by_above: Map<NumberSet, Size>,
+}
+  claim every cut in @cuts { is_cut(@order, cut) }
+  claim every node, cut in @cuts {
+    @by_below.get(cut.below) == node and @by_above.get(cut.above) == node
+  }
+  claim every below, node in @by_below { node < @cuts.size and @cuts[node].below == below }
+  claim every above, node in @by_above { node < @cuts.size and @cuts[node].above == above }
+  claim every node, cut in @cuts {
+    node >= @order.size or cut == Cut { below: @order.below[node], above: @order.above[node] }
+  }
+
+pub spec fn Lattice.lies_below(self, lower: Int, upper: Int) -> Bool {
+  opaque
+  0 <= lower < @cuts.size and 0 <= upper < @cuts.size and every n: Int {
+    if @cuts[upper].above.has(n) { @cuts[lower].above.has(n) }
+  }
+}
+
+// Whether the nodes above `join` are exactly those that are above both of the others.
+pub spec fn Lattice.is_join(self, join: Int, a: Int, b: Int) -> Bool {
+  0 <= join < @cuts.size and every c in 0..@cuts.size {
+    @lies_below(join, c) == (@lies_below(a, c) and @lies_below(b, c))
+  }
+}
+
+// Whether the nodes below `meet` are exactly those that are below both of the others.
+pub spec fn Lattice.is_meet(self, meet: Int, a: Int, b: Int) -> Bool {
+  0 <= meet < @cuts.size and every c in 0..@cuts.size {
+    @lies_below(c, meet) == (@lies_below(c, a) and @lies_below(c, b))
+  }
 }
 
 // The completed hierarchy would have more than `max_nodes` nodes.
@@ -24,9 +62,22 @@ TooLarge is Shown {
 }
 
 // Finds every cut, by stepping down from the top. It stops as soon as there are too many.
-pub fn Lattice.new(take order: Order, max_nodes: Size) -> Lattice fails TooLarge {
+pub fn Lattice.new(order: Order, max_nodes: Size) -> Lattice fails TooLarge {
+  claim if succeeds {
+    result.order == order and order.size <= result.cuts.size <= max_nodes
+  }
+
   var lattice = Lattice { order, cuts: [], by_below: Map(), by_above: Map() }
   for node in 0..order.size {
+    invariant lattice.order == order and lattice.cuts.size == node and node <= max_nodes
+
+    proof original_is_cut(order, node)
+    prove every other in 0..node {
+      not order.below[other].has(node)
+        and not order.above[node].has(other)
+        and order.above[other].has(other)
+    }
+
     lattice.add(Cut { below: order.below[node], above: order.above[node] }, max_nodes)
   }
 
@@ -35,24 +86,60 @@ pub fn Lattice.new(take order: Order, max_nodes: Size) -> Lattice fails TooLarge
 
   var node = 0
   while node < lattice.cuts.size {
-    for rival in lattice.rivals(node) {
-      lattice.include(lattice.cuts[node].below.intersection(order.below[rival]), max_nodes)
-    }
+    invariant lattice.order == order and order.size <= lattice.cuts.size <= max_nodes
 
+    lattice.step_down(node, max_nodes)
     node += 1
   }
 
   lattice
 }
 
-// Adds the cut that has these nodes below it, unless it's there already.
-fn Lattice.include(edit self, below: NumberSet, max_nodes: Size) fails TooLarge {
-  if not @by_below.has(below) {
-    @add(Cut { below, above: @order.upper_bounds(below) }, max_nodes)
+// Adds the node's meet with each of its rivals.
+fn Lattice.step_down(edit self, node: Size, max_nodes: Size) fails TooLarge {
+  proved require node < @cuts.size, @order.size <= @cuts.size <= max_nodes
+  claim @extends(old self, max_nodes)
+
+  cut = @cuts[node]
+  for rival in @rivals(node) {
+    invariant @extends(old self, max_nodes)
+
+    below = cut.below.intersection(@order.below[rival])
+    proof original_is_cut(@order, rival)
+    proof shared_below_is_closed(
+      @order,
+      cut,
+      Cut { below: @order.below[rival], above: @order.above[rival] },
+      below,
+    )
+    @include(below, max_nodes)
   }
 }
 
-fn Lattice.add(edit self, take cut: Cut, max_nodes: Size) fails TooLarge {
+// Adds the cut that has these nodes below it, unless it's there already.
+fn Lattice.include(edit self, below: NumberSet, max_nodes: Size) fails TooLarge {
+  proved require is_closed(@order, below), @order.size <= @cuts.size <= max_nodes
+  claim @extends(old self, max_nodes)
+  claim if succeeds {
+    any cut in @cuts { cut.below == below }
+  }
+
+  if @by_below.has(below) { return }
+  cut = Cut { below, above: @order.upper_bounds(below) }
+  prove is_cut(@order, cut)
+  prove every other in @cuts { other.above != cut.above } by { above_decides(@order, cut, other) }
+  @add(cut, max_nodes)
+}
+
+fn Lattice.add(edit self, cut: Cut, max_nodes: Size) fails TooLarge {
+  proved require is_cut(@order, cut),
+    every other in @cuts { other.below != cut.below and other.above != cut.above }
+  proved require @cuts.size >= @order.size
+    or cut == Cut { below: @order.below[@cuts.size], above: @order.above[@cuts.size] }
+  claim @order == old @order
+  claim fails == (old @cuts.size >= max_nodes)
+  claim @cuts == if succeeds { old @cuts + [cut] } else { old @cuts }
+
   if @cuts.size >= max_nodes { fail TooLarge { max_nodes } }
   @by_below[cut.below] = @cuts.size
   @by_above[cut.above] = @cuts.size
@@ -67,17 +154,25 @@ pub fn Lattice.rivals(self, node: Size) -> List<Size> {
 
 // Returns true if `lower` is below `upper`, or is the same node.
 pub fn Lattice.is_below(self, lower: Size, upper: Size) -> Bool {
+  claim result == @lies_below(lower, upper)
+
   @cuts[upper].above.without(@cuts[lower].above).least() is none
 }
 
 pub fn Lattice.join(self, a: Size, b: Size) -> Size {
+  claim @is_join(result, a, b)
+
   shared = @cuts[a].above.intersection(@cuts[b].above)
   @by_above.get(shared) else panic("every cut has a node")
 }
 
 pub fn Lattice.meet(self, a: Size, b: Size) -> Size {
+  claim @is_meet(result, a, b)
+
   shared = @cuts[a].below.intersection(@cuts[b].below)
-  @by_below.get(shared) else panic("every cut has a node")
+  meet = @by_below.get(shared) else panic("every cut has a node")
+  proof shared_below_is_meet(self, meet, a, b)
+  meet
 }
 
 // Returns the original nodes above a node, and those below it, leaving out the node itself.

@@ -269,6 +269,13 @@ pub spec fn Order.is_upper_bound(self, bound: Int, nodes: NumberSet) -> Bool {
   }
 }
 
+// Whether a node is below all of `nodes`.
+pub spec fn Order.is_lower_bound(self, bound: Int, nodes: NumberSet) -> Bool {
+  0 <= bound < @size and every n: Int {
+    if nodes.has(n) { @is_below(bound, n) }
+  }
+}
+
 // Returns the nodes that are above all of `nodes`.
 pub fn Order.upper_bounds(self, nodes: NumberSet) -> NumberSet {
   claim every n: Int { result.has(n) == @is_upper_bound(n, nodes) }

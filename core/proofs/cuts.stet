@@ -1,0 +1,92 @@
+// Lemmas about cuts, and how they're ordered.
+part of lattice
+
+// Whether the set can be a cut's lower half: each node outside it escapes one of its upper bounds.
+spec fn is_closed(order: Order, below: NumberSet) -> Bool {
+  (every n: Int {
+    if below.has(n) { 0 <= n < order.size }
+  })
+    and every n in 0..order.size {
+      below.has(n) or any bound in 0..order.size {
+        order.is_upper_bound(bound, below) and not order.is_below(n, bound)
+      }
+    }
+}
+
+// Whether this is the earlier lattice with nothing changed but more cuts, within the limit.
+spec fn Lattice.extends(self, earlier: Lattice, max_nodes: Int) -> Bool {
+  @order == earlier.order
+    and earlier.cuts.size <= @cuts.size <= max_nodes
+    and every node, cut in earlier.cuts { @cuts[node] == cut }
+}
+
+proof fn original_is_cut(order: Order, node: Size) {
+  require node < order.size
+  claim is_cut(order, Cut { below: order.below[node], above: order.above[node] })
+
+  prove order.below[node].has(node) and order.above[node].has(node)
+}
+
+proof fn shared_below_is_closed(order: Order, a: Cut, b: Cut, shared: NumberSet) {
+  require is_cut(order, a), is_cut(order, b)
+  require every n: Int { shared.has(n) == (a.below.has(n) and b.below.has(n)) }
+  claim is_closed(order, shared)
+
+  prove every n: Int {
+    if a.above.has(n) or b.above.has(n) { order.is_upper_bound(n, shared) }
+  }
+}
+
+proof fn above_decides(order: Order, a: Cut, b: Cut) {
+  require is_cut(order, a), is_cut(order, b)
+  claim if a.above == b.above { a.below == b.below }
+
+  if a.above == b.above { number_set.same_members(a.below, b.below) }
+}
+
+// A node that has fewer originals above it has more below it.
+proof fn compare_below(lattice: Lattice, lower: Size, upper: Size) {
+  require lower < lattice.cuts.size, upper < lattice.cuts.size
+  claim lattice.lies_below(lower, upper) == every n: Int {
+    if lattice.cuts[lower].below.has(n) { lattice.cuts[upper].below.has(n) }
+  }
+
+  prove is_cut(lattice.order, lattice.cuts[lower]) and is_cut(lattice.order, lattice.cuts[upper])
+}
+
+proof fn shared_below_is_meet(lattice: Lattice, meet: Size, a: Size, b: Size) {
+  require meet < lattice.cuts.size, a < lattice.cuts.size, b < lattice.cuts.size
+  require every n: Int {
+    lattice.cuts[meet].below.has(n)
+      == (lattice.cuts[a].below.has(n) and lattice.cuts[b].below.has(n))
+  }
+
+  claim lattice.is_meet(meet, a, b)
+
+  prove every c in 0..lattice.cuts.size {
+    lattice.lies_below(c, meet) == (lattice.lies_below(c, a) and lattice.lies_below(c, b))
+  } by {
+    compare_below(lattice, c, meet)
+    compare_below(lattice, c, a)
+    compare_below(lattice, c, b)
+  }
+}
+
+// No two nodes are each below the other, so a pair can't have two joins or two meets.
+pub proof fn nodes_are_distinct(lattice: Lattice, a: Size, b: Size) {
+  require lattice.lies_below(a, b), lattice.lies_below(b, a)
+  claim a == b
+
+  number_set.same_members(lattice.cuts[a].above, lattice.cuts[b].above)
+}
+
+// A cut's halves are the original nodes that lie above and below its node.
+pub proof fn cut_describes(lattice: Lattice, node: Size, original: Size) {
+  require node < lattice.cuts.size, original < lattice.order.size <= lattice.cuts.size
+  claim lattice.lies_below(node, original) == lattice.cuts[node].above.has(original)
+  claim lattice.lies_below(original, node) == lattice.cuts[node].below.has(original)
+
+  compare_below(lattice, original, node)
+  prove is_cut(lattice.order, lattice.cuts[node])
+  prove lattice.cuts[original].above.has(original) and lattice.cuts[original].below.has(original)
+}
