@@ -36,6 +36,7 @@ pub type Hierarchy {
   children_of: List<List<Size>>,
   parents_of: List<List<Size>>,
 }
+  claim @lattice.is_complete()
 
 // Completes the hierarchy that the edges describe. An edge is `(child, parent)`, as in
 // `("cat", "mammal")`, and may be repeated or implied by others. List any node that has no edges in

@@ -8,6 +8,8 @@ import ./number_set { NumberSet }
 // `node`, then one of the rivals that are above the meet would have led somewhere higher. So a meet
 // is direct exactly if all of those lead to it.
 pub fn children(lattice: Lattice, node: Size) -> List<Size> {
+  proved require lattice.is_complete(), node < lattice.cuts.size
+
   rivals = lattice.rivals(node)
   rival_set = NumberSet.union(rivals.map(rival => NumberSet.only(rival)))
   meets = Map.of(rivals, rival => (rival, lattice.meet(node, rival)))

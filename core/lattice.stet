@@ -1,5 +1,5 @@
 // The Dedekind-MacNeille completion of an Order. It has one node for each of the order's cuts.
-part proofs/cuts
+part proofs/cuts, proofs/completeness
 
 import ./number_set { NumberSet }
 import ./order { Order }
@@ -52,6 +52,14 @@ pub spec fn Lattice.is_meet(self, meet: Int, a: Int, b: Int) -> Bool {
   }
 }
 
+// Whether the search ran to its end, which means that no cut is missing.
+pub spec fn Lattice.is_complete(self) -> Bool {
+  opaque
+  @order.size <= @cuts.size
+    and (@cuts.size == 0 or has_top(@order, @cuts))
+    and every cut in @cuts { has_steps_down(@order, @cuts, cut) }
+}
+
 // The completed hierarchy would have more than `max_nodes` nodes.
 pub data TooLarge { max_nodes: Size }
 
@@ -66,6 +74,9 @@ pub fn Lattice.new(order: Order, max_nodes: Size) -> Lattice fails TooLarge {
   claim if succeeds {
     result.order == order and order.size <= result.cuts.size <= max_nodes
   }
+
+  claim if succeeds { result.is_complete() }
+  claim if succeeds and order.size == 0 { result.cuts.size == 0 }
 
   var lattice = Lattice { order, cuts: [], by_below: Map(), by_above: Map() }
   for node in 0..order.size {
@@ -87,8 +98,12 @@ pub fn Lattice.new(order: Order, max_nodes: Size) -> Lattice fails TooLarge {
   var node = 0
   while node < lattice.cuts.size {
     invariant lattice.order == order and order.size <= lattice.cuts.size <= max_nodes
+    invariant has_top(order, lattice.cuts) and 0 <= node <= lattice.cuts.size
+    invariant every done in 0..node { has_steps_down(order, lattice.cuts, lattice.cuts[done]) }
 
+    spec earlier = lattice
     lattice.step_down(node, max_nodes)
+    proof steps_remain(earlier, lattice, max_nodes)
     node += 1
   }
 
@@ -99,10 +114,15 @@ pub fn Lattice.new(order: Order, max_nodes: Size) -> Lattice fails TooLarge {
 fn Lattice.step_down(edit self, node: Size, max_nodes: Size) fails TooLarge {
   proved require node < @cuts.size, @order.size <= @cuts.size <= max_nodes
   claim @extends(old self, max_nodes)
+  claim if succeeds { has_steps_down(@order, @cuts, @cuts[node]) }
 
   cut = @cuts[node]
-  for rival in @rivals(node) {
+  rivals = @order.rivals(cut.below, cut.above)
+  for at, rival in rivals {
     invariant @extends(old self, max_nodes)
+    invariant every i in 0..at {
+      any lower in @cuts { is_step(@order, cut, rivals[i], lower) }
+    }
 
     below = cut.below.intersection(@order.below[rival])
     proof original_is_cut(@order, rival)
@@ -160,19 +180,22 @@ pub fn Lattice.is_below(self, lower: Size, upper: Size) -> Bool {
 }
 
 pub fn Lattice.join(self, a: Size, b: Size) -> Size {
+  proved require @is_complete(), a < @cuts.size, b < @cuts.size
   claim @is_join(result, a, b)
 
   shared = @cuts[a].above.intersection(@cuts[b].above)
-  @by_above.get(shared) else panic("every cut has a node")
+  prove @by_above.has(shared) by { join_is_found(self, a, b, shared) }
+  @by_above[shared]
 }
 
 pub fn Lattice.meet(self, a: Size, b: Size) -> Size {
+  proved require @is_complete(), a < @cuts.size, b < @cuts.size
   claim @is_meet(result, a, b)
 
   shared = @cuts[a].below.intersection(@cuts[b].below)
-  meet = @by_below.get(shared) else panic("every cut has a node")
-  proof shared_below_is_meet(self, meet, a, b)
-  meet
+  prove @by_below.has(shared) by { meet_is_found(self, a, b, shared) }
+  proof shared_below_is_meet(self, @by_below[shared], a, b)
+  @by_below[shared]
 }
 
 // Returns the original nodes above a node, and those below it, leaving out the node itself.
