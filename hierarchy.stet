@@ -52,7 +52,7 @@ pub fn complete(
   if names.size > max_nodes { fail TooLarge { max_nodes } }
 
   completed = Lattice(Order(parents), max_nodes)
-  children_of = List.filled_by(completed.cuts.size, node => direct.children(completed, node))
+  children_of = direct.all_children(completed)
   parents_of = order.turned_around(children_of)
   Hierarchy { names, lattice: completed, children_of, parents_of }
 }

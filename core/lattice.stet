@@ -169,7 +169,28 @@ fn Lattice.add(edit self, cut: Cut, max_nodes: Size) fails TooLarge {
 // Returns some original nodes that aren't above this node. Whatever is lower than the node is also
 // below one of these, so its meets with them are all the steps down that need to be tried.
 pub fn Lattice.rivals(self, node: Size) -> List<Size> {
-  @order.rivals(@cuts[node].below, @cuts[node].above)
+  proved require node < @cuts.size, @order.size <= @cuts.size
+  claim every rival in result { rival < @order.size and not @lies_below(node, rival) }
+  claim every lower in 0..@cuts.size {
+    if @lies_below(lower, node) and lower != node {
+      any rival in result { @lies_below(lower, rival) }
+    }
+  }
+
+  rivals = @order.rivals(@cuts[node].below, @cuts[node].above)
+  prove every rival in rivals { not @lies_below(node, rival) } by {
+    cut_describes(self, node, rival)
+  }
+
+  prove every lower in 0..@cuts.size {
+    if @lies_below(lower, node) and lower != node {
+      any rival in rivals { @lies_below(lower, rival) }
+    }
+  } by {
+    some_rival_is_above(self, lower, node, rivals)
+  }
+
+  rivals
 }
 
 // Returns true if `lower` is below `upper`, or is the same node.

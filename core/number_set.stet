@@ -39,6 +39,14 @@ pub fn NumberSet.only(number: Size) -> NumberSet {
   NumberSet.range(number, number + 1)
 }
 
+pub fn NumberSet.of(numbers: [Size]) -> NumberSet {
+  claim every n: Size { result.has(n) == numbers.has(n) }
+
+  sets = numbers.map(number => NumberSet.only(number))
+  prove every i, number in numbers { sets[i].has(number) }
+  NumberSet.union(sets)
+}
+
 // Returns the numbers that are in any of the sets.
 pub fn NumberSet.union(sets: [NumberSet]) -> NumberSet {
   claim every n: Int {

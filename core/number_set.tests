@@ -8,7 +8,7 @@ fn members(word: u32) -> List<Size> {
   numbers
 }
 
-fn set_of(word: u32) -> NumberSet { NumberSet.union(members(word).map(n => NumberSet.only(n))) }
+fn set_of(word: u32) -> NumberSet { NumberSet.of(members(word)) }
 
 // Comparing with == also shows that each set has only one form.
 fn check_pair(a: u32, b: u32) {

@@ -31,7 +31,7 @@ test "a set's extremes and bounds match their definitions" (
 ) {
   parents = parents_from(pairs)
   order = Order(parents)
-  set = NumberSet.union(picks.map(node => NumberSet.only(node)))
+  set = NumberSet.of(picks.map(node => Size(node)))
   members = set.list()
   highest = members.filter(a => members.all(b => a == b or not search(parents, a, b)))
   lowest = members.filter(a => members.all(b => a == b or not search(parents, b, a)))

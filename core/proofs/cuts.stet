@@ -73,7 +73,7 @@ proof fn shared_below_is_meet(lattice: Lattice, meet: Size, a: Size, b: Size) {
 }
 
 // No two nodes are each below the other, so a pair can't have two joins or two meets.
-pub proof fn nodes_are_distinct(lattice: Lattice, a: Size, b: Size) {
+proof fn nodes_are_distinct(lattice: Lattice, a: Size, b: Size) {
   require lattice.lies_below(a, b), lattice.lies_below(b, a)
   claim a == b
 
@@ -89,4 +89,45 @@ pub proof fn cut_describes(lattice: Lattice, node: Size, original: Size) {
   compare_below(lattice, original, node)
   prove is_cut(lattice.order, lattice.cuts[node])
   prove lattice.cuts[original].above.has(original) and lattice.cuts[original].below.has(original)
+}
+
+proof fn some_rival_is_above(lattice: Lattice, lower: Size, node: Size, rivals: [Size]) {
+  require lattice.lies_below(lower, node), lower != node, lattice.order.size <= lattice.cuts.size
+  require every rival in rivals { rival < lattice.order.size }
+  require every other in 0..lattice.order.size {
+    lattice.cuts[node].above.has(other) or any rival in rivals {
+      lattice.order.accounts_for(rival, other, lattice.cuts[node].below)
+    }
+  }
+
+  claim any rival in rivals { lattice.lies_below(lower, rival) }
+
+  if lattice.lies_below(node, lower) { nodes_are_distinct(lattice, lower, node) }
+  compare_below(lattice, lower, node)
+  prove is_cut(lattice.order, lattice.cuts[lower])
+  prove any rival in rivals { lattice.cuts[lower].above.has(rival) }
+  prove every rival in rivals {
+    lattice.lies_below(lower, rival) == lattice.cuts[lower].above.has(rival)
+  } by {
+    cut_describes(lattice, lower, rival)
+  }
+}
+
+pub proof fn is_partial_order(lattice: Lattice) {
+  claim every a in 0..lattice.cuts.size { lattice.lies_below(a, a) }
+  claim every a in 0..lattice.cuts.size {
+    every b in 0..lattice.cuts.size {
+      if lattice.lies_below(a, b) and lattice.lies_below(b, a) { a == b }
+    }
+  } by {
+    nodes_are_distinct(lattice, a, b)
+  }
+
+  claim every a in 0..lattice.cuts.size {
+    every b in 0..lattice.cuts.size {
+      every c in 0..lattice.cuts.size {
+        if lattice.lies_below(a, b) and lattice.lies_below(b, c) { lattice.lies_below(a, c) }
+      }
+    }
+  }
 }
