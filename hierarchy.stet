@@ -36,7 +36,13 @@ pub type Hierarchy {
   children_of: List<List<Size>>,
   parents_of: List<List<Size>>,
 }
-  claim @lattice.is_complete()
+  claim @lattice.is_complete() and @names.size == @lattice.order.size <= @lattice.cuts.size
+  claim @children_of.size == @lattice.cuts.size and order.are_opposite(@children_of, @parents_of)
+  claim every node, children in @children_of {
+    every child: Size {
+      children.has(child) == direct.is_direct(@lattice, child, node)
+    }
+  }
 
 // Completes the hierarchy that the edges describe. An edge is `(child, parent)`, as in
 // `("cat", "mammal")`, and may be repeated or implied by others. List any node that has no edges in
@@ -46,12 +52,42 @@ pub fn complete(
   nodes: [Text] = [],
   max_nodes: Size = default_max_nodes,
 ) -> Hierarchy fails Cycle | TooLarge {
+  claim if succeeds { result.size() <= max_nodes }
+
+  // Every edge still leads upward, and no original is below another without a first edge to go by.
+  // As the result is a partial order, one is below another exactly if a path of edges leads there.
+  claim if succeeds {
+    every edge in edges { result.keeps(edge.0, edge.1) }
+  }
+
+  claim if succeeds {
+    every a: Node {
+      every b: Node {
+        if result.is_original(a) and result.is_original(b) and result.lies_below(a, b) {
+          a == b or any edge in edges { result.leads_toward(edge.0, edge.1, a, b) }
+        }
+      }
+    }
+  }
+
   Numbering { names, parents } = Numbering(edges, nodes)
 
   // This spares the work of following the edges.
   if names.size > max_nodes { fail TooLarge { max_nodes } }
 
   completed = Lattice(Order(parents), max_nodes)
+  prove every a in 0..names.size {
+    every b in 0..names.size { completed.lies_below(a, b) == order.has_path(parents, a, b) }
+  } by {
+    lattice.cut_describes(completed, a, b)
+  }
+
+  prove every a in 0..names.size {
+    every parent in parents[a] {
+      order.has_path(parents, parent, parent) and completed.lies_below(a, parent) and a != parent
+    }
+  }
+
   children_of = direct.all_children(completed)
   parents_of = order.turned_around(children_of)
   Hierarchy { names, lattice: completed, children_of, parents_of }
@@ -68,7 +104,11 @@ pub fn Hierarchy.added(self) -> List<Node> {
 }
 
 // Returns the original node that has this name.
-pub fn Hierarchy.find(self, name: Str) -> Node? { Node { index: try @names.position(name) } }
+pub fn Hierarchy.find(self, name: Str) -> Node? {
+  claim result?.index == @names.position(name)
+
+  Node { index: try @names.position(name) }
+}
 
 // Returns an original node's name, or none for an added node.
 pub fn Hierarchy.name(self, node: Node) -> Str? {
@@ -80,6 +120,7 @@ pub fn Hierarchy.name(self, node: Node) -> Str? {
 // Returns true if `lower` lies below `upper`, or is the same node.
 pub fn Hierarchy.is_a(self, lower: Node, upper: Node) -> Bool {
   require lower.index < @size(), upper.index < @size()
+  claim result == @lies_below(lower, upper)
 
   @lattice.is_below(lower.index, upper.index)
 }
@@ -87,6 +128,10 @@ pub fn Hierarchy.is_a(self, lower: Node, upper: Node) -> Bool {
 // Returns the nearest common ancestor. If one of the two lies above the other, it's that one.
 pub fn Hierarchy.join(self, a: Node, b: Node) -> Node {
   require a.index < @size(), b.index < @size()
+  claim @has(result)
+  claim every node: Node {
+    @lies_below(result, node) == (@lies_below(a, node) and @lies_below(b, node))
+  }
 
   Node { index: @lattice.join(a.index, b.index) }
 }
@@ -94,6 +139,10 @@ pub fn Hierarchy.join(self, a: Node, b: Node) -> Node {
 // Returns the nearest common descendant. If one of the two lies below the other, it's that one.
 pub fn Hierarchy.meet(self, a: Node, b: Node) -> Node {
   require a.index < @size(), b.index < @size()
+  claim @has(result)
+  claim every node: Node {
+    @lies_below(node, result) == (@lies_below(node, a) and @lies_below(node, b))
+  }
 
   Node { index: @lattice.meet(a.index, b.index) }
 }
@@ -111,6 +160,7 @@ pub fn Hierarchy.bottom(self) -> Node? {
 // Returns the nodes that are directly above this one.
 pub fn Hierarchy.parents(self, node: Node) -> List<Node> {
   require node.index < @size()
+  claim every parent: Node { result.has(parent) == @is_direct(node, parent) }
 
   @parents_of[node.index].map(index => Node { index })
 }
@@ -118,16 +168,34 @@ pub fn Hierarchy.parents(self, node: Node) -> List<Node> {
 // Returns the nodes that are directly below this one.
 pub fn Hierarchy.children(self, node: Node) -> List<Node> {
   require node.index < @size()
+  claim every child: Node { result.has(child) == @is_direct(child, node) }
 
   @children_of[node.index].map(index => Node { index })
 }
 
 // Returns each direct edge once. One of the original edges is left out if a longer path implies it.
 pub fn Hierarchy.edges(self) -> List<Edge> {
+  claim every edge: Edge { result.has(edge) == @is_direct(edge.child, edge.parent) }
+
   var found = List<Edge>()
-  for child, parents in @parents_of {
-    for parent in parents {
-      found.push(Edge { child: Node { index: child }, parent: Node { index: parent } })
+  for index in 0..@size() {
+    invariant every edge: Edge {
+      found.has(edge) == (edge.child.index < index and @is_direct(edge.child, edge.parent))
+    }
+
+    child = Node { index }
+    parents = @parents(child)
+    for at, parent in parents {
+      invariant every edge: Edge {
+        found.has(edge)
+          == if edge.child == child {
+            parents[..at].has(edge.parent)
+          } else {
+            edge.child.index < index and @is_direct(edge.child, edge.parent)
+          }
+      }
+
+      found.push(Edge { child, parent })
     }
   }
 
@@ -168,4 +236,35 @@ pub fn Hierarchy.label(self, node: Node) -> Text {
   if @parents_of[node.index].is_empty() { return "(top)" }
   if @children_of[node.index].is_empty() { return "(bottom)" }
   "({@describe(node).above.join(" & ")})"
+}
+
+// The claims above are written in these terms.
+
+pub spec fn Hierarchy.has(self, node: Node) -> Bool { node.index < @lattice.cuts.size }
+
+pub spec fn Hierarchy.is_original(self, node: Node) -> Bool { node.index < @names.size }
+
+// This is false unless both nodes are in the hierarchy.
+pub spec fn Hierarchy.lies_below(self, lower: Node, upper: Node) -> Bool {
+  @lattice.lies_below(lower.index, upper.index)
+}
+
+// Whether the child is below the parent, with no node between them.
+pub spec fn Hierarchy.is_direct(self, child: Node, parent: Node) -> Bool {
+  direct.is_direct(@lattice, child.index, parent.index)
+}
+
+// Whether both ends of an edge are nodes, and the child is strictly below the parent.
+pub spec fn Hierarchy.keeps(self, child: Str, parent: Str) -> Bool {
+  @names.position(child) is some(a)
+    and @names.position(parent) is some(b)
+    and a != b
+    and @lattice.lies_below(a, b)
+}
+
+// Whether an edge starts at `from`, and ends at or below `goal`.
+pub spec fn Hierarchy.leads_toward(self, child: Str, parent: Str, from: Node, goal: Node) -> Bool {
+  @names.position(child) == from.index
+    and @names.position(parent) is some(next)
+    and @lattice.lies_below(next, goal.index)
 }

@@ -18,6 +18,9 @@ Cycle is Shown {
 
 // Each edge is a child and its parent. `nodes` may name more nodes, or the same ones.
 pub fn Numbering.new(edges: [(Text, Text)], nodes: [Text]) -> Numbering fails Cycle {
+  claim if succeeds { result.parents.size == result.names.size }
+  claim if succeeds { stand_for(result.names, result.parents, edges) }
+
   // At first, a name is known by when it was first seen.
   var seen = Set.of(nodes)
   for (child, parent) in edges {
@@ -35,12 +38,50 @@ pub fn Numbering.new(edges: [(Text, Text)], nodes: [Text]) -> Numbering fails Cy
   }
 
   names = Set<Text>.of(order.map(node => copy seen.key_at(node)))
+  Numbering { names, parents: numbered(names, edges) }
+}
+
+// Returns each node's parents.
+fn numbered(names: Set<Text>, edges: [(Text, Text)]) -> List<List<Size>> {
+  claim result.size == names.size and stand_for(names, result, edges)
+
   var parents = List.filled(names.size, List<Size>())
-  for (child, parent) in edges {
+  for at, (child, parent) in edges {
+    invariant parents.size == names.size
+    invariant every edge in edges[..at] { is_listed(names, parents, edge) }
+    invariant every a, listed in parents {
+      every b in listed {
+        any edge in edges { links(names, edge, a, b) }
+      }
+    }
+
     parents[number_in(names, child)].push(number_in(names, parent))
   }
 
-  Numbering { names, parents }
+  parents
+}
+
+// Whether the lists of parents hold just these edges.
+pub spec fn stand_for(names: Set<Text>, parents: [List<Size>], edges: [(Text, Text)]) -> Bool {
+  (every edge in edges { is_listed(names, parents, edge) }) and every a, listed in parents {
+    every b in listed {
+      any edge in edges { links(names, edge, a, b) }
+    }
+  }
+}
+
+spec fn is_listed(names: Set<Text>, parents: [List<Size>], edge: (Text, Text)) -> Bool {
+  names.position(edge.0) is some(child)
+    and names.position(edge.1) is some(parent)
+    and child < parents.size
+    and parents[child].has(parent)
+}
+
+spec fn links(names: Set<Text>, edge: (Text, Text), child: Int, parent: Int) -> Bool {
+  names.position(edge.0) is some(a)
+    and names.position(edge.1) is some(b)
+    and a == child
+    and b == parent
 }
 
 fn number_in(names: Set<Text>, name: Str) -> Size {
