@@ -113,6 +113,8 @@ pub fn Hierarchy.find(self, name: Str) -> Node? {
 // Returns an original node's name, or none for an added node.
 pub fn Hierarchy.name(self, node: Node) -> Str? {
   require node.index < @size()
+  claim (result is not none) == @is_original(node)
+  claim if result is some(name) { @names.position(name) == node.index }
 
   if node.index < @names.size { @names.key_at(node.index) } else { none }
 }
@@ -206,8 +208,22 @@ pub fn Hierarchy.edges(self) -> List<Edge> {
 // above it and the join of those below it, so no two added nodes have the same description.
 pub fn Hierarchy.describe(self, node: Node) -> Description {
   require node.index < @size()
+  claim @are_names(result.above) and @are_names(result.below)
+  claim every other in 0..@names.size {
+    result.above.has(@names.key_at(other)) == @is_nearest_above(node.index, other)
+  }
+
+  claim every other in 0..@names.size {
+    result.below.has(@names.key_at(other)) == @is_nearest_below(node.index, other)
+  }
 
   (above, below) = @lattice.originals_around(node.index)
+  prove every a in 0..@names.size {
+    every b in 0..@names.size { @lattice.lies_below(a, b) == @lattice.order.is_below(a, b) }
+  } by {
+    lattice.cut_describes(@lattice, a, b)
+  }
+
   Description {
     above: @sorted_names(@lattice.order.lowest(above)),
     below: @sorted_names(@lattice.order.highest(below)),
@@ -217,13 +233,26 @@ pub fn Hierarchy.describe(self, node: Node) -> Description {
 // Returns all the original nodes above and below a node, however far away they are.
 pub fn Hierarchy.describe_fully(self, node: Node) -> Description {
   require node.index < @size()
+  claim @are_names(result.above) and @are_names(result.below)
+  claim every other in 0..@names.size {
+    result.above.has(@names.key_at(other)) == @is_strictly_below(node.index, other)
+  }
+
+  claim every other in 0..@names.size {
+    result.below.has(@names.key_at(other)) == @is_strictly_below(other, node.index)
+  }
 
   (above, below) = @lattice.originals_around(node.index)
   Description { above: @sorted_names(above.list()), below: @sorted_names(below.list()) }
 }
 
 fn Hierarchy.sorted_names(self, originals: [Size]) -> List<Text> {
-  originals.map(original => copy @names.key_at(original)).sorted()
+  claim @are_names(result)
+  claim every other in 0..@names.size { result.has(@names.key_at(other)) == originals.has(other) }
+
+  names = originals.map(original => copy @names.key_at(original))
+  prove every at, original in originals { names[at] == @names.key_at(original) }
+  names.sorted()
 }
 
 // Returns text to show for a node: an original's name, or else `(top)`, `(bottom)`, or the nearest
@@ -267,4 +296,26 @@ pub spec fn Hierarchy.leads_toward(self, child: Str, parent: Str, from: Node, go
   @names.position(child) == from.index
     and @names.position(parent) is some(next)
     and @lattice.lies_below(next, goal.index)
+}
+
+pub spec fn Hierarchy.are_names(self, names: [Text]) -> Bool {
+  every name in names { @names.has(name) }
+}
+
+pub spec fn Hierarchy.is_strictly_below(self, lower: Int, upper: Int) -> Bool {
+  lower != upper and @lattice.lies_below(lower, upper)
+}
+
+// Whether `other` is above the node, with no original node between them.
+pub spec fn Hierarchy.is_nearest_above(self, node: Int, other: Int) -> Bool {
+  @is_strictly_below(node, other) and not any middle in 0..@names.size {
+    @is_strictly_below(node, middle) and @is_strictly_below(middle, other)
+  }
+}
+
+// Whether `other` is below the node, with no original node between them.
+pub spec fn Hierarchy.is_nearest_below(self, node: Int, other: Int) -> Bool {
+  @is_strictly_below(other, node) and not any middle in 0..@names.size {
+    @is_strictly_below(other, middle) and @is_strictly_below(middle, node)
+  }
 }

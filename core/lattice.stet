@@ -221,6 +221,23 @@ pub fn Lattice.meet(self, a: Size, b: Size) -> Size {
 
 // Returns the original nodes above a node, and those below it, leaving out the node itself.
 pub fn Lattice.originals_around(self, node: Size) -> (NumberSet, NumberSet) {
+  proved require node < @cuts.size, @order.size <= @cuts.size
+  claim every n: Int {
+    result.0.has(n) == (n < @order.size and n != node and @lies_below(node, n))
+  }
+
+  claim every n: Int {
+    result.1.has(n) == (n < @order.size and n != node and @lies_below(n, node))
+  }
+
+  prove is_cut(@order, @cuts[node])
+  prove every n in 0..@order.size {
+    @lies_below(node, n) == @cuts[node].above.has(n)
+      and @lies_below(n, node) == @cuts[node].below.has(n)
+  } by {
+    cut_describes(self, node, n)
+  }
+
   itself = NumberSet.only(node)
   (@cuts[node].above.without(itself), @cuts[node].below.without(itself))
 }
