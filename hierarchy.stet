@@ -3,6 +3,8 @@
 
 pub module
 
+part core/proofs/laws
+
 import ./core/edges as direct
 import ./core/lattice { Lattice }
 import ./core/numbering { Numbering }
@@ -37,6 +39,7 @@ pub type Hierarchy {
   parents_of: List<List<Size>>,
 }
   claim @lattice.is_complete() and @names.size == @lattice.order.size <= @lattice.cuts.size
+  claim @names.size > 0 or @lattice.cuts.size == 0
   claim @children_of.size == @lattice.cuts.size and order.are_opposite(@children_of, @parents_of)
   claim every node, children in @children_of {
     every child: Size {
@@ -130,6 +133,8 @@ pub fn Hierarchy.is_a(self, lower: Node, upper: Node) -> Bool {
 // Returns the nearest common ancestor. If one of the two lies above the other, it's that one.
 pub fn Hierarchy.join(self, a: Node, b: Node) -> Node {
   require a.index < @size(), b.index < @size()
+  claim never panics
+  claim terminates
   claim @has(result)
   claim every node: Node {
     @lies_below(result, node) == (@lies_below(a, node) and @lies_below(b, node))
@@ -141,6 +146,8 @@ pub fn Hierarchy.join(self, a: Node, b: Node) -> Node {
 // Returns the nearest common descendant. If one of the two lies below the other, it's that one.
 pub fn Hierarchy.meet(self, a: Node, b: Node) -> Node {
   require a.index < @size(), b.index < @size()
+  claim never panics
+  claim terminates
   claim @has(result)
   claim every node: Node {
     @lies_below(node, result) == (@lies_below(node, a) and @lies_below(node, b))

@@ -33,6 +33,31 @@ pub spec fn Order.is_below(self, lower: Int, upper: Int) -> Bool {
   0 <= lower < @size and 0 <= upper < @size and @above[lower].has(upper)
 }
 
+// Whether every pair already has a nearest common ancestor and a nearest common descendant.
+pub spec fn Order.is_lattice(self) -> Bool {
+  every a in 0..@size {
+    every b in 0..@size { @has_join(a, b) and @has_meet(a, b) }
+  }
+}
+
+pub spec fn Order.has_join(self, a: Int, b: Int) -> Bool {
+  opaque
+  any join in 0..@size {
+    @is_below(a, join) and @is_below(b, join) and every c in 0..@size {
+      if @is_below(a, c) and @is_below(b, c) { @is_below(join, c) }
+    }
+  }
+}
+
+pub spec fn Order.has_meet(self, a: Int, b: Int) -> Bool {
+  opaque
+  any meet in 0..@size {
+    @is_below(meet, a) and @is_below(meet, b) and every c in 0..@size {
+      if @is_below(c, a) and @is_below(c, b) { @is_below(c, meet) }
+    }
+  }
+}
+
 // Whether zero or more edges lead up from one node to another.
 pub spec fn has_path(parents: [List<Size>], from: Int, to: Int) -> Bool {
   decreases parents.size - from

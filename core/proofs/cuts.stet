@@ -131,3 +131,61 @@ pub proof fn is_partial_order(lattice: Lattice) {
     }
   }
 }
+
+// The originals above two nodes are enough to compare them, and so are those below.
+pub proof fn originals_decide(lattice: Lattice, lower: Size, upper: Size) {
+  require lower < lattice.cuts.size,
+    upper < lattice.cuts.size,
+    lattice.order.size <= lattice.cuts.size
+  claim lattice.lies_below(lower, upper) == every n in 0..lattice.order.size {
+    if lattice.lies_below(upper, n) { lattice.lies_below(lower, n) }
+  }
+
+  claim lattice.lies_below(lower, upper) == every n in 0..lattice.order.size {
+    if lattice.lies_below(n, lower) { lattice.lies_below(n, upper) }
+  }
+
+  compare_below(lattice, lower, upper)
+  prove is_cut(lattice.order, lattice.cuts[lower]) and is_cut(lattice.order, lattice.cuts[upper])
+  prove every n in 0..lattice.order.size {
+    lattice.lies_below(lower, n) == lattice.cuts[lower].above.has(n)
+      and lattice.lies_below(upper, n) == lattice.cuts[upper].above.has(n)
+      and lattice.lies_below(n, lower) == lattice.cuts[lower].below.has(n)
+      and lattice.lies_below(n, upper) == lattice.cuts[upper].below.has(n)
+  } by {
+    cut_describes(lattice, lower, n)
+    cut_describes(lattice, upper, n)
+  }
+}
+
+// In an order that's already a lattice, a cut's upper half has a lowest member, whose cut it is.
+pub proof fn node_is_original(lattice: Lattice, node: Size) {
+  require lattice.order.is_lattice(),
+    0 < lattice.order.size <= lattice.cuts.size,
+    node < lattice.cuts.size
+  claim node < lattice.order.size
+
+  order = lattice.order
+  cut = lattice.cuts[node]
+  prove is_cut(order, cut)
+  prove every n in 0..order.size { order.is_below(n, order.size - 1) } by {
+    prove order.has_join(n, order.size - 1)
+  }
+
+  prove cut.above.has(order.size - 1)
+  if range_list(0, order.size).find_where(n => cut.above.has(n)) is some(lowest) {
+    prove every n in 0..lowest { not cut.above.has(n) } by {
+      prove range_list(0, order.size)[n] == n
+    }
+
+    prove every n in 0..order.size {
+      if cut.above.has(n) { order.is_below(lowest, n) }
+    } by {
+      prove order.has_meet(lowest, n)
+    }
+
+    number_set.same_members(cut.above, order.above[lowest])
+  } else {
+    prove range_list(0, order.size)[order.size - 1] == order.size - 1
+  }
+}

@@ -1,0 +1,37 @@
+// Laws that hold for every Hierarchy, beyond what its methods claim.
+part of hierarchy
+
+// Since no two nodes lie below each other, a pair can't have two joins or two meets.
+pub proof fn is_partial_order(h: Hierarchy, a: Node, b: Node, c: Node) {
+  claim h.lies_below(a, a) == h.has(a)
+  claim if h.lies_below(a, b) and h.lies_below(b, a) { a == b }
+  claim if h.lies_below(a, b) and h.lies_below(b, c) { h.lies_below(a, c) }
+
+  lattice.is_partial_order(h.lattice)
+}
+
+// Each node is the meet of the originals above it, and the join of those below it. Any completion
+// needs a separate node for each such meet, so none can have fewer nodes than this one.
+pub proof fn every_node_is_needed(h: Hierarchy, node: Size, other: Size) {
+  require node < h.size(), other < h.size()
+  claim h.lattice.lies_below(other, node) == every n in 0..h.names.size {
+    if h.lattice.lies_below(node, n) { h.lattice.lies_below(other, n) }
+  }
+
+  claim h.lattice.lies_below(node, other) == every n in 0..h.names.size {
+    if h.lattice.lies_below(n, node) { h.lattice.lies_below(n, other) }
+  }
+
+  lattice.originals_decide(h.lattice, other, node)
+  lattice.originals_decide(h.lattice, node, other)
+}
+
+// If every pair of originals has a join and a meet among the originals, there are no other nodes.
+pub proof fn nothing_is_added_needlessly(h: Hierarchy) {
+  require h.lattice.order.is_lattice()
+  claim h.size() == h.names.size
+
+  if h.names.size > 0 and h.size() > h.names.size {
+    lattice.node_is_original(h.lattice, h.names.size)
+  }
+}
