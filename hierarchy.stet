@@ -81,8 +81,6 @@ pub fn complete(
   completed = Lattice(Order(parents), max_nodes)
   prove every a in 0..names.size {
     every b in 0..names.size { completed.lies_below(a, b) == order.has_path(parents, a, b) }
-  } by {
-    lattice.cut_describes(completed, a, b)
   }
 
   prove every a in 0..names.size {
@@ -188,10 +186,6 @@ pub fn Hierarchy.edges(self) -> List<Edge> {
 
   var found = List<Edge>()
   for index in 0..@size() {
-    invariant every edge: Edge {
-      found.has(edge) == (edge.child.index < index and @is_direct(edge.child, edge.parent))
-    }
-
     child = Node { index }
     parents = @parents(child)
     for at, parent in parents {
@@ -258,7 +252,6 @@ fn Hierarchy.sorted_names(self, originals: [Size]) -> List<Text> {
   claim every other in 0..@names.size { result.has(@names.key_at(other)) == originals.has(other) }
 
   names = originals.map(original => copy @names.key_at(original))
-  prove every at, original in originals { names[at] == @names.key_at(original) }
   names.sorted()
 }
 

@@ -22,9 +22,6 @@ pub fn all_children(lattice: Lattice) -> List<List<Size>> {
   var lists = List<List<Size>>()
   for node in 0..lattice.cuts.size {
     invariant lists.size == node
-    invariant every done, found in lists {
-      every child: Size { found.has(child) == is_direct(lattice, child, done) }
-    }
 
     lists.push(children(lattice, node))
   }
@@ -63,12 +60,7 @@ fn meets_by_rival(lattice: Lattice, node: Size) -> Map<Size, Size> {
 
   rivals = lattice.rivals(node)
   var meets = Map<Size, Size>()
-  for at, rival in rivals {
-    invariant every i in 0..at { meets.has(rivals[i]) }
-    invariant every done, meet in meets { rivals.has(done) and lattice.is_meet(meet, node, done) }
-
-    meets[rival] = lattice.meet(node, rival)
-  }
+  for rival in rivals { meets[rival] = lattice.meet(node, rival) }
 
   meets
 }
@@ -118,7 +110,6 @@ proof fn children_are_meets(lattice: Lattice, node: Size, meets: Map<Size, Size>
     if is_direct(lattice, child, node) { meets.values().has(child) }
   }
 
-  is_partial_order(lattice)
   prove every _, meet in meets { lattice.lies_below(meet, node) and meet != node }
 }
 
@@ -131,5 +122,4 @@ proof fn direct_meets(lattice: Lattice, node: Size, meets: Map<Size, Size>, meet
 
   is_partial_order(lattice)
   prove every _, other in meets { lattice.lies_below(other, node) and other != node }
-  prove lattice.lies_below(meet, node) and meet != node
 }

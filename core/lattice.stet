@@ -82,13 +82,6 @@ pub fn Lattice.new(order: Order, max_nodes: Size) -> Lattice fails TooLarge {
   for node in 0..order.size {
     invariant lattice.order == order and lattice.cuts.size == node and node <= max_nodes
 
-    proof original_is_cut(order, node)
-    prove every other in 0..node {
-      not order.below[other].has(node)
-        and not order.above[node].has(other)
-        and order.above[other].has(other)
-    }
-
     lattice.add(Cut { below: order.below[node], above: order.above[node] }, max_nodes)
   }
 
@@ -97,13 +90,10 @@ pub fn Lattice.new(order: Order, max_nodes: Size) -> Lattice fails TooLarge {
 
   var node = 0
   while node < lattice.cuts.size {
-    invariant lattice.order == order and order.size <= lattice.cuts.size <= max_nodes
     invariant has_top(order, lattice.cuts) and 0 <= node <= lattice.cuts.size
     invariant every done in 0..node { has_steps_down(order, lattice.cuts, lattice.cuts[done]) }
 
-    spec earlier = lattice
     lattice.step_down(node, max_nodes)
-    proof steps_remain(earlier, lattice, max_nodes)
     node += 1
   }
 
@@ -119,7 +109,6 @@ fn Lattice.step_down(edit self, node: Size, max_nodes: Size) fails TooLarge {
   cut = @cuts[node]
   rivals = @order.rivals(cut.below, cut.above)
   for at, rival in rivals {
-    invariant @extends(old self, max_nodes)
     invariant every i in 0..at {
       any lower in @cuts { is_step(@order, cut, rivals[i], lower) }
     }
@@ -146,7 +135,6 @@ fn Lattice.include(edit self, below: NumberSet, max_nodes: Size) fails TooLarge 
 
   if @by_below.has(below) { return }
   cut = Cut { below, above: @order.upper_bounds(below) }
-  prove is_cut(@order, cut)
   prove every other in @cuts { other.above != cut.above } by { above_decides(@order, cut, other) }
   @add(cut, max_nodes)
 }
@@ -178,9 +166,6 @@ pub fn Lattice.rivals(self, node: Size) -> List<Size> {
   }
 
   rivals = @order.rivals(@cuts[node].below, @cuts[node].above)
-  prove every rival in rivals { not @lies_below(node, rival) } by {
-    cut_describes(self, node, rival)
-  }
 
   prove every lower in 0..@cuts.size {
     if @lies_below(lower, node) and lower != node {
@@ -231,12 +216,6 @@ pub fn Lattice.originals_around(self, node: Size) -> (NumberSet, NumberSet) {
   }
 
   prove is_cut(@order, @cuts[node])
-  prove every n in 0..@order.size {
-    @lies_below(node, n) == @cuts[node].above.has(n)
-      and @lies_below(n, node) == @cuts[node].below.has(n)
-  } by {
-    cut_describes(self, node, n)
-  }
 
   itself = NumberSet.only(node)
   (@cuts[node].above.without(itself), @cuts[node].below.without(itself))

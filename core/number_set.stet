@@ -43,7 +43,6 @@ pub fn NumberSet.of(numbers: [Size]) -> NumberSet {
   claim every n: Size { result.has(n) == numbers.has(n) }
 
   sets = numbers.map(number => NumberSet.only(number))
-  prove every i, number in numbers { sets[i].has(number) }
   NumberSet.union(sets)
 }
 
@@ -54,18 +53,9 @@ pub fn NumberSet.union(sets: [NumberSet]) -> NumberSet {
   }
 
   var pieces = List<Run>()
-  for at, set in sets {
-    invariant every piece in pieces { piece.start < piece.end }
-    invariant every n: Int {
-      covers(pieces, n) == any i in 0..at { sets[i].has(n) }
-    }
+  for set in sets { pieces.extend(set.runs[..]) }
 
-    pieces.extend(set.runs[..])
-  }
-
-  spec unsorted = pieces
   pieces.sort_by(piece => piece.start)
-  prove every n: Int { covers(pieces, n) == covers(unsorted, n) }
   NumberSet { runs: Frozen.of(merged(pieces)) }
 }
 
@@ -81,19 +71,12 @@ fn merged(pieces: [Run]) -> List<Run> {
 
   var runs = List<Run>()
   for at, piece in pieces {
-    invariant are_apart(runs)
     invariant runs.size == 0 or (at > 0 and runs[runs.size - 1].start <= pieces[at - 1].start)
-    invariant every n: Int { covers(runs, n) == covers(pieces[..at], n) }
 
-    spec before = runs
     if edit runs.last() is some(last) and piece.start <= last.end {
       last.end = max(last.end, piece.end)
     } else {
       runs.push(piece)
-    }
-
-    prove every n: Int {
-      covers(runs, n) == (covers(before, n) or piece.start <= n < piece.end)
     }
   }
 
@@ -126,20 +109,8 @@ pub fn NumberSet.list(self) -> List<Size> {
   }
 
   var numbers = List<Size>()
-  for at, run in @runs[..] {
-    invariant every n in numbers { covers(@runs[..], n) }
-    invariant every n: Size {
-      if covers(@runs[..at], n) { numbers.has(n) }
-    }
-
-    for number in Int(run.start)..Int(run.end) {
-      invariant every n in numbers { covers(@runs[..], n) }
-      invariant every n: Size {
-        if covers(@runs[..at], n) or run.start <= n < number { numbers.has(n) }
-      }
-
-      numbers.push(number)
-    }
+  for run in @runs[..] {
+    for number in Int(run.start)..Int(run.end) { numbers.push(number) }
   }
 
   numbers
@@ -157,8 +128,6 @@ fn NumberSet.clipped_to(self, other: NumberSet) -> NumberSet {
 
   var runs = List<Run>()
   for at, run in @runs[..] {
-    invariant are_apart(runs)
-    invariant runs.size == 0 or (at > 0 and runs[runs.size - 1].end <= @runs[at - 1].end)
     invariant every n: Int { covers(runs, n) == (covers(@runs[..at], n) and other.has(n)) }
 
     push_inside(edit runs, run, other.overlapping(run))
@@ -175,14 +144,7 @@ fn push_inside(edit runs: List<Run>, span: Run, windows: [Run]) {
     covers(runs, n) == (covers(old runs, n) or (span.start <= n < span.end and covers(windows, n)))
   }
 
-  for at, window in windows {
-    invariant are_apart(runs) and ends_by(runs, span.end)
-    invariant ends_by(runs, if at == 0 { span.start - 1 } else { windows[at - 1].end })
-    invariant every n: Int {
-      covers(runs, n)
-        == (covers(old runs, n) or (span.start <= n < span.end and covers(windows[..at], n)))
-    }
-
+  for window in windows {
     push_run(edit runs, max(span.start, window.start), min(span.end, window.end))
   }
 }
@@ -193,8 +155,6 @@ pub fn NumberSet.without(self, other: NumberSet) -> NumberSet {
 
   var runs = List<Run>()
   for at, run in @runs[..] {
-    invariant are_apart(runs)
-    invariant runs.size == 0 or (at > 0 and runs[runs.size - 1].end <= @runs[at - 1].end)
     invariant every n: Int {
       covers(runs, n) == (covers(@runs[..at], n) and not other.has(n))
     }
@@ -217,20 +177,16 @@ fn push_outside(edit runs: List<Run>, span: Run, holes: [Run]) {
   var start = span.start
   for at, hole in holes {
     invariant start == if at == 0 { span.start } else { holes[at - 1].end }
-    invariant are_apart(runs) and ends_by(runs, span.end) and ends_by(runs, start - 1)
     invariant every n: Int {
       covers(runs, n)
         == (covers(old runs, n)
           or (span.start <= n < min(start, span.end) and not covers(holes, n)))
     }
 
-    prove every n in start..hole.start { not covers(holes, n) }
-    prove every n in hole.start..hole.end { covers(holes, n) }
     push_run(edit runs, start, hole.start)
     start = hole.end
   }
 
-  prove every n in start..span.end { not covers(holes, n) }
   push_run(edit runs, start, span.end)
 }
 
@@ -267,11 +223,7 @@ fn NumberSet.overlapping(self, span: Run) -> [Run] {
 
   first = @runs.partition_point(run => run.end <= span.start)
   var end = first
-  while end < @runs.size and @runs[end].start < span.end {
-    invariant first <= end <= @runs.size and every i in first..end { @runs[i].start < span.end }
-
-    end += 1
-  }
+  while end < @runs.size and @runs[end].start < span.end { end += 1 }
 
   @runs[first..end]
 }
@@ -280,10 +232,6 @@ fn NumberSet.overlapping(self, span: Run) -> [Run] {
 pub proof fn same_members(a: NumberSet, b: NumberSet) {
   require every n: Int { a.has(n) == b.has(n) }
   claim a == b
-
-  prove every n: Int { covers(a.runs[..], n) == covers(b.runs[..], n) } by {
-    prove a.has(n) == b.has(n)
-  }
 
   same_runs(a.runs[..], b.runs[..])
 }
@@ -295,11 +243,5 @@ proof fn same_runs(a: [Run], b: [Run]) {
 
   if a.size > 0 { prove covers(a, a[0].start) and not covers(a, a[0].end) }
   if b.size > 0 { prove covers(b, b[0].start) and not covers(b, b[0].end) }
-  if a.size > 0 and b.size > 0 {
-    prove a[0].start == b[0].start
-    prove a[0] == b[0]
-    prove every n: Int { covers(a[1..], n) == (covers(a, n) and n > a[0].end) }
-    prove every n: Int { covers(b[1..], n) == (covers(b, n) and n > b[0].end) }
-    same_runs(a[1..], b[1..])
-  }
+  if a.size > 0 and b.size > 0 { same_runs(a[1..], b[1..]) }
 }

@@ -46,15 +46,7 @@ fn numbered(names: Set<Text>, edges: [(Text, Text)]) -> List<List<Size>> {
   claim result.size == names.size and stand_for(names, result, edges)
 
   var parents = List.filled(names.size, List<Size>())
-  for at, (child, parent) in edges {
-    invariant parents.size == names.size
-    invariant every edge in edges[..at] { is_listed(names, parents, edge) }
-    invariant every a, listed in parents {
-      every b in listed {
-        any edge in edges { links(names, edge, a, b) }
-      }
-    }
-
+  for (child, parent) in edges {
     parents[number_in(names, child)].push(number_in(names, parent))
   }
 

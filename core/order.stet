@@ -100,8 +100,6 @@ pub fn Order.new(parents: [List<Size>]) -> Order {
     every b: Int {
       if has_path(parents, a, b) { a <= b < parents.size }
     }
-  } by {
-    path_rises(parents, a, b)
   }
 
   prove every a in 0..parents.size {
@@ -125,14 +123,7 @@ fn ancestors(parents: [List<Size>]) -> List<NumberSet> {
   }
 
   var above = List.filled(parents.size, NumberSet.range(0, 0))
-  for node in reverse 0..parents.size {
-    invariant above.size == parents.size
-    invariant every a in node..parents.size {
-      every b: Int { above[a].has(b) == has_path(parents, a, b) }
-    }
-
-    above[node] = gathered(above, node, parents[node])
-  }
+  for node in reverse 0..parents.size { above[node] = gathered(above, node, parents[node]) }
 
   above
 }
@@ -149,13 +140,6 @@ fn descendants(parents: [List<Size>]) -> List<NumberSet> {
   children = turned_around(parents)
   var below = List.filled(parents.size, NumberSet.range(0, 0))
   for node in 0..parents.size {
-    invariant below.size == parents.size
-    invariant every b in 0..node {
-      every a: Int {
-        below[b].has(a) == (0 <= a < parents.size and has_path(parents, a, b))
-      }
-    }
-
     proof paths_into(parents, children, node)
     prove every child in children[node] { child < node }
     below[node] = gathered(below, node, children[node])
@@ -172,8 +156,6 @@ fn gathered(sets: [NumberSet], node: Size, neighbors: [Size]) -> NumberSet {
   }
 
   parts = neighbors.map(neighbor => sets[neighbor]) + [NumberSet.only(node)]
-  prove parts[neighbors.size].has(node)
-  prove every i, neighbor in neighbors { parts[i] == sets[neighbor] }
   NumberSet.union(parts)
 }
 
@@ -183,29 +165,7 @@ pub fn turned_around(targets: [List<Size>]) -> List<List<Size>> {
 
   var sources = List.filled(targets.size, List<Size>())
   for source in 0..targets.size {
-    invariant sources.size == targets.size
-    invariant every b in 0..sources.size {
-      every a in sources[b] { a < targets.size and targets[a].has(b) }
-    }
-
-    invariant every a in 0..source {
-      every b in targets[a] { b < sources.size and sources[b].has(a) }
-    }
-
-    for at, target in targets[source] {
-      invariant sources.size == targets.size
-      invariant every b in 0..sources.size {
-        every a in sources[b] { a < targets.size and targets[a].has(b) }
-      }
-
-      invariant every a in 0..source {
-        every b in targets[a] { b < sources.size and sources[b].has(a) }
-      }
-
-      invariant every b in targets[source][..at] { b < sources.size and sources[b].has(source) }
-
-      sources[target].push(source)
-    }
+    for target in targets[source] { sources[target].push(source) }
   }
 
   sources
@@ -234,13 +194,6 @@ pub fn Order.highest(self, nodes: NumberSet) -> List<Size> {
 
   var found = List<Size>(), rest = nodes
   while rest.greatest() is some(node) {
-    invariant every top in found { nodes.has(top) }
-    invariant every top in found {
-      every n: Int {
-        if nodes.has(n) and @is_below(top, n) { n == top }
-      }
-    }
-
     invariant every n: Int {
       rest.has(n) == (nodes.has(n) and not any top in found { @is_below(n, top) })
     }
@@ -269,13 +222,6 @@ pub fn Order.lowest(self, nodes: NumberSet) -> List<Size> {
 
   var found = List<Size>(), rest = nodes
   while rest.least() is some(node) {
-    invariant every low in found { nodes.has(low) }
-    invariant every low in found {
-      every n: Int {
-        if nodes.has(n) and @is_below(n, low) { n == low }
-      }
-    }
-
     invariant every n: Int {
       rest.has(n) == (nodes.has(n) and not any low in found { @is_below(low, n) })
     }
@@ -342,9 +288,6 @@ pub fn Order.rivals(self, lower: NumberSet, upper: NumberSet) -> List<Size> {
   rest = @lowest(lower.without(@below[first]))
   lineages = rest.map(node => @above[node])
   others = NumberSet.union(lineages).without(upper)
-  prove every i, node in rest {
-    every n: Int { lineages[i].has(n) == @is_below(node, n) }
-  }
 
   prove every other in 0..@size {
     upper.has(other) or others.has(other) or @accounts_for(first, other, lower)

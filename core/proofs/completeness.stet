@@ -28,15 +28,6 @@ spec fn has_steps_down(order: Order, cuts: [Cut], cut: Cut) -> Bool {
   }
 }
 
-proof fn steps_remain(earlier: Lattice, later: Lattice, max_nodes: Int) {
-  require later.extends(earlier, max_nodes)
-  claim every cut in earlier.cuts {
-    if has_steps_down(earlier.order, earlier.cuts, cut) {
-      has_steps_down(later.order, later.cuts, cut)
-    }
-  }
-}
-
 spec fn count_under(set: NumberSet, end: Int) -> Int {
   claim result >= 0
 
@@ -92,8 +83,6 @@ proof fn descend(lattice: Lattice, from: Cut, bounds: [Int]) {
       prove any n in 0..order.size { from.below.has(n) and not lower.below.has(n) }
       descend(lattice, lower, bounds)
     }
-  } else {
-    prove is_cut_under(order, from, bounds)
   }
 }
 
@@ -137,21 +126,11 @@ proof fn join_is_found(lattice: Lattice, a: Size, b: Size, shared: NumberSet) {
   order = lattice.order
   bounds = members(shared, order.size)
   cut_exists(lattice, bounds)
-  prove is_cut(order, lattice.cuts[a]) and is_cut(order, lattice.cuts[b])
   prove every cut in lattice.cuts {
     if is_cut_under(order, cut, bounds) { cut.above == shared }
   } by {
-    prove is_cut(order, cut)
     prove every n: Int {
       if lattice.cuts[a].below.has(n) or lattice.cuts[b].below.has(n) { cut.below.has(n) }
-    }
-
-    prove every n: Int {
-      if shared.has(n) { cut.above.has(n) }
-    }
-
-    prove every n: Int {
-      if cut.above.has(n) { shared.has(n) }
     }
 
     number_set.same_members(cut.above, shared)
@@ -170,9 +149,6 @@ proof fn meet_is_found(lattice: Lattice, a: Size, b: Size, shared: NumberSet) {
   bounds = members(lattice.cuts[a].above, order.size) + members(lattice.cuts[b].above, order.size)
   cut_exists(lattice, bounds)
   prove is_cut(order, lattice.cuts[a]) and is_cut(order, lattice.cuts[b])
-  prove every n: Int {
-    if shared.has(n) { is_below_all(order, n, bounds) }
-  }
 
   prove every n in 0..order.size {
     if lattice.cuts[a].above.has(n) or lattice.cuts[b].above.has(n) { bounds.has(n) }

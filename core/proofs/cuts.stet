@@ -23,8 +23,6 @@ spec fn Lattice.extends(self, earlier: Lattice, max_nodes: Int) -> Bool {
 proof fn original_is_cut(order: Order, node: Size) {
   require node < order.size
   claim is_cut(order, Cut { below: order.below[node], above: order.above[node] })
-
-  prove order.below[node].has(node) and order.above[node].has(node)
 }
 
 proof fn shared_below_is_closed(order: Order, a: Cut, b: Cut, shared: NumberSet) {
@@ -50,8 +48,6 @@ proof fn compare_below(lattice: Lattice, lower: Size, upper: Size) {
   claim lattice.lies_below(lower, upper) == every n: Int {
     if lattice.cuts[lower].below.has(n) { lattice.cuts[upper].below.has(n) }
   }
-
-  prove is_cut(lattice.order, lattice.cuts[lower]) and is_cut(lattice.order, lattice.cuts[upper])
 }
 
 proof fn shared_below_is_meet(lattice: Lattice, meet: Size, a: Size, b: Size) {
@@ -67,8 +63,6 @@ proof fn shared_below_is_meet(lattice: Lattice, meet: Size, a: Size, b: Size) {
     lattice.lies_below(c, meet) == (lattice.lies_below(c, a) and lattice.lies_below(c, b))
   } by {
     compare_below(lattice, c, meet)
-    compare_below(lattice, c, a)
-    compare_below(lattice, c, b)
   }
 }
 
@@ -85,10 +79,6 @@ pub proof fn cut_describes(lattice: Lattice, node: Size, original: Size) {
   require node < lattice.cuts.size, original < lattice.order.size <= lattice.cuts.size
   claim lattice.lies_below(node, original) == lattice.cuts[node].above.has(original)
   claim lattice.lies_below(original, node) == lattice.cuts[node].below.has(original)
-
-  compare_below(lattice, original, node)
-  prove is_cut(lattice.order, lattice.cuts[node])
-  prove lattice.cuts[original].above.has(original) and lattice.cuts[original].below.has(original)
 }
 
 proof fn some_rival_is_above(lattice: Lattice, lower: Size, node: Size, rivals: [Size]) {
@@ -105,7 +95,6 @@ proof fn some_rival_is_above(lattice: Lattice, lower: Size, node: Size, rivals: 
   if lattice.lies_below(node, lower) { nodes_are_distinct(lattice, lower, node) }
   compare_below(lattice, lower, node)
   prove is_cut(lattice.order, lattice.cuts[lower])
-  prove any rival in rivals { lattice.cuts[lower].above.has(rival) }
   prove every rival in rivals {
     lattice.lies_below(lower, rival) == lattice.cuts[lower].above.has(rival)
   } by {
@@ -146,15 +135,11 @@ pub proof fn originals_decide(lattice: Lattice, lower: Size, upper: Size) {
   }
 
   compare_below(lattice, lower, upper)
-  prove is_cut(lattice.order, lattice.cuts[lower]) and is_cut(lattice.order, lattice.cuts[upper])
   prove every n in 0..lattice.order.size {
     lattice.lies_below(lower, n) == lattice.cuts[lower].above.has(n)
       and lattice.lies_below(upper, n) == lattice.cuts[upper].above.has(n)
       and lattice.lies_below(n, lower) == lattice.cuts[lower].below.has(n)
       and lattice.lies_below(n, upper) == lattice.cuts[upper].below.has(n)
-  } by {
-    cut_describes(lattice, lower, n)
-    cut_describes(lattice, upper, n)
   }
 }
 

@@ -1,18 +1,6 @@
 // Lemmas about paths, for the proof that an Order follows its edges.
 part of order
 
-proof fn path_rises(parents: [List<Size>], from: Int, to: Int) {
-  require 0 <= from < parents.size, has_path(parents, from, to)
-  claim from <= to < parents.size
-  decreases parents.size - from
-
-  prove every parent in parents[from] {
-    if from < parent < parents.size and has_path(parents, parent, to) { from <= to < parents.size }
-  } by {
-    path_rises(parents, parent, to)
-  }
-}
-
 proof fn paths_join(parents: [List<Size>], from: Int, middle: Int, to: Int) {
   require 0 <= from < parents.size, has_path(parents, from, middle), has_path(parents, middle, to)
   claim has_path(parents, from, to)
@@ -33,7 +21,6 @@ proof fn last_edge(parents: [List<Size>], from: Int, to: Size) {
   claim any child in 0..parents.size { parents[child].has(to) and has_path(parents, from, child) }
   decreases parents.size - from
 
-  prove has_path(parents, from, from)
   prove every parent in parents[from] {
     if from < parent < parents.size and parent != to and has_path(parents, parent, to) {
       any child in 0..parents.size { parents[child].has(to) and has_path(parents, from, child) }
@@ -63,8 +50,5 @@ proof fn paths_into(parents: [List<Size>], children: [List<Size>], to: Size) {
     every child in children[to] {
       if has_path(parents, from, child) { has_path(parents, from, to) }
     }
-  } by {
-    prove has_path(parents, child, to)
-    paths_join(parents, from, child, to)
   }
 }
