@@ -276,15 +276,16 @@ pub spec fn Order.accounts_for(self, upper: Int, other: Int, nodes: NumberSet) -
 //
 // The highest nodes outside `upper` would do, but those are all the siblings of all the ancestors,
 // which makes a wide hierarchy take quadratic time. So one node is chosen to account for much of
-// `lower`, usually its tallest child, and only the ancestors of what's left are considered.
+// `lower`: one that's above all of it if possible, or else usually the tallest child. Only the
+// ancestors of what's left are then considered.
 pub fn Order.rivals(self, lower: NumberSet, upper: NumberSet) -> List<Size> {
   claim every rival in result { rival < @size and not upper.has(rival) }
   claim every other in 0..@size {
     upper.has(other) or any rival in result { @accounts_for(rival, other, lower) }
   }
 
-  first =
-    lower.without(upper).greatest() else @everything().without(upper).greatest() else return []
+  beneath = lower.without(upper)
+  first = @upper_bounds(beneath).without(upper).greatest() else beneath.greatest() else return []
   rest = @lowest(lower.without(@below[first]))
   lineages = rest.map(node => @above[node])
   others = NumberSet.union(lineages).without(upper)

@@ -3,7 +3,7 @@
 import hierarchy { Hierarchy }
 import random
 
-type Shape = chain | flat | pairs | tree | comb | grid | crown | taxonomy | classes
+type Shape = chain | flat | pairs | nulls | tree | comb | grid | crown | taxonomy | classes
 
 // Each edge is a child's number and its parent's.
 fn edges_of(shape: Shape) -> List<(Int, Int)> {
@@ -11,6 +11,8 @@ fn edges_of(shape: Shape) -> List<(Int, Int)> {
     :chain => List.filled_by(99_999, n => (n + 1, n))
     :flat => List.filled_by(99_998, n => (n + 1, 0))
     :pairs => List.filled_by(49_999, n => (2 * n, 2 * n + 1))
+    // Two nodes are below all the rest.
+    :nulls => List.filled_by(2 * 99_995, n => (n % 2, 2 + n / 2))
     :tree => List.filled_by(99_998, n => (n + 1, n / 10))
     :comb => List.filled_by(99_998, n => (n + 1, n / 2 * 2))
     :grid => grid(316)
@@ -22,10 +24,10 @@ fn edges_of(shape: Shape) -> List<(Int, Int)> {
 
 // The sizes that follow from a shape's structure. The random shapes have none.
 table expected_size(shape: Shape) -> Int? {
-  :chain or :flat or :pairs or :tree or :comb => 100_000
-  :grid                                       => 316 * 316
-  :crown                                      => 1 << 16
-  :taxonomy or :classes                       => none
+  :chain or :flat or :pairs or :nulls or :tree or :comb => 100_000
+  :grid                 => 316 * 316
+  :crown                => 1 << 16
+  :taxonomy or :classes => none
 }
 
 fn grid(side: Int) -> List<(Int, Int)> {
