@@ -1,5 +1,5 @@
 // Checks the package against the spec's own words, by brute force, using only its public calls.
-import hierarchy { Description, Edge, Hierarchy, Node, TooLarge }
+import hierarchy { Cycle, Description, Edge, Hierarchy, Node, TooLarge }
 import random
 
 // `is_below[a][b]` says whether node a is below or equal to node b.
@@ -91,20 +91,47 @@ fn check_descriptions(h: Hierarchy, originals: [Node], is_below: Relation) {
   expect Set.of(names_of(h, h.nodes())).size == h.size()
 }
 
-// Completes a graph that has no cycle, and checks every rule on the result.
+// The originals come first, each before its ancestors, and then the added nodes.
+fn check_listing(h: Hierarchy, names: [Text]) {
+  nodes = h.nodes()
+  expect nodes.map(node => node.index) == List.filled_by(h.size(), index => index)
+  expect names_of(h, nodes[..names.size]) == names.sorted()
+  expect h.added() == nodes[names.size..]
+  expect h.added() == nodes.filter(node => h.name(node) is none)
+  for at, original in nodes[..names.size] {
+    expect not nodes[..at].any(earlier => h.is_a(original, earlier))
+  }
+}
+
+fn named(edges: [(Int, Int)]) -> List<(Text, Text)> {
+  edges.map(((child, parent)) => ("n{child}", "n{parent}"))
+}
+
+// Completes a graph that has no cycle, and checks every rule on the result. Most callers only list
+// the nodes that have no edges, but they may list any, and more than once.
 fn check(size: Size, edges: [(Int, Int)]) {
+  all = List.filled_by(size, node => node)
+  edgeless = all.filter(node => not edges.any(((child, parent)) => node == child or node == parent))
+  check_call(size, edges, edgeless)
+  check_call(size, edges, all + edgeless)
+}
+
+fn check_call(size: Size, edges: [(Int, Int)], listed: [Int]) {
   names: List<Text> = List.filled_by(size, node => "n{node}")
-  named_edges: List<(Text, Text)> = edges.map(((child, parent)) => ("n{child}", "n{parent}"))
+  listed_names = listed.map(node => names[node])
   before = reachability(size, edges)
   fewest = fewest_nodes(before)
   if fewest > 0 {
-    expect hierarchy.complete(named_edges, names, max_nodes: fewest - 1) fails TooLarge { .. }
+    expect hierarchy.complete(named(edges), listed_names, max_nodes: fewest - 1) fails TooLarge {
+      ..,
+    }
   }
 
-  h = hierarchy.complete(named_edges, names, max_nodes: fewest)
+  h = hierarchy.complete(named(edges), listed_names, max_nodes: fewest)
   nodes = h.nodes()
   expect h.size() == fewest and nodes.size == fewest
-  expect h.added() == nodes.filter(node => h.name(node) is none)
+  expect h.find("n{size}") is none
+  check_listing(h, names)
 
   originals = names.map(name => h.find(name) else panic("{name} was lost"))
   after = nodes.map(a => nodes.map(b => h.is_a(a, b)))
@@ -173,4 +200,38 @@ test "five items of five kinds, with or without a top and a bottom" (
   }
 
   check(size, edges)
+}
+
+// Checks edges that may have a cycle. If they do, it's reported even though nothing fits the limit.
+fn check_any(size: Size, edges: [(Int, Int)]) {
+  is_below = reachability(size, edges)
+  if not edges.any(((child, parent)) => is_below[parent][child]) { return check(size, edges) }
+
+  given = named(edges)
+  for max_nodes in [0, hierarchy.default_max_nodes] {
+    _ = hierarchy.complete(given, max_nodes: max_nodes) catch Cycle(cycle) {
+      expect 0 < cycle.names.size == Set.of(cycle.names).size
+      for at, name in cycle.names {
+        expect given.has((name, cycle.names[(at + 1) % cycle.names.size]))
+      }
+
+      continue
+    }
+
+    panic("a cycle was accepted")
+  }
+}
+
+test "every graph of three nodes, with or without a cycle" {
+  pairs = List.filled_by(9, n => (n / 3, n % 3))
+  for subset in 0..1 << 9 {
+    check_any(3, pairs.filter(((a, b)) => ((subset >> (3 * a + b)) & 1) == 1))
+  }
+}
+
+test "graphs whose edges go in any direction" (pairs: List<(Small, Small)>) {
+  set_time_limit(120s)
+  edges = pairs.map(((a, b)) => (Int(a), Int(b)))
+  check_any(9, edges)
+  check_any(9, edges.filter(((a, b)) => a != b))
 }
