@@ -1,6 +1,7 @@
 // Checks the package against the spec's own words, by brute force, using only its public calls.
 import hierarchy { Cycle, Description, Edge, Hierarchy, Node, TooLarge }
 import random
+import ./counting
 
 // `is_below[a][b]` says whether node a is below or equal to node b.
 type Relation = List<List<Bool>>
@@ -120,7 +121,8 @@ fn check_call(size: Size, edges: [(Int, Int)], listed: [Int]) {
   names: List<Text> = List.filled_by(size, node => "n{node}")
   listed_names = listed.map(node => names[node])
   before = reachability(size, edges)
-  fewest = fewest_nodes(before)
+  fewest = counting.fewest_nodes(size, edges)
+  if size <= 12 { expect fewest == fewest_nodes(before) }
   if fewest > 0 {
     expect hierarchy.complete(named(edges), listed_names, max_nodes: fewest - 1) fails TooLarge {
       ..,
@@ -199,6 +201,20 @@ test "five items of five kinds, with or without a top and a bottom" (
     size += 1
   }
 
+  check(size, edges)
+}
+
+type Medium = Int where 13 <= it <= 40
+type ParentCount = Int where 2 <= it <= 4
+
+test "tangled graphs of up to forty nodes" (seed: u32, size: Medium, most_parents: ParentCount) {
+  set_time_limit(120s)
+  var rng = random.new(seed), edges = List<(Int, Int)>()
+  for node in 1..size {
+    for _ in 0..rng.below(most_parents + 1) { edges.push((node, rng.below(node))) }
+  }
+
+  rng.shuffle(edit edges)
   check(size, edges)
 }
 
