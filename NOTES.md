@@ -20,6 +20,7 @@
 
 ## Other rules
 - Names are compared byte for byte, and any text is a name, even an empty one.
+- If there are several cycles, the error names one, which may not be the shortest.
 - A graph that has a cycle and is also too large is reported as a cycle.
 - An original node can be described too, and its description leaves out the node itself.
 - `nodes()` lists the originals first, each before its ancestors, and then the added nodes.

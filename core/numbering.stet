@@ -1,5 +1,5 @@
 // Gives the caller's nodes numbers, so that each has a lower one than its parents.
-import graph { Graph }
+import ./search { Circle }
 
 pub data Numbering {
   // A name's position is its number.
@@ -28,13 +28,13 @@ pub fn Numbering.new(edges: [(Text, Text)], nodes: [Text]) -> Numbering fails Cy
     seen.add(parent)
   }
 
-  var children = List.filled(seen.size, List<Int>())
+  var children = List.filled(seen.size, List<Size>())
   for (child, parent) in edges {
     children[number_in(seen, parent)].push(number_in(seen, child))
   }
 
-  order = depth_first(Graph.of_lists(children)) catch cycle {
-    fail Cycle { names: cycle.nodes.reversed().map(node => seen.key_at(node)) }
+  order = depth_first(children) catch circle {
+    fail Cycle { names: circle.nodes.reversed().map(node => seen.key_at(node)) }
   }
 
   names = Set<Text>.of(order.map(node => copy seen.key_at(node)))
@@ -83,17 +83,17 @@ fn number_in(names: Set<Text>, name: Str) -> Size {
 // Lists the nodes with children first. Any such order would give the right answers, but this one
 // keeps a NumberSet's runs few. A subtree is one run, and so is a long line of ancestors, because
 // the tallest child comes last, next to its parent.
-fn depth_first(children: Graph) -> List<u32> fails graph.Cycle {
-  var heights = List.filled(children.node_count, 0)
-  for node in children.reverse_toposort() {
-    for child in children.successors(node) {
-      heights[node] = max(heights[node], heights[child] + 1)
-    }
+fn depth_first(children: [List<Size>]) -> List<Size> fails Circle {
+  proved require search.is_graph(children)
+
+  nodes = List.filled_by(children.size, node => Size(node))
+  var heights = List.filled(children.size, 0)
+  for node in search.postorder(children, nodes) {
+    for child in children[node] { heights[node] = max(heights[node], heights[child] + 1) }
   }
 
   // Starting from the tallest means that each search starts at a node with no parent.
-  starts = List.filled_by(children.node_count, node => node).sorted_by(node => -heights[node])
-
-  // allow(slow-guard): it checks the starts once, in less time than it took to sort them.
-  children.with_sorted_edges((a, b) => heights[a] < heights[b]).postorder(starts)
+  starts = nodes.sorted_by(node => -heights[node])
+  shortest_first = children.map(listed => listed.sorted_by(child => heights[child]))
+  search.postorder(shortest_first, starts)
 }
