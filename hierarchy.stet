@@ -6,6 +6,7 @@ pub module
 part core/proofs/laws
 
 import ./core/edges as direct
+import ./core/given { is_cycle, is_given }
 import ./core/lattice { Lattice }
 import ./core/numbering { Numbering }
 import ./core/order { Order }
@@ -56,6 +57,18 @@ pub fn complete(
   max_nodes: Size = default_max_nodes,
 ) -> Hierarchy fails Cycle | TooLarge {
   claim if succeeds { result.size() <= max_nodes }
+
+  // A cycle that's reported is a real one.
+  claim if fails Cycle(cycle) {
+    is_cycle(edges, cycle.names) and cycle.names.all_distinct(name => name)
+  }
+
+  // The originals are exactly the names that were given.
+  claim if succeeds {
+    every name: Text {
+      (result.find(name) is not none) == is_given(edges, nodes, name)
+    }
+  }
 
   // Every edge still leads upward, and no original is below another without a first edge to go by.
   // As the result is a partial order, one is below another exactly if a path of edges leads there.

@@ -1,4 +1,6 @@
 // Gives the caller's nodes numbers, so that each has a lower one than its parents.
+import ./given { has_edge, is_cycle, is_given }
+import ./order { is_numbered }
 import ./search { Circle }
 
 pub data Numbering {
@@ -18,27 +20,104 @@ Cycle is Shown {
 
 // Each edge is a child and its parent. `nodes` may name more nodes, or the same ones.
 pub fn Numbering.new(edges: [(Text, Text)], nodes: [Text]) -> Numbering fails Cycle {
-  claim if succeeds { result.parents.size == result.names.size }
+  claim if fails Cycle(cycle) {
+    is_cycle(edges, cycle.names) and cycle.names.all_distinct(name => name)
+  }
+
+  claim if succeeds {
+    result.parents.size == result.names.size and is_numbered(result.parents)
+  }
+
   claim if succeeds { stand_for(result.names, result.parents, edges) }
+  claim if succeeds {
+    every name: Text { result.names.has(name) == is_given(edges, nodes, name) }
+  }
 
   // At first, a name is known by when it was first seen.
-  var seen = Set.of(nodes)
-  for (child, parent) in edges {
-    seen.add(child)
-    seen.add(parent)
+  seen = all_names(edges, nodes)
+  children = children_of(seen, edges)
+  sorted = depth_first(children) catch circle {
+    prove every parent, listed in children {
+      every child in listed { has_edge(edges, seen.key_at(child), seen.key_at(parent)) }
+    }
+
+    upward = circle.nodes.reversed()
+    prove every i in 1..upward.size { children[upward[i]].has(upward[i - 1]) }
+    prove children[upward[0]].has(upward[upward.size - 1])
+    fail Cycle { names: names_at(seen, upward) }
   }
 
-  var children = List.filled(seen.size, List<Size>())
-  for (child, parent) in edges {
-    children[number_in(seen, parent)].push(number_in(seen, child))
-  }
-
-  order = depth_first(children) catch circle {
-    fail Cycle { names: circle.nodes.reversed().map(node => seen.key_at(node)) }
-  }
-
-  names = Set<Text>.of(order.map(node => copy seen.key_at(node)))
+  names = reordered(seen, sorted)
   Numbering { names, parents: numbered(names, edges) }
+}
+
+fn all_names(edges: [(Text, Text)], nodes: [Text]) -> Set<Text> {
+  claim every name: Text { result.has(name) == is_given(edges, nodes, name) }
+
+  var names = Set.of(nodes)
+  for (child, parent) in edges {
+    names.add(child)
+    names.add(parent)
+  }
+
+  names
+}
+
+fn names_at(names: Set<Text>, numbers: [Size]) -> List<Text> {
+  proved require every number in numbers { number < names.size }
+  claim result.size == numbers.size
+  claim every at, number in numbers {
+    result[at] == names.key_at(number) and names.position(result[at]) == number
+  }
+
+  numbers.map(number => copy names.key_at(number))
+}
+
+fn reordered(names: Set<Text>, numbers: [Size]) -> Set<Text> {
+  proved require numbers.all_distinct(number => number),
+    every number in numbers { number < names.size }
+  proved require every number in 0..names.size { numbers.has(number) }
+  claim every name: Text { result.has(name) == names.has(name) }
+  claim result.size == numbers.size
+  claim every at, number in numbers { result.key_at(at) == names.key_at(number) }
+
+  var found = Set<Text>()
+  for at, number in numbers {
+    invariant found.size == at and every i in 0..at { found.key_at(i) == names.key_at(numbers[i]) }
+
+    found.add(names.key_at(number))
+  }
+
+  prove every number in numbers { found.has(names.key_at(number)) }
+  prove every name: Text {
+    if names.position(name) is some(number) { numbers.has(number) and found.has(name) }
+  }
+
+  found
+}
+
+// Returns each node's children.
+fn children_of(names: Set<Text>, edges: [(Text, Text)]) -> List<List<Size>> {
+  proved require every edge in edges { names.has(edge.0) and names.has(edge.1) }
+  claim result.size == names.size and search.is_graph(result)
+  claim every edge in edges {
+    names.position(edge.0) is some(child)
+      and names.position(edge.1) is some(parent)
+      and result[parent].has(child)
+  }
+
+  claim every parent, listed in result {
+    every child in listed {
+      any edge in edges { links(names, edge, child, parent) }
+    }
+  }
+
+  var children = List.filled(names.size, List<Size>())
+  for (child, parent) in edges {
+    children[number_in(names, parent)].push(number_in(names, child))
+  }
+
+  children
 }
 
 // Returns each node's parents.
@@ -85,6 +164,11 @@ fn number_in(names: Set<Text>, name: Str) -> Size {
 // the tallest child comes last, next to its parent.
 fn depth_first(children: [List<Size>]) -> List<Size> fails Circle {
   proved require search.is_graph(children)
+  claim if fails Circle(circle) { search.is_circle(children, circle.nodes) }
+  claim if succeeds {
+    search.has_children_first(children, result)
+      and every node in 0..children.size { result.has(node) }
+  }
 
   nodes = List.filled_by(children.size, node => Size(node))
   var heights = List.filled(children.size, 0)
