@@ -3,6 +3,10 @@
 
 pub module
 
+// These cover every call, as long as a Node is used with the Hierarchy that it came from.
+must not panic
+must terminate
+
 part core/proofs/laws
 
 import ./core/edges as direct
@@ -56,6 +60,8 @@ pub fn complete(
   nodes: [Text] = [],
   max_nodes: Size = default_max_nodes,
 ) -> Hierarchy fails Cycle | TooLarge {
+  claim never panics
+  claim terminates
   claim if succeeds { result.size() <= max_nodes }
 
   // A cycle that's reported is a real one.
@@ -261,6 +267,7 @@ pub fn Hierarchy.describe_fully(self, node: Node) -> Description {
 }
 
 fn Hierarchy.sorted_names(self, originals: [Size]) -> List<Text> {
+  proved require every original in originals { original < @names.size }
   claim @are_names(result)
   claim every other in 0..@names.size { result.has(@names.key_at(other)) == originals.has(other) }
 

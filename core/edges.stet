@@ -14,6 +14,8 @@ pub spec fn is_direct(lattice: Lattice, child: Int, parent: Int) -> Bool {
 // Returns the nodes that are directly below each node.
 pub fn all_children(lattice: Lattice) -> List<List<Size>> {
   proved require lattice.is_complete()
+  claim never panics
+  claim terminates
   claim result.size == lattice.cuts.size
   claim every node, found in result {
     every child: Size { found.has(child) == is_direct(lattice, child, node) }

@@ -22,6 +22,7 @@ pub type Lattice {
   by_above: Map<NumberSet, Size>,
 }
   claim every cut in @cuts { is_cut(@order, cut) }
+  claim @by_below.size == @cuts.size
   claim every node, cut in @cuts {
     @by_below.get(cut.below) == node and @by_above.get(cut.above) == node
   }
@@ -71,6 +72,8 @@ TooLarge is Shown {
 
 // Finds every cut, by stepping down from the top. It stops as soon as there are too many.
 pub fn Lattice.new(order: Order, max_nodes: Size) -> Lattice fails TooLarge {
+  claim never panics
+  claim terminates
   claim if succeeds {
     result.order == order and order.size <= result.cuts.size <= max_nodes
   }
@@ -92,6 +95,7 @@ pub fn Lattice.new(order: Order, max_nodes: Size) -> Lattice fails TooLarge {
   while node < lattice.cuts.size {
     invariant has_top(order, lattice.cuts) and 0 <= node <= lattice.cuts.size
     invariant every done in 0..node { has_steps_down(order, lattice.cuts, lattice.cuts[done]) }
+    decreases max_nodes - node
 
     lattice.step_down(node, max_nodes)
     node += 1
@@ -180,6 +184,7 @@ pub fn Lattice.rivals(self, node: Size) -> List<Size> {
 
 // Returns true if `lower` is below `upper`, or is the same node.
 pub fn Lattice.is_below(self, lower: Size, upper: Size) -> Bool {
+  proved require lower < @cuts.size, upper < @cuts.size
   claim result == @lies_below(lower, upper)
 
   @cuts[upper].above.without(@cuts[lower].above).least() is none

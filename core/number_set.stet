@@ -1,6 +1,9 @@
 // A set of numbers, stored as runs of consecutive ones. When a hierarchy is numbered depth first,
 // what lies below or above a node is usually a few runs, however many nodes that is.
 
+// Every number in a set is below this.
+pub const capacity = (1 << 32) - 1
+
 // The numbers from `start` up to `end`, which is left out.
 data Run { start: u32, end: u32 }
 
@@ -26,6 +29,7 @@ spec fn are_apart(runs: [Run]) -> Bool {
 
 // Returns the numbers from `start` up to `end`, which is left out.
 pub fn NumberSet.range(start: Size, end: Size) -> NumberSet {
+  proved require start <= capacity, end <= capacity
   claim every n: Int { result.has(n) == (start <= n < end) }
 
   var runs = List<Run>()
@@ -34,12 +38,14 @@ pub fn NumberSet.range(start: Size, end: Size) -> NumberSet {
 }
 
 pub fn NumberSet.only(number: Size) -> NumberSet {
+  proved require number < capacity
   claim every n: Int { result.has(n) == (n == number) }
 
   NumberSet.range(number, number + 1)
 }
 
 pub fn NumberSet.of(numbers: [Size]) -> NumberSet {
+  proved require every number in numbers { number < capacity }
   claim every n: Size { result.has(n) == numbers.has(n) }
 
   sets = numbers.map(number => NumberSet.only(number))

@@ -20,6 +20,8 @@ Cycle is Shown {
 
 // Each edge is a child and its parent. `nodes` may name more nodes, or the same ones.
 pub fn Numbering.new(edges: [(Text, Text)], nodes: [Text]) -> Numbering fails Cycle {
+  claim never panics
+  claim terminates
   claim if fails Cycle(cycle) {
     is_cycle(edges, cycle.names) and cycle.names.all_distinct(name => name)
   }
@@ -122,6 +124,7 @@ fn children_of(names: Set<Text>, edges: [(Text, Text)]) -> List<List<Size>> {
 
 // Returns each node's parents.
 fn numbered(names: Set<Text>, edges: [(Text, Text)]) -> List<List<Size>> {
+  proved require every edge in edges { names.has(edge.0) and names.has(edge.1) }
   claim result.size == names.size and stand_for(names, result, edges)
 
   var parents = List.filled(names.size, List<Size>())
@@ -156,6 +159,8 @@ spec fn links(names: Set<Text>, edge: (Text, Text), child: Int, parent: Int) -> 
 }
 
 fn number_in(names: Set<Text>, name: Str) -> Size {
+  proved require names.has(name)
+
   names.position(name) else panic("every name in an edge was added")
 }
 
@@ -164,6 +169,7 @@ fn number_in(names: Set<Text>, name: Str) -> Size {
 // the tallest child comes last, next to its parent.
 fn depth_first(children: [List<Size>]) -> List<Size> fails Circle {
   proved require search.is_graph(children)
+  claim never panics
   claim if fails Circle(circle) { search.is_circle(children, circle.nodes) }
   claim if succeeds {
     search.has_children_first(children, result)
@@ -171,13 +177,33 @@ fn depth_first(children: [List<Size>]) -> List<Size> fails Circle {
   }
 
   nodes = List.filled_by(children.size, node => Size(node))
-  var heights = List.filled(children.size, 0)
-  for node in search.postorder(children, nodes) {
-    for child in children[node] { heights[node] = max(heights[node], heights[child] + 1) }
-  }
+  heights = heights_of(children, search.postorder(children, nodes))
 
   // Starting from the tallest means that each search starts at a node with no parent.
   starts = nodes.sorted_by(node => -heights[node])
   shortest_first = children.map(listed => listed.sorted_by(child => heights[child]))
   search.postorder(shortest_first, starts)
+}
+
+// Returns how many edges are in the longest path down from each node.
+fn heights_of(children: [List<Size>], children_first: [Size]) -> List<Size> {
+  proved require search.is_graph(children), search.has_children_first(children, children_first)
+  claim never panics
+  claim result.size == children.size
+
+  var heights = List.filled(children.size, Size(0))
+  for at, node in children_first {
+    invariant every height in heights { height <= at }
+
+    var height = 0
+    for child in children[node] {
+      invariant 0 <= height <= at + 1
+
+      height = max(height, heights[child] + 1)
+    }
+
+    heights[node] = height
+  }
+
+  heights
 }

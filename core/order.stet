@@ -9,7 +9,7 @@ pub type Order {
   pub readonly above: List<NumberSet>,
   pub readonly below: List<NumberSet>,
 }
-  claim @above.size == @size and @below.size == @size
+  claim @above.size == @size and @below.size == @size and @size <= number_set.capacity
   claim every a in 0..@size { @above[a].has(a) }
   claim every a in 0..@size {
     every b: Int {
@@ -31,6 +31,12 @@ pub type Order {
 
 pub spec fn Order.is_below(self, lower: Int, upper: Int) -> Bool {
   0 <= lower < @size and 0 <= upper < @size and @above[lower].has(upper)
+}
+
+pub spec fn Order.has_all(self, nodes: NumberSet) -> Bool {
+  every n: Int {
+    if nodes.has(n) { 0 <= n < @size }
+  }
 }
 
 // Whether every pair already has a nearest common ancestor and a nearest common descendant.
@@ -87,10 +93,9 @@ pub spec fn are_opposite(targets: [List<Size>], sources: [List<Size>]) -> Bool {
 
 // Follows the edges. Each node has to have a lower number than its parents.
 pub fn Order.new(parents: [List<Size>]) -> Order {
-  require every node in 0..parents.size {
-    every parent in parents[node] { node < parent < parents.size }
-  }
-
+  proved require is_numbered(parents), parents.size <= number_set.capacity
+  claim never panics
+  claim terminates
   claim result.size == parents.size
   claim every a in 0..parents.size {
     every b in 0..parents.size { result.is_below(a, b) == has_path(parents, a, b) }
@@ -116,7 +121,7 @@ pub fn Order.new(parents: [List<Size>]) -> Order {
 }
 
 fn ancestors(parents: [List<Size>]) -> List<NumberSet> {
-  proved require is_numbered(parents)
+  proved require is_numbered(parents), parents.size <= number_set.capacity
   claim result.size == parents.size
   claim every a in 0..parents.size {
     every b: Int { result[a].has(b) == has_path(parents, a, b) }
@@ -129,7 +134,7 @@ fn ancestors(parents: [List<Size>]) -> List<NumberSet> {
 }
 
 fn descendants(parents: [List<Size>]) -> List<NumberSet> {
-  proved require is_numbered(parents)
+  proved require is_numbered(parents), parents.size <= number_set.capacity
   claim result.size == parents.size
   claim every b in 0..parents.size {
     every a: Int {
@@ -150,7 +155,7 @@ fn descendants(parents: [List<Size>]) -> List<NumberSet> {
 
 // Returns a node, together with all that's in its neighbors' sets.
 fn gathered(sets: [NumberSet], node: Size, neighbors: [Size]) -> NumberSet {
-  proved require every neighbor in neighbors { neighbor < sets.size }
+  proved require node < number_set.capacity, every neighbor in neighbors { neighbor < sets.size }
   claim every n: Int {
     result.has(n) == (n == node or any neighbor in neighbors { sets[neighbor].has(n) })
   }
@@ -161,6 +166,10 @@ fn gathered(sets: [NumberSet], node: Size, neighbors: [Size]) -> NumberSet {
 
 // Turns every edge around, which gives each node's children from its parents, or the opposite.
 pub fn turned_around(targets: [List<Size>]) -> List<List<Size>> {
+  proved require every listed in targets {
+    every target in listed { target < targets.size }
+  }
+
   claim are_opposite(targets, result)
 
   var sources = List.filled(targets.size, List<Size>())
@@ -179,6 +188,7 @@ pub fn Order.everything(self) -> NumberSet {
 
 // Returns the members of `nodes` that are below no other member.
 pub fn Order.highest(self, nodes: NumberSet) -> List<Size> {
+  proved require @has_all(nodes)
   claim every top in result { nodes.has(top) }
   claim every top in result {
     every n: Int {
@@ -198,6 +208,8 @@ pub fn Order.highest(self, nodes: NumberSet) -> List<Size> {
       rest.has(n) == (nodes.has(n) and not any top in found { @is_below(n, top) })
     }
 
+    decreases (rest.greatest() else -1) + 1
+
     found.push(node)
     rest = rest.without(@below[node])
   }
@@ -207,6 +219,7 @@ pub fn Order.highest(self, nodes: NumberSet) -> List<Size> {
 
 // Returns the members of `nodes` that are above no other member.
 pub fn Order.lowest(self, nodes: NumberSet) -> List<Size> {
+  proved require @has_all(nodes)
   claim every low in result { nodes.has(low) }
   claim every low in result {
     every n: Int {
@@ -225,6 +238,8 @@ pub fn Order.lowest(self, nodes: NumberSet) -> List<Size> {
     invariant every n: Int {
       rest.has(n) == (nodes.has(n) and not any low in found { @is_below(low, n) })
     }
+
+    decreases @size - (rest.least() else @size)
 
     found.push(node)
     rest = rest.without(@above[node])
@@ -249,6 +264,7 @@ pub spec fn Order.is_lower_bound(self, bound: Int, nodes: NumberSet) -> Bool {
 
 // Returns the nodes that are above all of `nodes`.
 pub fn Order.upper_bounds(self, nodes: NumberSet) -> NumberSet {
+  proved require @has_all(nodes)
   claim every n: Int { result.has(n) == @is_upper_bound(n, nodes) }
 
   tops = @highest(nodes)
@@ -279,6 +295,7 @@ pub spec fn Order.accounts_for(self, upper: Int, other: Int, nodes: NumberSet) -
 // `lower`: one that's above all of it if possible, or else usually the tallest child. Only the
 // ancestors of what's left are then considered.
 pub fn Order.rivals(self, lower: NumberSet, upper: NumberSet) -> List<Size> {
+  proved require @has_all(lower)
   claim every rival in result { rival < @size and not upper.has(rival) }
   claim every other in 0..@size {
     upper.has(other) or any rival in result { @accounts_for(rival, other, lower) }
