@@ -10,7 +10,7 @@ must terminate
 part core/proofs/laws
 
 import ./core/edges as direct
-import ./core/given { is_cycle, is_given }
+import ./core/given { Walk, is_cycle, is_given, leads_up }
 import ./core/lattice { Lattice }
 import ./core/numbering { Numbering }
 import ./core/order { Order }
@@ -64,7 +64,11 @@ pub fn complete(
   claim terminates
   claim if succeeds { result.size() <= max_nodes }
 
-  // A cycle that's reported is a real one.
+  // It fails with a Cycle exactly if the edges have one, and the one that it names is real.
+  claim every walk: Walk {
+    if is_cycle(edges, walk.names) { fails Cycle }
+  }
+
   claim if fails Cycle(cycle) {
     is_cycle(edges, cycle.names) and cycle.names.all_distinct(name => name)
   }
@@ -73,6 +77,17 @@ pub fn complete(
   claim if succeeds {
     every name: Text {
       (result.find(name) is not none) == is_given(edges, nodes, name)
+    }
+  }
+
+  // One original lies below another exactly if the edges lead from the first up to the second.
+  claim if succeeds {
+    every lower: Text {
+      every upper: Text {
+        if result.find(lower) is some(a) and result.find(upper) is some(b) {
+          result.lies_below(a, b) == leads_up(edges, lower, upper)
+        }
+      }
     }
   }
 
@@ -92,7 +107,19 @@ pub fn complete(
     }
   }
 
-  Numbering { names, parents } = Numbering(edges, nodes)
+  numbered = Numbering(edges, nodes)
+  Numbering { names, parents } = numbered
+  prove every walk: Walk { not is_cycle(edges, walk.names) } by {
+    numbering.has_no_cycle(numbered, edges, walk.names)
+  }
+
+  prove every a in 0..names.size {
+    every b in 0..names.size {
+      order.has_path(parents, a, b) == leads_up(edges, names.key_at(a), names.key_at(b))
+    }
+  } by {
+    numbering.paths_are_walks(numbered, edges, a, b)
+  }
 
   // This spares the work of following the edges.
   if names.size > max_nodes { fail TooLarge { max_nodes } }

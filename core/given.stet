@@ -17,3 +17,37 @@ pub spec fn is_walk(edges: [(Text, Text)], names: [Text]) -> Bool {
 pub spec fn is_cycle(edges: [(Text, Text)], names: [Text]) -> Bool {
   is_walk(edges, names) and has_edge(edges, names[names.size - 1], names[0])
 }
+
+// Whether zero or more edges lead up from one name to the other.
+pub spec fn leads_up(edges: [(Text, Text)], from: Text, to: Text) -> Bool {
+  opaque
+  any walk: Walk { is_walk_between(edges, walk.names, from, to) }
+}
+
+pub spec data Walk { names: List<Text> }
+
+pub spec fn is_walk_between(edges: [(Text, Text)], names: [Text], from: Text, to: Text) -> Bool {
+  is_walk(edges, names) and names[0] == from and names[names.size - 1] == to
+}
+
+pub proof fn leads_to_itself(edges: [(Text, Text)], name: Text) {
+  claim leads_up(edges, name, name)
+
+  walk_leads_up(edges, Walk { names: [name] }, name, name)
+}
+
+pub proof fn leads_by_edge(edges: [(Text, Text)], from: Text, next: Text, to: Text) {
+  require has_edge(edges, from, next), leads_up(edges, next, to)
+  claim leads_up(edges, from, to)
+
+  prove every walk: Walk {
+    if is_walk_between(edges, walk.names, next, to) { leads_up(edges, from, to) }
+  } by {
+    walk_leads_up(edges, Walk { names: [from] + walk.names }, from, to)
+  }
+}
+
+proof fn walk_leads_up(edges: [(Text, Text)], walk: Walk, from: Text, to: Text) {
+  require is_walk_between(edges, walk.names, from, to)
+  claim leads_up(edges, from, to)
+}

@@ -1,6 +1,8 @@
 // Gives the caller's nodes numbers, so that each has a lower one than its parents.
-import ./given { has_edge, is_cycle, is_given }
-import ./order { is_numbered }
+part proofs/walks
+
+import ./given { Walk, has_edge, is_cycle, is_given, is_walk, is_walk_between, leads_up }
+import ./order { has_path, is_numbered }
 import ./search { Circle }
 
 pub data Numbering {
