@@ -1,8 +1,9 @@
 // The Dedekind-MacNeille completion of an Order. It has one node for each of the order's cuts.
-part proofs/cuts, proofs/completeness
+part proofs/cuts, proofs/completeness, proofs/fewest
 
 import ./number_set { NumberSet }
 import ./order { Order }
+import ./poset { Poset }
 
 // Two sets of original nodes. `above` has all those that are above the whole of `below`, and
 // `below` has all those that are below the whole of `above`. A node has to stand between the two.
@@ -79,6 +80,7 @@ pub fn Lattice.new(order: Order, max_nodes: Size) -> Lattice fails TooLarge {
   }
 
   claim if succeeds { result.is_complete() }
+  claim if succeeds { needs(order, result.cuts.size) }
   claim if succeeds and order.size == 0 { result.cuts.size == 0 }
 
   var lattice = Lattice { order, cuts: [], by_below: Map(), by_above: Map() }
@@ -101,6 +103,7 @@ pub fn Lattice.new(order: Order, max_nodes: Size) -> Lattice fails TooLarge {
     node += 1
   }
 
+  proof cuts_are_needed(order, lattice.cuts)
   lattice
 }
 
