@@ -7,13 +7,14 @@ pub module
 must not panic
 must terminate
 
-part core/proofs/laws
+part core/proofs/laws, core/proofs/smallest
 
 import ./core/edges as direct
-import ./core/given { Walk, is_cycle, is_given, leads_up }
-import ./core/lattice { Lattice }
+import ./core/given { Completion, Walk, is_cycle, is_given, leads_up }
+import ./core/lattice { Embedding, Lattice }
 import ./core/numbering { Numbering }
 import ./core/order { Order }
+import ./core/poset { Poset }
 
 // The edges lead around in a circle, whose nodes are in `names`.
 pub type Cycle = numbering.Cycle
@@ -63,6 +64,12 @@ pub fn complete(
   claim never panics
   claim terminates
   claim if succeeds { result.size() <= max_nodes }
+
+  // The result is a completion, and no other has fewer nodes.
+  claim if succeeds { result.completion().completes(edges, nodes) }
+  claim every other: Completion {
+    if succeeds and other.completes(edges, nodes) { result.size() <= other.size() }
+  }
 
   // It fails with a Cycle exactly if the edges have one, and the one that it names is real.
   claim every walk: Walk {
@@ -135,9 +142,17 @@ pub fn complete(
     }
   }
 
+  prove every other: Completion {
+    if other.completes(edges, nodes) { other.size() >= completed.cuts.size }
+  } by {
+    completion_needs(other, edges, nodes, names, completed.order, completed.cuts.size)
+  }
+
   children_of = direct.all_children(completed)
   parents_of = order.turned_around(children_of)
-  Hierarchy { names, lattice: completed, children_of, parents_of }
+  hierarchy = Hierarchy { names, lattice: completed, children_of, parents_of }
+  proof is_a_lattice(hierarchy)
+  hierarchy
 }
 
 // Returns how many nodes there are, both original and added.
@@ -323,6 +338,13 @@ pub spec fn Hierarchy.is_original(self, node: Node) -> Bool { node.index < @name
 // This is false unless both nodes are in the hierarchy.
 pub spec fn Hierarchy.lies_below(self, lower: Node, upper: Node) -> Bool {
   @lattice.lies_below(lower.index, upper.index)
+}
+
+// The same names, nodes and order, in the form that any other completion takes.
+spec fn Hierarchy.completion(self) -> Completion {
+  all = range_list(0, @lattice.cuts.size)
+  above = all.map(lower => all.filter(upper => @lattice.lies_below(lower, upper)))
+  Completion { names: @names, poset: Poset { above } }
 }
 
 // Whether the child is below the parent, with no node between them.

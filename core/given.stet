@@ -1,4 +1,5 @@
 // What a caller's edges and nodes say, in terms of their names alone. Only claims use these.
+import ./poset { Poset }
 
 pub spec fn is_given(edges: [(Text, Text)], nodes: [Text], name: Text) -> Bool {
   nodes.has(name) or any edge in edges { edge.0 == name or edge.1 == name }
@@ -28,6 +29,25 @@ pub spec data Walk { names: List<Text> }
 
 pub spec fn is_walk_between(edges: [(Text, Text)], names: [Text], from: Text, to: Text) -> Bool {
   is_walk(edges, names) and names[0] == from and names[names.size - 1] == to
+}
+
+// A hierarchy that anyone might offer as an answer. The node at each name's position has that name,
+// and any later nodes are added ones.
+pub spec data Completion { names: Set<Text>, poset: Poset }
+
+pub spec fn Completion.size(self) -> Int { @poset.size() }
+
+// Whether every pair has a join and a meet, and the given nodes are there, in just the given order.
+pub spec fn Completion.completes(self, edges: [(Text, Text)], nodes: [Text]) -> Bool {
+  opaque
+  @poset.is_lattice()
+    and @names.size <= @size()
+    and (every name: Text { @names.has(name) == is_given(edges, nodes, name) })
+    and every a in 0..@names.size {
+      every b in 0..@names.size {
+        @poset.lies_below(a, b) == leads_up(edges, @names.key_at(a), @names.key_at(b))
+      }
+    }
 }
 
 pub proof fn leads_to_itself(edges: [(Text, Text)], name: Text) {

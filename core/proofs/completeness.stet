@@ -115,6 +115,43 @@ spec fn members(set: NumberSet, end: Int) -> [Int] {
   }
 }
 
+// Whether what's above the cut is just what's above both of the others.
+spec fn is_shared_above(cut: Cut, a: Cut, b: Cut) -> Bool {
+  every n: Int { cut.above.has(n) == (a.above.has(n) and b.above.has(n)) }
+}
+
+// Whether what's below the cut is just what's below both of the others.
+spec fn is_shared_below(cut: Cut, a: Cut, b: Cut) -> Bool {
+  every n: Int { cut.below.has(n) == (a.below.has(n) and b.below.has(n)) }
+}
+
+pub proof fn join_exists(lattice: Lattice, a: Size, b: Size) {
+  require lattice.is_complete(), a < lattice.cuts.size, b < lattice.cuts.size
+  claim any join in 0..lattice.cuts.size { lattice.is_join(join, a, b) }
+  claim any cut in lattice.cuts { is_shared_above(cut, lattice.cuts[a], lattice.cuts[b]) }
+
+  order = lattice.order
+  bounds = members(lattice.cuts[a].above, order.size).filter(n => lattice.cuts[b].above.has(n))
+  cut_exists(lattice, bounds)
+  prove is_cut(order, lattice.cuts[a]) and is_cut(order, lattice.cuts[b])
+  prove every n in 0..order.size {
+    bounds.has(n) == (lattice.cuts[a].above.has(n) and lattice.cuts[b].above.has(n))
+  }
+
+  prove every join, cut in lattice.cuts {
+    if is_cut_under(order, cut, bounds) {
+      lattice.is_join(join, a, b) and is_shared_above(cut, lattice.cuts[a], lattice.cuts[b])
+    }
+  } by {
+    prove is_cut(order, cut)
+    prove every n: Int {
+      if lattice.cuts[a].below.has(n) or lattice.cuts[b].below.has(n) { cut.below.has(n) }
+    }
+
+    prove is_shared_above(cut, lattice.cuts[a], lattice.cuts[b])
+  }
+}
+
 proof fn join_is_found(lattice: Lattice, a: Size, b: Size, shared: NumberSet) {
   require lattice.is_complete(), a < lattice.cuts.size, b < lattice.cuts.size
   require every n: Int {
@@ -123,27 +160,18 @@ proof fn join_is_found(lattice: Lattice, a: Size, b: Size, shared: NumberSet) {
 
   claim lattice.by_above.has(shared)
 
-  order = lattice.order
-  bounds = members(shared, order.size)
-  cut_exists(lattice, bounds)
+  join_exists(lattice, a, b)
   prove every cut in lattice.cuts {
-    if is_cut_under(order, cut, bounds) { cut.above == shared }
+    if is_shared_above(cut, lattice.cuts[a], lattice.cuts[b]) { cut.above == shared }
   } by {
-    prove every n: Int {
-      if lattice.cuts[a].below.has(n) or lattice.cuts[b].below.has(n) { cut.below.has(n) }
-    }
-
     number_set.same_members(cut.above, shared)
   }
 }
 
-proof fn meet_is_found(lattice: Lattice, a: Size, b: Size, shared: NumberSet) {
+pub proof fn meet_exists(lattice: Lattice, a: Size, b: Size) {
   require lattice.is_complete(), a < lattice.cuts.size, b < lattice.cuts.size
-  require every n: Int {
-    shared.has(n) == (lattice.cuts[a].below.has(n) and lattice.cuts[b].below.has(n))
-  }
-
-  claim lattice.by_below.has(shared)
+  claim any meet in 0..lattice.cuts.size { lattice.is_meet(meet, a, b) }
+  claim any cut in lattice.cuts { is_shared_below(cut, lattice.cuts[a], lattice.cuts[b]) }
 
   order = lattice.order
   bounds = members(lattice.cuts[a].above, order.size) + members(lattice.cuts[b].above, order.size)
@@ -155,11 +183,30 @@ proof fn meet_is_found(lattice: Lattice, a: Size, b: Size, shared: NumberSet) {
   }
 
   prove every n: Int {
-    if is_below_all(order, n, bounds) { shared.has(n) }
+    is_below_all(order, n, bounds)
+      == (lattice.cuts[a].below.has(n) and lattice.cuts[b].below.has(n))
   }
 
+  prove every meet, cut in lattice.cuts {
+    if is_cut_under(order, cut, bounds) {
+      is_shared_below(cut, lattice.cuts[a], lattice.cuts[b]) and lattice.is_meet(meet, a, b)
+    }
+  } by {
+    shared_below_is_meet(lattice, meet, a, b)
+  }
+}
+
+proof fn meet_is_found(lattice: Lattice, a: Size, b: Size, shared: NumberSet) {
+  require lattice.is_complete(), a < lattice.cuts.size, b < lattice.cuts.size
+  require every n: Int {
+    shared.has(n) == (lattice.cuts[a].below.has(n) and lattice.cuts[b].below.has(n))
+  }
+
+  claim lattice.by_below.has(shared)
+
+  meet_exists(lattice, a, b)
   prove every cut in lattice.cuts {
-    if is_cut_under(order, cut, bounds) { cut.below == shared }
+    if is_shared_below(cut, lattice.cuts[a], lattice.cuts[b]) { cut.below == shared }
   } by {
     number_set.same_members(cut.below, shared)
   }
