@@ -71,6 +71,13 @@ pub fn complete(
     if succeeds and other.completes(edges, nodes) { result.size() <= other.size() }
   }
 
+  // It only fails with TooLarge if no completion fits the limit.
+  claim if fails TooLarge(error) {
+    error.max_nodes == max_nodes and every other: Completion {
+      if other.completes(edges, nodes) { other.size() > max_nodes }
+    }
+  }
+
   // It fails with a Cycle exactly if the edges have one, and the one that it names is real.
   claim every walk: Walk {
     if is_cycle(edges, walk.names) { fails Cycle }
@@ -129,9 +136,13 @@ pub fn complete(
   }
 
   // This spares the work of following the edges.
+  proof names_are_needed(edges, nodes, names)
   if names.size > max_nodes { fail TooLarge { max_nodes } }
 
-  completed = Lattice(Order(parents), max_nodes)
+  ordered = Order(parents)
+  proof bound_carries_over(edges, nodes, names, ordered, max_nodes + 1)
+  completed = Lattice(ordered, max_nodes)
+  proof bound_carries_over(edges, nodes, names, ordered, completed.cuts.size)
   prove every a in 0..names.size {
     every b in 0..names.size { completed.lies_below(a, b) == order.has_path(parents, a, b) }
   }
@@ -140,12 +151,6 @@ pub fn complete(
     every parent in parents[a] {
       order.has_path(parents, parent, parent) and completed.lies_below(a, parent) and a != parent
     }
-  }
-
-  prove every other: Completion {
-    if other.completes(edges, nodes) { other.size() >= completed.cuts.size }
-  } by {
-    completion_needs(other, edges, nodes, names, completed.order, completed.cuts.size)
   }
 
   children_of = direct.all_children(completed)

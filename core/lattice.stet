@@ -71,6 +71,11 @@ TooLarge is Shown {
   }
 }
 
+// Whether the error gives the caller's limit, and no lattice that keeps the order is within it.
+spec fn is_justified(error: TooLarge, order: Order, max_nodes: Int) -> Bool {
+  error.max_nodes == max_nodes and needs(order, max_nodes + 1)
+}
+
 // Finds every cut, by stepping down from the top. It stops as soon as there are too many.
 pub fn Lattice.new(order: Order, max_nodes: Size) -> Lattice fails TooLarge {
   claim never panics
@@ -81,6 +86,7 @@ pub fn Lattice.new(order: Order, max_nodes: Size) -> Lattice fails TooLarge {
 
   claim if succeeds { result.is_complete() }
   claim if succeeds { needs(order, result.cuts.size) }
+  claim if fails TooLarge(error) { is_justified(error, order, max_nodes) }
   claim if succeeds and order.size == 0 { result.cuts.size == 0 }
 
   var lattice = Lattice { order, cuts: [], by_below: Map(), by_above: Map() }
@@ -109,8 +115,9 @@ pub fn Lattice.new(order: Order, max_nodes: Size) -> Lattice fails TooLarge {
 
 // Adds the node's meet with each of its rivals.
 fn Lattice.step_down(edit self, node: Size, max_nodes: Size) fails TooLarge {
-  proved require node < @cuts.size, @order.size <= @cuts.size <= max_nodes
+  proved require node < @cuts.size, 0 < @order.size <= @cuts.size <= max_nodes
   claim @extends(old self, max_nodes)
+  claim if fails TooLarge(error) { is_justified(error, @order, max_nodes) }
   claim if succeeds { has_steps_down(@order, @cuts, @cuts[node]) }
 
   cut = @cuts[node]
@@ -134,8 +141,9 @@ fn Lattice.step_down(edit self, node: Size, max_nodes: Size) fails TooLarge {
 
 // Adds the cut that has these nodes below it, unless it's there already.
 fn Lattice.include(edit self, below: NumberSet, max_nodes: Size) fails TooLarge {
-  proved require is_closed(@order, below), @order.size <= @cuts.size <= max_nodes
+  proved require is_closed(@order, below), 0 < @order.size <= @cuts.size <= max_nodes
   claim @extends(old self, max_nodes)
+  claim if fails TooLarge(error) { is_justified(error, @order, max_nodes) }
   claim if succeeds {
     any cut in @cuts { cut.below == below }
   }
@@ -147,14 +155,17 @@ fn Lattice.include(edit self, below: NumberSet, max_nodes: Size) fails TooLarge 
 }
 
 fn Lattice.add(edit self, cut: Cut, max_nodes: Size) fails TooLarge {
+  proved require 0 < @order.size, @cuts.size <= max_nodes
   proved require is_cut(@order, cut),
     every other in @cuts { other.below != cut.below and other.above != cut.above }
   proved require @cuts.size >= @order.size
     or cut == Cut { below: @order.below[@cuts.size], above: @order.above[@cuts.size] }
   claim @order == old @order
   claim fails == (old @cuts.size >= max_nodes)
+  claim if fails TooLarge(error) { is_justified(error, @order, max_nodes) }
   claim @cuts == if succeeds { old @cuts + [cut] } else { old @cuts }
 
+  proof cuts_are_needed(@order, @cuts + [cut])
   if @cuts.size >= max_nodes { fail TooLarge { max_nodes } }
   @by_below[cut.below] = @cuts.size
   @by_above[cut.above] = @cuts.size

@@ -9,24 +9,32 @@ spec fn keeps_given(ordered: Order, names: Set<Text>, edges: [(Text, Text)]) -> 
   }
 }
 
-proof fn completion_needs(
-  other: Completion,
+proof fn names_are_needed(edges: [(Text, Text)], nodes: [Text], names: Set<Text>) {
+  require every name: Text { names.has(name) == is_given(edges, nodes, name) }
+  claim every other: Completion {
+    if other.completes(edges, nodes) { other.size() >= names.size }
+  } by {
+    prove every name in names.keys() { other.names.has(name) }
+    pigeonhole(names.keys(), name => name, other.names.keys())
+  }
+}
+
+proof fn bound_carries_over(
   edges: [(Text, Text)],
   nodes: [Text],
   names: Set<Text>,
   ordered: Order,
   count: Int,
 ) {
-  require other.completes(edges, nodes),
-    keeps_given(ordered, names, edges),
-    lattice.needs(ordered, count)
+  require keeps_given(ordered, names, edges)
   require every name: Text { names.has(name) == is_given(edges, nodes, name) }
-  claim other.size() >= count
-
-  places = range_list(0, names.size)
-    .map(n => if 0 <= n < names.size { other.names.position(names.key_at(n)) else 0 } else { 0 })
-  prove every n in 0..names.size { other.names.position(names.key_at(n)) == places[n] }
-  prove Embedding { poset: other.poset, places }.keeps(ordered)
+  claim every other: Completion {
+    if lattice.needs(ordered, count) and other.completes(edges, nodes) { other.size() >= count }
+  } by {
+    places = names.keys().map(name => other.names.position(name) else 0)
+    prove every n in 0..names.size { other.names.position(names.key_at(n)) == places[n] }
+    prove Embedding { poset: other.poset, places }.keeps(ordered)
+  }
 }
 
 // A Hierarchy is a lattice, by the definition that other completions have to meet.
