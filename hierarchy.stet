@@ -161,12 +161,35 @@ pub fn complete(
 }
 
 // Returns how many nodes there are, both original and added.
-pub fn Hierarchy.size(self) -> Size { @lattice.cuts.size }
+pub fn Hierarchy.size(self) -> Size {
+  claim every node: Node { @has(node) == (node.index < result) }
 
-// Returns the original nodes, and then the added ones.
-pub fn Hierarchy.nodes(self) -> List<Node> { List.filled_by(@size(), index => Node { index }) }
+  @lattice.cuts.size
+}
 
+// Returns the original nodes, each before its ancestors, and then the added ones.
+pub fn Hierarchy.nodes(self) -> List<Node> {
+  claim result.size == @size() and every at, node in result { node.index == at }
+  claim every at, later in result {
+    every earlier in result[..at] {
+      if @is_original(later) { @is_original(earlier) and not @lies_below(later, earlier) }
+    }
+  }
+
+  prove every a in 0..@names.size {
+    every b in 0..a { not @lattice.lies_below(a, b) }
+  } by {
+    lattice.cut_describes(@lattice, a, b)
+  }
+
+  List.filled_by(@size(), index => Node { index })
+}
+
+// Returns the nodes that have no name, because the completion added them.
 pub fn Hierarchy.added(self) -> List<Node> {
+  claim every node: Node { result.has(node) == (@has(node) and not @is_original(node)) }
+  claim result.all_distinct(node => node)
+
   List.filled_by(@size() - @names.size, offset => Node { index: @names.size + offset })
 }
 
@@ -222,11 +245,25 @@ pub fn Hierarchy.meet(self, a: Node, b: Node) -> Node {
 
 // Returns the node that's above all the others, or none if the hierarchy is empty.
 pub fn Hierarchy.top(self) -> Node? {
+  claim (result is none) == (@size() == 0)
+  claim if result is some(top) {
+    @has(top) and every node: Node { @lies_below(node, top) == @has(node) }
+  }
+
+  proof lattice.has_ends(@lattice)
+  proof ends_have_no_edges(self)
   Node { index: try @parents_of.find_where(parents => parents.is_empty()) }
 }
 
 // Returns the node that's below all the others, or none if the hierarchy is empty.
 pub fn Hierarchy.bottom(self) -> Node? {
+  claim (result is none) == (@size() == 0)
+  claim if result is some(bottom) {
+    @has(bottom) and every node: Node { @lies_below(bottom, node) == @has(node) }
+  }
+
+  proof lattice.has_ends(@lattice)
+  proof ends_have_no_edges(self)
   Node { index: try @children_of.find_where(children => children.is_empty()) }
 }
 
@@ -327,6 +364,7 @@ fn Hierarchy.sorted_names(self, originals: [Size]) -> List<Text> {
 // node by its Node and not by its label.
 pub fn Hierarchy.label(self, node: Node) -> Text {
   require node.index < @size()
+  claim if @name(node) is some(name) { result == name }
 
   if @name(node) is some(name) { return name }
   if @parents_of[node.index].is_empty() { return "(top)" }

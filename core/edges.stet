@@ -1,5 +1,5 @@
 // Finds the direct edges of a Lattice: those with no node between their ends.
-import ./lattice { Lattice, cut_describes, is_partial_order }
+import ./lattice { Lattice, cut_describes, is_partial_order, lower_is_deeper }
 import ./number_set { NumberSet }
 
 pub spec fn is_direct(lattice: Lattice, child: Int, parent: Int) -> Bool {
@@ -124,4 +124,38 @@ proof fn direct_meets(lattice: Lattice, node: Size, meets: Map<Size, Size>, meet
 
   is_partial_order(lattice)
   prove every _, other in meets { lattice.lies_below(other, node) and other != node }
+}
+
+// Wherever one node is below another, a direct edge leads from each of them toward the other.
+pub proof fn direct_steps_exist(lattice: Lattice, lower: Size, upper: Size) {
+  require lattice.lies_below(lower, upper), lower != upper
+  claim any parent in 0..lattice.cuts.size {
+    is_direct(lattice, lower, parent) and lattice.lies_below(parent, upper)
+  }
+
+  claim any child in 0..lattice.cuts.size {
+    is_direct(lattice, child, upper) and lattice.lies_below(lower, child)
+  }
+
+  decreases lattice.depth(lower) - lattice.depth(upper)
+
+  is_partial_order(lattice)
+  prove every middle in 0..lattice.cuts.size {
+    if lattice.lies_below(lower, middle)
+        and lattice.lies_below(middle, upper)
+        and middle != lower
+        and middle != upper {
+      (any parent in 0..lattice.cuts.size {
+        is_direct(lattice, lower, parent) and lattice.lies_below(parent, upper)
+      })
+        and any child in 0..lattice.cuts.size {
+          is_direct(lattice, child, upper) and lattice.lies_below(lower, child)
+        }
+    }
+  } by {
+    lower_is_deeper(lattice, lower, middle)
+    lower_is_deeper(lattice, middle, upper)
+    direct_steps_exist(lattice, lower, middle)
+    direct_steps_exist(lattice, middle, upper)
+  }
 }

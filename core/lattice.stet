@@ -1,5 +1,5 @@
 // The Dedekind-MacNeille completion of an Order. It has one node for each of the order's cuts.
-part proofs/cuts, proofs/completeness, proofs/fewest
+part proofs/cuts, proofs/completeness, proofs/ends, proofs/fewest
 
 import ./number_set { NumberSet }
 import ./order { Order }

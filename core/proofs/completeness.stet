@@ -29,7 +29,7 @@ spec fn has_steps_down(order: Order, cuts: [Cut], cut: Cut) -> Bool {
 }
 
 spec fn count_under(set: NumberSet, end: Int) -> Int {
-  claim result >= 0
+  claim 0 <= result <= max(end, 0)
 
   if end <= 0 { 0 } else { count_under(set, end - 1) + Int(set.has(end - 1)) }
 }
