@@ -47,6 +47,7 @@ pub type Hierarchy {
   claim @lattice.is_complete() and @names.size == @lattice.order.size <= @lattice.cuts.size
   claim @names.size > 0 or @lattice.cuts.size == 0
   claim @children_of.size == @lattice.cuts.size and order.are_opposite(@children_of, @parents_of)
+  claim order.has_no_repeats(@children_of) and order.has_no_repeats(@parents_of)
   claim every node, children in @children_of {
     every child: Size {
       children.has(child) == direct.is_direct(@lattice, child, node)
@@ -271,6 +272,7 @@ pub fn Hierarchy.bottom(self) -> Node? {
 pub fn Hierarchy.parents(self, node: Node) -> List<Node> {
   require node.index < @size()
   claim every parent: Node { result.has(parent) == @is_direct(node, parent) }
+  claim result.all_distinct(parent => parent)
 
   @parents_of[node.index].map(index => Node { index })
 }
@@ -279,6 +281,7 @@ pub fn Hierarchy.parents(self, node: Node) -> List<Node> {
 pub fn Hierarchy.children(self, node: Node) -> List<Node> {
   require node.index < @size()
   claim every child: Node { result.has(child) == @is_direct(child, node) }
+  claim result.all_distinct(child => child)
 
   @children_of[node.index].map(index => Node { index })
 }
@@ -286,6 +289,7 @@ pub fn Hierarchy.children(self, node: Node) -> List<Node> {
 // Returns each direct edge once. One of the original edges is left out if a longer path implies it.
 pub fn Hierarchy.edges(self) -> List<Edge> {
   claim every edge: Edge { result.has(edge) == @is_direct(edge.child, edge.parent) }
+  claim result.all_distinct(edge => edge)
 
   var found = List<Edge>()
   for index in 0..@size() {
@@ -313,6 +317,7 @@ pub fn Hierarchy.edges(self) -> List<Edge> {
 pub fn Hierarchy.describe(self, node: Node) -> Description {
   require node.index < @size()
   claim @are_names(result.above) and @are_names(result.below)
+  claim are_sorted_and_different(result.above) and are_sorted_and_different(result.below)
   claim every other in 0..@names.size {
     result.above.has(@names.key_at(other)) == @is_nearest_above(node.index, other)
   }
@@ -338,6 +343,7 @@ pub fn Hierarchy.describe(self, node: Node) -> Description {
 pub fn Hierarchy.describe_fully(self, node: Node) -> Description {
   require node.index < @size()
   claim @are_names(result.above) and @are_names(result.below)
+  claim are_sorted_and_different(result.above) and are_sorted_and_different(result.below)
   claim every other in 0..@names.size {
     result.above.has(@names.key_at(other)) == @is_strictly_below(node.index, other)
   }
@@ -352,7 +358,8 @@ pub fn Hierarchy.describe_fully(self, node: Node) -> Description {
 
 fn Hierarchy.sorted_names(self, originals: [Size]) -> List<Text> {
   proved require every original in originals { original < @names.size }
-  claim @are_names(result)
+  proved require originals.all_distinct(original => original)
+  claim @are_names(result) and are_sorted_and_different(result)
   claim every other in 0..@names.size { result.has(@names.key_at(other)) == originals.has(other) }
 
   names = originals.map(original => copy @names.key_at(original))
@@ -412,6 +419,10 @@ pub spec fn Hierarchy.leads_toward(self, child: Str, parent: Str, from: Node, go
 
 pub spec fn Hierarchy.are_names(self, names: [Text]) -> Bool {
   every name in names { @names.has(name) }
+}
+
+pub spec fn are_sorted_and_different(names: [Text]) -> Bool {
+  names.all_distinct(name => name) and every i in 1..names.size { names[i - 1] <= names[i] }
 }
 
 pub spec fn Hierarchy.is_strictly_below(self, lower: Int, upper: Int) -> Bool {

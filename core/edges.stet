@@ -1,6 +1,7 @@
 // Finds the direct edges of a Lattice: those with no node between their ends.
 import ./lattice { Lattice, cut_describes, is_partial_order, lower_is_deeper }
 import ./number_set { NumberSet }
+import ./order { has_no_repeats }
 
 pub spec fn is_direct(lattice: Lattice, child: Int, parent: Int) -> Bool {
   opaque
@@ -16,7 +17,7 @@ pub fn all_children(lattice: Lattice) -> List<List<Size>> {
   proved require lattice.is_complete()
   claim never panics
   claim terminates
-  claim result.size == lattice.cuts.size
+  claim result.size == lattice.cuts.size and has_no_repeats(result)
   claim every node, found in result {
     every child: Size { found.has(child) == is_direct(lattice, child, node) }
   }
@@ -37,6 +38,7 @@ pub fn all_children(lattice: Lattice) -> List<List<Size>> {
 fn children(lattice: Lattice, node: Size) -> List<Size> {
   proved require lattice.is_complete(), node < lattice.cuts.size
   claim every child: Size { result.has(child) == is_direct(lattice, child, node) }
+  claim result.all_distinct(child => child)
 
   meets = meets_by_rival(lattice, node)
   rivals = NumberSet.of(meets.keys())

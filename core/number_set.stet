@@ -114,9 +114,18 @@ pub fn NumberSet.list(self) -> List<Size> {
     if @has(n) { result.has(n) }
   }
 
+  claim result.all_distinct(n => n)
+
   var numbers = List<Size>()
-  for run in @runs[..] {
-    for number in Int(run.start)..Int(run.end) { numbers.push(number) }
+  for at, run in @runs[..] {
+    invariant numbers.all_distinct(n => n)
+    invariant every n in numbers { at > 0 and n < @runs[at - 1].end }
+
+    for number in Int(run.start)..Int(run.end) {
+      invariant numbers.all_distinct(n => n) and every n in numbers { n < number }
+
+      numbers.push(number)
+    }
   }
 
   numbers

@@ -91,6 +91,11 @@ pub spec fn are_opposite(targets: [List<Size>], sources: [List<Size>]) -> Bool {
     })
 }
 
+// Whether no edge is listed twice.
+pub spec fn has_no_repeats(targets: [List<Size>]) -> Bool {
+  every listed in targets { listed.all_distinct(target => target) }
+}
+
 // Follows the edges. Each node has to have a lower number than its parents.
 pub fn Order.new(parents: [List<Size>]) -> Order {
   proved require is_numbered(parents), parents.size <= number_set.capacity
@@ -171,10 +176,25 @@ pub fn turned_around(targets: [List<Size>]) -> List<List<Size>> {
   }
 
   claim are_opposite(targets, result)
+  claim if has_no_repeats(targets) { has_no_repeats(result) }
 
   var sources = List.filled(targets.size, List<Size>())
   for source in 0..targets.size {
-    for target in targets[source] { sources[target].push(source) }
+    invariant if has_no_repeats(targets) { has_no_repeats(sources) }
+    invariant every listed in sources {
+      every earlier in listed { earlier < source }
+    }
+
+    for at, target in targets[source] {
+      invariant if has_no_repeats(targets) { has_no_repeats(sources) }
+      invariant every node, listed in sources {
+        every earlier in listed {
+          earlier < source or (earlier == source and targets[source][..at].has(node))
+        }
+      }
+
+      sources[target].push(source)
+    }
   }
 
   sources
@@ -189,6 +209,7 @@ pub fn Order.everything(self) -> NumberSet {
 // Returns the members of `nodes` that are below no other member.
 pub fn Order.highest(self, nodes: NumberSet) -> List<Size> {
   proved require @has_all(nodes)
+  claim result.all_distinct(top => top)
   claim every top in result { nodes.has(top) }
   claim every top in result {
     every n: Int {
@@ -220,6 +241,7 @@ pub fn Order.highest(self, nodes: NumberSet) -> List<Size> {
 // Returns the members of `nodes` that are above no other member.
 pub fn Order.lowest(self, nodes: NumberSet) -> List<Size> {
   proved require @has_all(nodes)
+  claim result.all_distinct(low => low)
   claim every low in result { nodes.has(low) }
   claim every low in result {
     every n: Int {
