@@ -59,6 +59,12 @@ test "names are compared exactly" {
   expect h.find("a ") is none
 }
 
+test "names that only look alike are different, and are sorted by their bytes" {
+  (composed, decomposed) = ("\u{e9}", "e\u{301}")
+  h = complete([("x", composed), ("x", "z"), ("x", decomposed), ("x", "Z")])
+  expect h.describe(h.node("x")).above == ["Z", "e\u{301}", "z", "\u{e9}"]
+}
+
 test "the limit counts every node, and can be reached" {
   expect complete(crown(6), max_nodes: 64).size() == 64
   expect complete(crown(6), max_nodes: 63) fails TooLarge { max_nodes: 63 }

@@ -1,6 +1,6 @@
 // Completes hierarchies of many shapes, near the default limit, and prints how long each took. Name
 // some shapes as arguments to run only those.
-import hierarchy { Hierarchy }
+import hierarchy { Hierarchy, TooLarge }
 import random
 import /tests/shapes { Shape, edges_of, expected_size }
 
@@ -52,7 +52,18 @@ fn run(shape: Shape) {
   )
 }
 
+// This shape has exactly as many nodes as the default limit allows, once its bottom is added.
+fn check_default_limit() {
+  edges: List<(Text, Text)> = edges_of(:flat).map(((child, parent)) => ("{child}", "{parent}"))
+  _ = hierarchy.complete(edges + [("one more", "0")]) catch TooLarge { max_nodes: 100_000 } {
+    return
+  }
+
+  panic("100,001 nodes were accepted")
+}
+
 fn main() {
+  check_default_limit()
   wanted = Env.args()
   for shape in Shape.all {
     if wanted.is_empty() or wanted.any(name => name == shape.name) { run(shape) }

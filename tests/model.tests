@@ -88,6 +88,17 @@ fn check_descriptions(h: Hierarchy, originals: [Node], is_below: Relation) {
   }
 
   added = h.added()
+  for node in added {
+    expect h.label(node)
+      == if h.top() == node {
+        "(top)"
+      } else if h.bottom() == node {
+        "(bottom)"
+      } else {
+        "({h.describe(node).above.join(" & ")})"
+      }
+  }
+
   expect added.all(a => added.all(b => a == b or h.describe(a) != h.describe(b)))
   expect Set.of(names_of(h, h.nodes())).size == h.size()
 }
