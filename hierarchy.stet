@@ -177,12 +177,6 @@ pub fn Hierarchy.nodes(self) -> List<Node> {
     }
   }
 
-  prove every a in 0..@names.size {
-    every b in 0..a { not @lattice.lies_below(a, b) }
-  } by {
-    lattice.cut_describes(@lattice, a, b)
-  }
-
   List.filled_by(@size(), index => Node { index })
 }
 

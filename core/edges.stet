@@ -1,5 +1,5 @@
 // Finds the direct edges of a Lattice: those with no node between their ends.
-import ./lattice { Lattice, cut_describes, is_partial_order, lower_is_deeper }
+import ./lattice { Lattice, is_partial_order, lower_is_deeper }
 import ./number_set { NumberSet }
 import ./order { has_no_repeats }
 
@@ -23,11 +23,7 @@ pub fn all_children(lattice: Lattice) -> List<List<Size>> {
   }
 
   var lists = List<List<Size>>()
-  for node in 0..lattice.cuts.size {
-    invariant lists.size == node
-
-    lists.push(children(lattice, node))
-  }
+  for node in 0..lattice.cuts.size { lists.push(children(lattice, node)) }
 
   lists
 }
@@ -86,8 +82,6 @@ fn is_only_outcome(
   proof direct_meets(lattice, node, meets, meet)
   prove every rival, _ in meets {
     lattice.lies_below(meet, rival) == lattice.cuts[meet].above.has(rival)
-  } by {
-    cut_describes(lattice, meet, rival)
   }
 
   lattice.cuts[meet].above.intersection(rivals).list().all(rival => meets[rival] == meet)
@@ -141,7 +135,6 @@ pub proof fn direct_steps_exist(lattice: Lattice, lower: Size, upper: Size) {
 
   decreases lattice.depth(lower) - lattice.depth(upper)
 
-  is_partial_order(lattice)
   prove every middle in 0..lattice.cuts.size {
     if lattice.lies_below(lower, middle)
         and lattice.lies_below(middle, upper)
@@ -156,7 +149,6 @@ pub proof fn direct_steps_exist(lattice: Lattice, lower: Size, upper: Size) {
     }
   } by {
     lower_is_deeper(lattice, lower, middle)
-    lower_is_deeper(lattice, middle, upper)
     direct_steps_exist(lattice, lower, middle)
     direct_steps_exist(lattice, middle, upper)
   }

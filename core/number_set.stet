@@ -121,11 +121,7 @@ pub fn NumberSet.list(self) -> List<Size> {
     invariant numbers.all_distinct(n => n)
     invariant every n in numbers { at > 0 and n < @runs[at - 1].end }
 
-    for number in Int(run.start)..Int(run.end) {
-      invariant numbers.all_distinct(n => n) and every n in numbers { n < number }
-
-      numbers.push(number)
-    }
+    for number in Int(run.start)..Int(run.end) { numbers.push(number) }
   }
 
   numbers

@@ -92,7 +92,6 @@ fn reordered(names: Set<Text>, numbers: [Size]) -> Set<Text> {
     found.add(names.key_at(number))
   }
 
-  prove every number in numbers { found.has(names.key_at(number)) }
   prove every name: Text {
     if names.position(name) is some(number) { numbers.has(number) and found.has(name) }
   }
@@ -198,11 +197,7 @@ fn heights_of(children: [List<Size>], children_first: [Size]) -> List<Size> {
     invariant every height in heights { height <= at }
 
     var height = 0
-    for child in children[node] {
-      invariant 0 <= height <= at + 1
-
-      height = max(height, heights[child] + 1)
-    }
+    for child in children[node] { height = max(height, heights[child] + 1) }
 
     heights[node] = height
   }

@@ -181,12 +181,8 @@ pub fn turned_around(targets: [List<Size>]) -> List<List<Size>> {
   var sources = List.filled(targets.size, List<Size>())
   for source in 0..targets.size {
     invariant if has_no_repeats(targets) { has_no_repeats(sources) }
-    invariant every listed in sources {
-      every earlier in listed { earlier < source }
-    }
 
     for at, target in targets[source] {
-      invariant if has_no_repeats(targets) { has_no_repeats(sources) }
       invariant every node, listed in sources {
         every earlier in listed {
           earlier < source or (earlier == source and targets[source][..at].has(node))

@@ -81,9 +81,7 @@ proof fn first_have_a_bound(poset: Poset, count: Int) {
 
   decreases count
 
-  if count == 1 {
-    prove poset.lies_below(0, 0)
-  } else {
+  if count > 1 {
     first_have_a_bound(poset, count - 1)
     prove every earlier in 0..poset.size() {
       if (every node in 0..count - 1 { poset.lies_below(node, earlier) }) {

@@ -1,4 +1,4 @@
-// Why the only node with no parents is the top, and the only one with no children is the bottom.
+// Why there's a top and a bottom, and why steps up toward the top come to an end.
 part of lattice
 
 pub proof fn has_ends(lattice: Lattice) {
@@ -47,6 +47,7 @@ pub proof fn lower_is_deeper(lattice: Lattice, lower: Size, upper: Size) {
   claim lattice.depth(lower) > lattice.depth(upper)
 
   if lattice.lies_below(upper, lower) { nodes_are_distinct(lattice, lower, upper) }
-  prove is_cut(lattice.order, lattice.cuts[lower])
+
+  // What's above the upper node is above the lower one too, and the two sets differ.
   subset_is_smaller(lattice.cuts[upper].above, lattice.cuts[lower].above, lattice.order.size)
 }

@@ -41,17 +41,10 @@ proof fn cut_has_a_node(order: Order, embedding: Embedding, cut: Cut) {
 
   above = members(cut.above, order.size)
   bounds = above.map(n => embedding.places.get(n) else 0)
-  prove 0 <= embedding.places[0] < embedding.poset.size()
   poset.all_have_a_meet(embedding.poset, bounds)
   prove every n in 0..order.size {
     cut.below.has(n)
       == every bound in bounds { embedding.poset.lies_below(embedding.places[n], bound) }
-  }
-
-  prove every meet in 0..embedding.poset.size() {
-    if embedding.poset.is_meet_of_all(meet, bounds) {
-      embedding.stands_for(meet, cut) and range_list(0, embedding.poset.size())[meet] == meet
-    }
   }
 }
 

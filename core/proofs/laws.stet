@@ -16,9 +16,6 @@ pub proof fn edges_lead_everywhere(h: Hierarchy, lower: Node, upper: Node) {
   claim any parent: Node { h.is_direct(lower, parent) and h.lies_below(parent, upper) }
 
   direct.direct_steps_exist(h.lattice, lower.index, upper.index)
-  prove every index in 0..h.size() {
-    h.is_direct(lower, Node { index }) == direct.is_direct(h.lattice, lower.index, index)
-  }
 }
 
 // Only the top has no parents, and only the bottom has no children.

@@ -45,7 +45,6 @@ proof fn paths_into(parents: [List<Size>], children: [List<Size>], to: Size) {
     last_edge(parents, from, to)
   }
 
-  prove has_path(parents, to, to)
   prove every from in 0..parents.size {
     every child in children[to] {
       if has_path(parents, from, child) { has_path(parents, from, to) }

@@ -14,7 +14,6 @@ proof fn names_are_needed(edges: [(Text, Text)], nodes: [Text], names: Set<Text>
   claim every other: Completion {
     if other.completes(edges, nodes) { other.size() >= names.size }
   } by {
-    prove every name in names.keys() { other.names.has(name) }
     pigeonhole(names.keys(), name => name, other.names.keys())
   }
 }
@@ -32,7 +31,6 @@ proof fn bound_carries_over(
     if lattice.needs(ordered, count) and other.completes(edges, nodes) { other.size() >= count }
   } by {
     places = names.keys().map(name => other.names.position(name) else 0)
-    prove every n in 0..names.size { other.names.position(names.key_at(n)) == places[n] }
     prove Embedding { poset: other.poset, places }.keeps(ordered)
   }
 }

@@ -1,6 +1,7 @@
 // Why a path between two numbers is the same as a walk between their names.
 part of numbering
 
+// Whether it holds just these edges, and each leads to a higher number.
 pub spec fn Numbering.is_of(self, edges: [(Text, Text)]) -> Bool {
   @parents.size == @names.size and is_numbered(@parents) and stand_for(@names, @parents, edges)
 }
@@ -53,20 +54,16 @@ proof fn walk_is_path(numbering: Numbering, edges: [(Text, Text)], walk: [Text],
     and has_path(numbering.parents, from, to)
   decreases walk.size
 
-  if walk.size > 1 {
-    prove has_edge(edges, walk[0], walk[1])
-    if numbering.names.position(walk[1]) is some(next) {
-      prove numbering.parents[from].has(next)
-      walk_is_path(numbering, edges, walk[1..], next)
-    }
+  if walk.size > 1 and numbering.names.position(walk[1]) is some(next) {
+    walk_is_path(numbering, edges, walk[1..], next)
   }
 }
 
-// Numbers rise along a walk, so it can't come back to where it began.
 pub proof fn has_no_cycle(numbering: Numbering, edges: [(Text, Text)], walk: [Text]) {
   require numbering.is_of(edges)
   claim not is_cycle(edges, walk)
 
+  // Numbers rise along a walk, so its last name can't have an edge back to its first.
   if is_cycle(edges, walk) and numbering.names.position(walk[0]) is some(from) {
     walk_is_path(numbering, edges, walk, from)
   }
