@@ -52,30 +52,47 @@ causes a panic. Its `index` is below `size()`, so it can index a list of your ow
 always gives the same indexes, but reordering the edges may change them.
 
 ## What's proved
-For any hierarchy that `complete` returns:
-- One of your nodes lies below another exactly if a path of your edges leads there. So edges that
-  have a cycle are never accepted.
-- Every pair has exactly one join and one meet. `join` and `meet` return them, and can't panic or
-  run forever on that hierarchy's nodes.
-- Each node is the meet of the originals above it and the join of those below it, and no two nodes
-  lie below each other. If every pair already had a join and a meet, nothing was added.
-- `edges`, `parents` and `children` give all the direct edges and no others.
-- `describe` and `describe_fully` name exactly the originals that they should.
-- It has at most `max_nodes` nodes.
+For any edges, nodes and limit, `complete` comes to an end without a panic, in one of three ways:
+- It fails with `Cycle` exactly if your edges have one. The cycle that it names is real, and has no
+  name twice.
+- It fails with `TooLarge` only if every possible completion has more than `max_nodes` nodes.
+- Otherwise it returns a hierarchy of at most `max_nodes` nodes.
 
-The claims are in hierarchy.stet and core/proofs/laws.stet.
+For that hierarchy:
+- The originals are exactly the names in your edges and `nodes`, and `find` and `name` agree on them.
+- One of them lies below another exactly if a path of your edges leads there, and `is_a` says so.
+- Every pair has exactly one join and one meet, and `join` and `meet` return them.
+- No completion has fewer nodes. A *completion* is any finite partial order that has your nodes, in
+  just your order, and a join and a meet for every pair. If yours already was one, nothing is added.
+- Each node is the meet of the originals above it and the join of those below it.
+- `edges`, `parents` and `children` give each direct edge once, and no others. Those edges lead from
+  a node to all that's above it.
+- `describe` and `describe_fully` name exactly the originals that they should, sorted and once each.
+- `top` is above every node and `bottom` is below every node. They're none only if it's empty.
+- `nodes` lists each node once: the originals, each before its ancestors, and then the added ones.
+  `added` lists just those, once each, and `size` counts them all.
+- An original's `label` is its name.
+- Every method comes to an end without a panic, if it's given that hierarchy's nodes.
+
+The claims are in hierarchy.stet and core/proofs/laws.stet. core/given.stet and core/poset.stet
+define a path, a cycle and a completion, without using any of the package's code.
+
+The proofs assume that Stet's standard library works as it says, and that memory doesn't run out.
+They don't limit how long a call takes.
 
 ## What's only tested
-- That `complete` finishes and succeeds whenever there's no cycle and the result fits, and that a
-  `Cycle` names a real one.
-- That no smaller completion exists. That follows from the third line above by a textbook theorem,
-  which isn't proved here.
-- That the originals are just the names that you gave, including those that have no edges.
-- That lists have no repeats, and that descriptions are sorted.
-- `size`, `nodes`, `added`, `top`, `bottom` and `label`.
+- An added node's `label`, and the errors' messages.
+- That the default limit is 100,000.
+- That large hierarchies finish in practice. No test sets a limit on their time or memory.
 
-tests/model.tests checks the results by brute force, on every graph of up to five nodes and on random
-ones of up to twelve. That children are numbered before their parents is checked on every call.
+tests/model.tests also checks the rules by brute force, through the public calls, in case a claim
+says the wrong thing. It tries every acyclic graph of up to five nodes, every graph of three, and
+random ones of up to forty. test/large.stet checks the exact size of ten large shapes, and
+slow/recount.stet works out the two random shapes' sizes without the package.
+
+## What's checked at run time
+A method panics if a `Node`'s index is too large for the hierarchy. Nothing detects another
+hierarchy's `Node` whose index happens to fit.
 
 ## Time and memory
 These are from test/large.stet, on one core.
