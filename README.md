@@ -78,7 +78,8 @@ The claims are in hierarchy.stet and core/proofs/laws.stet. core/given.stet and 
 define a path, a cycle and a completion, without using any of the package's code.
 
 The proofs assume that Stet's standard library works as it says, and that memory doesn't run out.
-They don't limit how long a call takes.
+They don't limit how long a call takes. Since hierarchy.stet says `must not panic`, proving a program
+that imports it also proves the claims that rule out its panics.
 
 ## What's only tested
 - An added node's `label`, and the errors' messages.
