@@ -1,0 +1,44 @@
+// Checks that everyday hierarchies take time in proportion to their size. Each is large enough that
+// work which grew with the square of its size would go far over the limit.
+import hierarchy
+import tasks
+
+// None of these needs more than about a second.
+const time_limit = 10s
+
+type Edges = List<(Text, Text)>
+
+// Completes the hierarchy and describes each node. Returns false if that goes over the limit.
+fn is_quick(title: Str, edges: Edges) -> Bool {
+  start = Clock.monotonic()
+  size = tasks.isolated(limits: tasks.Limits { cpu: :total(time_limit) }, () => {
+    h = hierarchy.complete(edges)
+    for node in h.nodes() { _ = h.describe(node) }
+
+    h.size()
+  }) catch e {
+    Console.print("{title}: FAILED: {e}")
+    return false
+  }
+
+  Console.print("{title}: {size} nodes in {Clock.monotonic() - start}")
+  true
+}
+
+// Each family has two classes, and one of them has an interface, as with Java's Serializable.
+fn common_interface(families: Int) -> Edges {
+  var edges: Edges = [("interface", "root")]
+  for family in 0..families {
+    edges.push(("family {family}", "root"))
+    edges.push(("plain {family}", "family {family}"))
+    edges.push(("marked {family}", "family {family}"))
+    edges.push(("marked {family}", "interface"))
+  }
+
+  edges
+}
+
+fn main() -> u8 {
+  results = [is_quick("a common interface", common_interface(30_000))]
+  if results.has(false) { 1 } else { 0 }
+}
