@@ -1,10 +1,12 @@
 // Checks that everyday hierarchies take time in proportion to their size. Each is large enough that
 // work which grew with the square of its size would go far over the limit.
 import hierarchy
+import random
 import tasks
+import /tests/designs { Design }
 
-// None of these needs more than about a second.
-const time_limit = 10s
+// None of these needs more than a few seconds.
+const time_limit = 20s
 
 type Edges = List<(Text, Text)>
 
@@ -39,6 +41,16 @@ fn common_interface(families: Int) -> Edges {
 }
 
 fn main() -> u8 {
-  results = [is_quick("a common interface", common_interface(30_000))]
+  var results: List<Bool> = [is_quick("a common interface", common_interface(30_000))]
+  for seed in 0..16 {
+    var rng = random.new(seed)
+    design = Design.draw(edit rng)
+
+    // A tangled design's completion grows faster than the design does, and soon passes max_nodes.
+    classes = if design.is_tangled { 1_000 } else { 40_000 }
+    edges = design.graph(classes, edit rng).edges
+    results.push(is_quick("{design}", edges.map(((child, parent)) => ("{child}", "{parent}"))))
+  }
+
   if results.has(false) { 1 } else { 0 }
 }

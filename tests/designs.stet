@@ -1,0 +1,68 @@
+// Random hierarchies of the kinds that people design: a tree of classes, with any mix of the
+// features that type systems and catalogs add to one.
+import random { Rng }
+
+pub data Design {
+  // Each class's superclass is the root, or has nine other subclasses, or is any earlier class.
+  tree: Tree,
+  // For each count, half of the classes have one out of that many interfaces.
+  interface_counts: List<Int>,
+  // Unless it's tangled, a class that has subclasses has no interface.
+  is_tangled: Bool,
+  has_bottom: Bool,
+  is_shuffled: Bool,
+}
+
+pub type Tree = flat | bushy | uneven
+
+pub fn Design.draw(edit rng: Rng) -> Design {
+  Design {
+    tree: Tree.all[rng.below(Tree.all.size)],
+    interface_counts: [1, 5, 40].filter(_ => rng.chance(0.5)),
+    is_tangled: rng.chance(0.25),
+    has_bottom: rng.chance(0.5),
+    is_shuffled: rng.chance(0.5),
+  }
+}
+
+// The nodes are numbered from 0, and each edge is a child's number and its parent's.
+pub data Graph { size: Size, edges: List<(Int, Int)> }
+
+pub fn Design.graph(self, classes: Size, edit rng: Rng) -> Graph {
+  var graph = Graph { size: classes, edges: [] }
+  for class in 1..classes {
+    superclass = match @tree {
+      :flat => 0
+      :bushy => (class - 1) / 10
+      :uneven => rng.below(class)
+    }
+
+    graph.edges.push((class, superclass))
+  }
+
+  superclasses = Set.of(graph.edges.map(edge => edge.1))
+  implementers = List.filled_by(classes, class => class)
+    .filter(class => class > 0 and (@is_tangled or not superclasses.has(class)))
+  for count in @interface_counts { graph.add_interfaces(count, implementers, edit rng) }
+  if @has_bottom { graph.add_bottom() }
+  if @is_shuffled { rng.shuffle(edit graph.edges) }
+  graph
+}
+
+fn Graph.add_node(edit self) -> Int {
+  @size += 1
+  @size - 1
+}
+
+fn Graph.add_interfaces(edit self, count: Int, classes: [Int], edit rng: Rng) {
+  interfaces = List.filled_by(count, _ => @add_node())
+  for interface in interfaces { @edges.push((interface, 0)) }
+  for class in classes {
+    if rng.chance(0.5) { @edges.push((class, interfaces[rng.below(count)])) }
+  }
+}
+
+fn Graph.add_bottom(edit self) {
+  bottom = @add_node()
+  for node in 0..bottom { @edges.push((bottom, node)) }
+}
