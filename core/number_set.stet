@@ -89,6 +89,9 @@ fn merged(pieces: [Run]) -> List<Run> {
   runs
 }
 
+// Combining sets takes time in proportion to this.
+pub fn NumberSet.run_count(self) -> Size { @runs.size }
+
 pub fn NumberSet.least(self) -> Size? {
   claim if result is some(least) { @has(least) }
   claim every n: Int {

@@ -1,6 +1,7 @@
 // The partial order that the caller's edges describe, on the original nodes alone.
 part proofs/paths
 
+import ./extremes
 import ./number_set { NumberSet }
 
 // A node counts as being above and below itself.
@@ -219,19 +220,7 @@ pub fn Order.highest(self, nodes: NumberSet) -> List<Size> {
     }
   }
 
-  var found = List<Size>(), rest = nodes
-  while rest.greatest() is some(node) {
-    invariant every n: Int {
-      rest.has(n) == (nodes.has(n) and not any top in found { @is_below(n, top) })
-    }
-
-    decreases (rest.greatest() else -1) + 1
-
-    found.push(node)
-    rest = rest.without(@below[node])
-  }
-
-  found
+  extremes.find(nodes, @below, :down)
 }
 
 // Returns the members of `nodes` that are above no other member.
@@ -251,19 +240,7 @@ pub fn Order.lowest(self, nodes: NumberSet) -> List<Size> {
     }
   }
 
-  var found = List<Size>(), rest = nodes
-  while rest.least() is some(node) {
-    invariant every n: Int {
-      rest.has(n) == (nodes.has(n) and not any low in found { @is_below(low, n) })
-    }
-
-    decreases @size - (rest.least() else @size)
-
-    found.push(node)
-    rest = rest.without(@above[node])
-  }
-
-  found
+  extremes.find(nodes, @above, :up)
 }
 
 // Whether a node is above all of `nodes`.

@@ -41,7 +41,8 @@ pub fn Design.graph(self, classes: Size, edit rng: Rng) -> Graph {
   }
 
   superclasses = Set.of(graph.edges.map(edge => edge.1))
-  implementers = List.filled_by(classes, class => class)
+  implementers = List
+    .filled_by(classes, class => class)
     .filter(class => class > 0 and (@is_tangled or not superclasses.has(class)))
   for count in @interface_counts { graph.add_interfaces(count, implementers, edit rng) }
   if @has_bottom { graph.add_bottom() }

@@ -2,6 +2,7 @@
 import hierarchy { Cycle, Description, Edge, Hierarchy, Node, TooLarge }
 import random
 import ./counting
+import ./designs { Design }
 
 // `is_below[a][b]` says whether node a is below or equal to node b.
 type Relation = List<List<Bool>>
@@ -227,6 +228,15 @@ test "tangled graphs of up to forty nodes" (seed: u32, size: Medium, most_parent
 
   rng.shuffle(edit edges)
   check(size, edges)
+}
+
+type Few = Int where 1 <= it <= 12
+
+test "small designs" (seed: u32, classes: Few) {
+  set_time_limit(120s)
+  var rng = random.new(seed)
+  graph = Design.draw(edit rng).graph(classes, edit rng)
+  check(graph.size, graph.edges)
 }
 
 // Checks edges that may have a cycle. If they do, it's reported even though nothing fits the limit.
