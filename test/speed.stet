@@ -1,19 +1,19 @@
-// Checks that everyday hierarchies take time in proportion to their size. Each is large enough that
-// work which grew with the square of its size would go far over the limit.
+// Checks that everyday hierarchies take time and memory in proportion to their size. Each is large
+// enough that work which grew with the square of its size would go over a limit.
 import hierarchy
 import random
 import tasks
 import /tests/designs { Design }
 
-// None of these needs more than a few seconds.
-const time_limit = 20s
+// None of these needs more than a few seconds, or 100 MB.
+const limits = tasks.Limits { cpu: :total(20s), memory: 500 << 20 }
 
 type Edges = List<(Text, Text)>
 
-// Completes the hierarchy and describes each node. Returns false if that goes over the limit.
+// Completes the hierarchy and describes each node. Returns false if that goes over a limit.
 fn is_quick(title: Str, edges: Edges) -> Bool {
   start = Clock.monotonic()
-  size = tasks.isolated(limits: tasks.Limits { cpu: :total(time_limit) }, () => {
+  size = tasks.isolated(limits, () => {
     h = hierarchy.complete(edges)
     for node in h.nodes() { _ = h.describe(node) }
 
@@ -40,8 +40,22 @@ fn common_interface(families: Int) -> Edges {
   edges
 }
 
+// Each row of a table gives a product's edges, and repeats those of its brand and its color.
+fn catalog(rows: Int) -> Edges {
+  var edges: Edges = []
+  for row in 0..rows {
+    (brand, color) = ("brand {row / 4}", "color {row % 4}")
+    edges.extend([("{row}", brand), (brand, "branded"), ("{row}", color), (color, "colored")])
+  }
+
+  edges
+}
+
 fn main() -> u8 {
-  var results: List<Bool> = [is_quick("a common interface", common_interface(30_000))]
+  var results: List<Bool> = [
+    is_quick("a common interface", common_interface(30_000)),
+    is_quick("a catalog", catalog(40_000)),
+  ]
   for seed in 0..16 {
     var rng = random.new(seed)
     design = Design.draw(edit rng)
