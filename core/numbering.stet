@@ -2,7 +2,7 @@
 part proofs/walks
 
 import ./given { Walk, has_edge, is_cycle, is_given, is_walk, is_walk_between, leads_up }
-import ./order { has_path, is_numbered }
+import ./order { has_no_repeats, has_path, is_numbered }
 import ./search { Circle }
 
 pub data Numbering {
@@ -33,6 +33,9 @@ pub fn Numbering.new(edges: [(Text, Text)], nodes: [Text]) -> Numbering fails Cy
   }
 
   claim if succeeds { stand_for(result.names, result.parents, edges) }
+
+  // Each edge that's listed costs a copy of a whole set later on, so a repeat mustn't get that far.
+  claim if succeeds { has_no_repeats(result.parents) }
   claim if succeeds {
     every name: Text { result.names.has(name) == is_given(edges, nodes, name) }
   }
