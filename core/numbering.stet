@@ -126,17 +126,17 @@ fn children_of(names: Set<Text>, edges: [(Text, Text)]) -> List<List<Size>> {
   children
 }
 
-// Returns each node's parents.
+// Returns each node's parents, once each.
 fn numbered(names: Set<Text>, edges: [(Text, Text)]) -> List<List<Size>> {
   proved require every edge in edges { names.has(edge.0) and names.has(edge.1) }
-  claim result.size == names.size and stand_for(names, result, edges)
+  claim result.size == names.size and stand_for(names, result, edges) and has_no_repeats(result)
 
   var parents = List.filled(names.size, List<Size>())
   for (child, parent) in edges {
     parents[number_in(names, child)].push(number_in(names, parent))
   }
 
-  parents
+  parents.map(listed => Set.of(listed).keys())
 }
 
 // Whether the lists of parents hold just these edges.

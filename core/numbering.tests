@@ -40,5 +40,5 @@ test "any edges give either a real cycle or an order that keeps them all" (
     }
   }
 
-  expect kept.sorted() == edges.sorted()
+  expect kept.sorted() == Set.of(edges).keys().sorted()
 }
