@@ -51,10 +51,22 @@ fn catalog(rows: Int) -> Edges {
   edges
 }
 
+// As in Kotlin, each class has a nullable version, which is above both it and the type of null.
+fn nullable_classes(classes: Int) -> Edges {
+  var edges: Edges = []
+  for class in 1..classes { edges.extend([("{class}?", "0?"), ("{class}", "0")]) }
+  for class in 0..classes {
+    edges.extend([("{class}", "{class}?"), ("null", "{class}?")])
+  }
+
+  edges
+}
+
 fn main() -> u8 {
   var results: List<Bool> = [
     is_quick("a common interface", common_interface(30_000)),
     is_quick("a catalog", catalog(40_000)),
+    is_quick("nullable classes", nullable_classes(10_000)),
   ]
   for seed in 0..16 {
     var rng = random.new(seed)
