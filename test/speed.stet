@@ -73,7 +73,7 @@ fn main() -> u8 {
     design = Design.draw(edit rng)
 
     // A tangled design's completion grows faster than the design does, and soon passes max_nodes.
-    classes = if design.is_tangled { 1_000 } else { 40_000 }
+    classes = if design.is_tangled { 1_000 } else if design.is_nullable { 15_000 } else { 40_000 }
     edges = design.graph(classes, edit rng).edges
     results.push(is_quick("{design}", edges.map(((child, parent)) => ("{child}", "{parent}"))))
   }

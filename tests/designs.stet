@@ -9,6 +9,8 @@ pub data Design {
   interface_counts: List<Int>,
   // Unless it's tangled, a class that has subclasses has no interface.
   is_tangled: Bool,
+  // Each type T has a T?, which is above both it and the type of null.
+  is_nullable: Bool,
   has_bottom: Bool,
   is_shuffled: Bool,
 }
@@ -20,6 +22,7 @@ pub fn Design.draw(edit rng: Rng) -> Design {
     tree: Tree.all[rng.below(Tree.all.size)],
     interface_counts: [1, 5, 40].filter(_ => rng.chance(0.5)),
     is_tangled: rng.chance(0.25),
+    is_nullable: rng.chance(0.5),
     has_bottom: rng.chance(0.5),
     is_shuffled: rng.chance(0.5),
   }
@@ -45,6 +48,7 @@ pub fn Design.graph(self, classes: Size, edit rng: Rng) -> Graph {
     .filled_by(classes, class => class)
     .filter(class => class > 0 and (@is_tangled or not superclasses.has(class)))
   for count in @interface_counts { graph.add_interfaces(count, implementers, edit rng) }
+  if @is_nullable { graph.add_nullable_types() }
   if @has_bottom { graph.add_bottom() }
   if @is_shuffled { rng.shuffle(edit graph.edges) }
   graph
@@ -61,6 +65,14 @@ fn Graph.add_interfaces(edit self, count: Int, classes: [Int], edit rng: Rng) {
   for class in classes {
     if rng.chance(0.5) { @edges.push((class, interfaces[rng.below(count)])) }
   }
+}
+
+fn Graph.add_nullable_types(edit self) {
+  count = @size
+  @size *= 2
+  @edges.extend(@edges.map(((child, parent)) => (count + child, count + parent)))
+  null = @add_node()
+  for node in 0..count { @edges.extend([(node, count + node), (null, count + node)]) }
 }
 
 fn Graph.add_bottom(edit self) {
