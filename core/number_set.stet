@@ -89,6 +89,19 @@ fn merged(pieces: [Run]) -> List<Run> {
   runs
 }
 
+pub fn NumberSet.count(self) -> Size {
+  claim result <= capacity
+
+  var count = 0
+  for at, run in @runs[..] {
+    invariant 0 <= count <= if at == 0 { 0 } else { @runs[at - 1].end }
+
+    count += run.end - run.start
+  }
+
+  count
+}
+
 // Combining sets takes time in proportion to this.
 pub fn NumberSet.run_count(self) -> Size { @runs.size }
 

@@ -20,7 +20,7 @@ fn check_pair(a: u32, b: u32) {
 test "a set has the numbers that it was made of" (word: u32) {
   set = set_of(word)
   numbers = members(word)
-  expect set.list() == numbers
+  expect set.list() == numbers and set.count() == numbers.size
   expect set.least() == numbers.min() and set.greatest() == numbers.max()
 }
 

@@ -9,8 +9,11 @@ pub type Order {
   pub readonly size: Size,
   pub readonly above: List<NumberSet>,
   pub readonly below: List<NumberSet>,
+  // These only guide the choice of rivals, so no answer depends on them.
+  ancestor_counts: List<Size>,
 }
   claim @above.size == @size and @below.size == @size and @size <= number_set.capacity
+  claim @ancestor_counts.size == @size
   claim every a in 0..@size { @above[a].has(a) }
   claim every a in 0..@size {
     every b: Int {
@@ -123,7 +126,9 @@ pub fn Order.new(parents: [List<Size>]) -> Order {
     paths_join(parents, a, b, c)
   }
 
-  Order { size: parents.size, above: ancestors(parents), below: descendants(parents) }
+  above = ancestors(parents)
+  ancestor_counts = above.map(set => set.count())
+  Order { size: parents.size, above, below: descendants(parents), ancestor_counts }
 }
 
 fn ancestors(parents: [List<Size>]) -> List<NumberSet> {
@@ -288,7 +293,7 @@ pub spec fn Order.accounts_for(self, upper: Int, other: Int, nodes: NumberSet) -
 // The highest nodes outside `upper` would do, but those are all the siblings of all the ancestors,
 // which makes a wide hierarchy take quadratic time. So one node is chosen to account for much of
 // `lower`: one that's above all of it if possible, or else usually the tallest child. Only the
-// ancestors of what's left are then considered.
+// ancestors of what it misses are then considered.
 pub fn Order.rivals(self, lower: NumberSet, upper: NumberSet) -> List<Size> {
   proved require @has_all(lower)
   claim every rival in result { rival < @size and not upper.has(rival) }
@@ -298,16 +303,29 @@ pub fn Order.rivals(self, lower: NumberSet, upper: NumberSet) -> List<Size> {
 
   beneath = lower.without(upper)
   first = @upper_bounds(beneath).without(upper).greatest() else beneath.greatest() else return []
-  rest = @lowest(lower.without(@below[first]))
-  lineages = rest.map(node => @above[node])
-  others = NumberSet.union(lineages).without(upper)
+  var chosen: List<Size> = [first], others = @everything().without(upper)
+  var missed = @missed_by(first, lower)
 
-  prove every other in 0..@size {
-    upper.has(other) or others.has(other) or @accounts_for(first, other, lower)
+  // What it misses may have far more ancestors than `lower` has members, as null has in a hierarchy
+  // of nullable types. Then it pays to choose a second node, and to consider only the ancestors of
+  // both what that misses and what the first does, starting with whichever are fewer.
+  if @most_ancestors(missed) > upper.count() + beneath.count()
+      and beneath.without(@below[first]).greatest() is some(second) {
+    chosen.push(second)
+    var fewer = @missed_by(second, lower)
+    if @most_ancestors(missed) < @most_ancestors(fewer) { swap(edit missed, edit fewer) }
+    others = @ancestors_in(others, fewer)
   }
 
-  found = [first] + @highest(others)
-  prove found[0] == first
+  others = @ancestors_in(others, missed)
+  prove every other in 0..@size {
+    upper.has(other)
+      or others.has(other)
+      or any rival in chosen { @accounts_for(rival, other, lower) }
+  }
+
+  found = copy chosen + @highest(others)
+  prove every rival in chosen { found.has(rival) }
   prove every other in 0..@size {
     if others.has(other) {
       any rival in found { @is_below(other, rival) }
@@ -315,4 +333,32 @@ pub fn Order.rivals(self, lower: NumberSet, upper: NumberSet) -> List<Size> {
   }
 
   found
+}
+
+// Returns the lowest members of `nodes` that aren't below `rival`.
+fn Order.missed_by(self, rival: Size, nodes: NumberSet) -> List<Size> {
+  proved require rival < @size, @has_all(nodes)
+  claim every node in result { node < @size }
+  claim every other in 0..@size {
+    @accounts_for(rival, other, nodes) or any node in result { @is_below(node, other) }
+  }
+
+  @lowest(nodes.without(@below[rival]))
+}
+
+// Returns the members of `within` that are above any of `nodes`.
+fn Order.ancestors_in(self, within: NumberSet, nodes: [Size]) -> NumberSet {
+  proved require every node in nodes { node < @size }
+  claim every n: Int {
+    result.has(n) == (within.has(n) and any node in nodes { @is_below(node, n) })
+  }
+
+  lineages = nodes.map(node => @above[node].intersection(within))
+  NumberSet.union(lineages)
+}
+
+fn Order.most_ancestors(self, nodes: [Size]) -> Size {
+  proved require every node in nodes { node < @size }
+
+  nodes.map(node => @ancestor_counts[node]).max() else 0
 }
