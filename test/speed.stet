@@ -10,12 +10,16 @@ const limits = tasks.Limits { cpu: :total(20s), memory: 500 << 20 }
 
 type Edges = List<(Text, Text)>
 
-// Completes the hierarchy and describes each node. Returns false if that goes over a limit.
+// Completes the hierarchy and asks about each node. Returns false if that goes over a limit.
 fn is_quick(title: Str, edges: Edges) -> Bool {
   start = Clock.monotonic()
   size = tasks.isolated(limits, () => {
     h = hierarchy.complete(edges)
-    for node in h.nodes() { _ = h.describe(node) }
+    nodes = h.nodes()
+    for node in nodes {
+      _ = h.describe(node)
+      for other in nodes.first_items(3) { _ = h.meet(node, other) == h.bottom() }
+    }
 
     h.size()
   }) catch e {
@@ -62,11 +66,15 @@ fn nullable_classes(classes: Int) -> Edges {
   edges
 }
 
+// Only an added node can be the top or the bottom of these.
+fn unrelated_pairs(count: Int) -> Edges { List.filled_by(count, n => ("child {n}", "parent {n}")) }
+
 fn main() -> u8 {
   var results: List<Bool> = [
     is_quick("a common interface", common_interface(30_000)),
     is_quick("a catalog", catalog(40_000)),
     is_quick("nullable classes", nullable_classes(10_000)),
+    is_quick("unrelated pairs", unrelated_pairs(49_999)),
   ]
   for seed in 0..16 {
     var rng = random.new(seed)
