@@ -1,6 +1,6 @@
 // Checks that everyday hierarchies take time and memory in proportion to their size. Each is large
 // enough that work which grew with the square of its size would go over a limit.
-import hierarchy
+import hierarchy { Hierarchy }
 import random
 import tasks
 import /tests/designs { Design }
@@ -10,17 +10,25 @@ const limits = tasks.Limits { cpu: :total(20s), memory: 500 << 20 }
 
 type Edges = List<(Text, Text)>
 
+// Makes every call that a caller might make for each node. describe_fully is left out, since its
+// answers really can add up to the square of the size.
+fn ask_about_each_node(h: Hierarchy) {
+  nodes = h.nodes()
+  for node in nodes {
+    _ = (h.size(), h.label(node), h.describe(node), h.parents(node), h.children(node))
+    if h.name(node) is some(name) { _ = h.find(name) }
+    for other in nodes.first_items(3) {
+      _ = (h.is_a(node, other), h.join(node, other) == h.top(), h.meet(node, other) == h.bottom())
+    }
+  }
+}
+
 // Completes the hierarchy and asks about each node. Returns false if that goes over a limit.
 fn is_quick(title: Str, edges: Edges) -> Bool {
   start = Clock.monotonic()
   size = tasks.isolated(limits, () => {
     h = hierarchy.complete(edges)
-    nodes = h.nodes()
-    for node in nodes {
-      _ = h.describe(node)
-      for other in nodes.first_items(3) { _ = h.meet(node, other) == h.bottom() }
-    }
-
+    ask_about_each_node(h)
     h.size()
   }) catch e {
     Console.print("{title}: FAILED: {e}")
