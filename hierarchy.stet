@@ -245,9 +245,7 @@ pub fn Hierarchy.top(self) -> Node? {
     @has(top) and every node: Node { @lies_below(node, top) == @has(node) }
   }
 
-  proof lattice.has_ends(@lattice)
-  proof ends_have_no_edges(self)
-  Node { index: try @parents_of.find_where(parents => parents.is_empty()) }
+  Node { index: try @lattice.top() }
 }
 
 // Returns the node that's below all the others, or none if the hierarchy is empty.
@@ -257,9 +255,7 @@ pub fn Hierarchy.bottom(self) -> Node? {
     @has(bottom) and every node: Node { @lies_below(bottom, node) == @has(node) }
   }
 
-  proof lattice.has_ends(@lattice)
-  proof ends_have_no_edges(self)
-  Node { index: try @children_of.find_where(children => children.is_empty()) }
+  Node { index: try @lattice.bottom() }
 }
 
 // Returns the nodes that are directly above this one.
@@ -368,8 +364,8 @@ pub fn Hierarchy.label(self, node: Node) -> Text {
   claim if @name(node) is some(name) { result == name }
 
   if @name(node) is some(name) { return name }
-  if @parents_of[node.index].is_empty() { return "(top)" }
-  if @children_of[node.index].is_empty() { return "(bottom)" }
+  if @top() == node { return "(top)" }
+  if @bottom() == node { return "(bottom)" }
   "({@describe(node).above.join(" & ")})"
 }
 

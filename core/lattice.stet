@@ -201,7 +201,13 @@ pub fn Lattice.is_below(self, lower: Size, upper: Size) -> Bool {
   proved require lower < @cuts.size, upper < @cuts.size
   claim result == @lies_below(lower, upper)
 
-  @cuts[upper].above.without(@cuts[lower].above).least() is none
+  // An intersection only walks the shorter set, and either one may be huge.
+  shared = @cuts[upper].above.intersection(@cuts[lower].above)
+  prove if @lies_below(lower, upper) { shared == @cuts[upper].above } by {
+    number_set.same_members(shared, @cuts[upper].above)
+  }
+
+  shared == @cuts[upper].above
 }
 
 pub fn Lattice.join(self, a: Size, b: Size) -> Size {
@@ -221,6 +227,32 @@ pub fn Lattice.meet(self, a: Size, b: Size) -> Size {
   prove @by_below.has(shared) by { meet_is_found(self, a, b, shared) }
   proof shared_below_is_meet(self, @by_below[shared], a, b)
   @by_below[shared]
+}
+
+// The top has every original node below it.
+pub fn Lattice.top(self) -> Size? {
+  proved require @is_complete()
+  claim (result is none) == (@cuts.size == 0)
+  claim if result is some(top) {
+    top < @cuts.size and every node in 0..@cuts.size { @lies_below(node, top) }
+  }
+
+  all = @order.everything()
+  proof top_is_found(self, all)
+  @by_below.get(all)
+}
+
+// The bottom has every original node above it.
+pub fn Lattice.bottom(self) -> Size? {
+  proved require @is_complete()
+  claim (result is none) == (@cuts.size == 0)
+  claim if result is some(bottom) {
+    bottom < @cuts.size and every node in 0..@cuts.size { @lies_below(bottom, node) }
+  }
+
+  all = @order.everything()
+  proof bottom_is_found(self, all)
+  @by_above.get(all)
 }
 
 // Returns the original nodes above a node, and those below it, leaving out the node itself.

@@ -1,36 +1,43 @@
 // Why there's a top and a bottom, and why steps up toward the top come to an end.
 part of lattice
 
-pub proof fn has_ends(lattice: Lattice) {
-  require lattice.is_complete()
-  claim lattice.cuts.size == 0 or any top in 0..lattice.cuts.size {
+proof fn top_is_found(lattice: Lattice, all: NumberSet) {
+  require lattice.is_complete(), every n: Int { all.has(n) == (0 <= n < lattice.order.size) }
+  claim lattice.cuts.size == 0 or lattice.by_below.has(all)
+  claim if lattice.by_below.get(all) is some(top) {
     every node in 0..lattice.cuts.size { lattice.lies_below(node, top) }
   }
 
-  claim lattice.cuts.size == 0 or any bottom in 0..lattice.cuts.size {
+  prove every cut in lattice.cuts {
+    if (every n in 0..lattice.order.size { cut.below.has(n) }) { cut.below == all }
+  } by {
+    prove is_cut(lattice.order, cut)
+    number_set.same_members(cut.below, all)
+  }
+
+  if lattice.by_below.get(all) is some(top) {
+    prove every node in 0..lattice.cuts.size { lattice.lies_below(node, top) } by {
+      prove is_cut(lattice.order, lattice.cuts[node])
+      compare_below(lattice, node, top)
+    }
+  }
+}
+
+proof fn bottom_is_found(lattice: Lattice, all: NumberSet) {
+  require lattice.is_complete(), every n: Int { all.has(n) == (0 <= n < lattice.order.size) }
+  claim lattice.cuts.size == 0 or lattice.by_above.has(all)
+  claim if lattice.by_above.get(all) is some(bottom) {
     every node in 0..lattice.cuts.size { lattice.lies_below(bottom, node) }
   }
 
   order = lattice.order
-  prove every top, cut in lattice.cuts {
-    every node in 0..lattice.cuts.size {
-      if (every n in 0..order.size { cut.below.has(n) }) { lattice.lies_below(node, top) }
-    }
+  bounds = members(all, order.size)
+  if lattice.cuts.size > 0 { cut_exists(lattice, bounds) }
+  prove every cut in lattice.cuts {
+    if is_cut_under(order, cut, bounds) { cut.above == all }
   } by {
-    prove is_cut(order, lattice.cuts[node])
-    compare_below(lattice, node, top)
-  }
-
-  all = range_list(0, order.size)
-  if lattice.cuts.size > 0 { cut_exists(lattice, all) }
-  prove every bottom, cut in lattice.cuts {
-    every node in 0..lattice.cuts.size {
-      if is_cut_under(order, cut, all) { lattice.lies_below(bottom, node) }
-    }
-  } by {
-    prove is_cut(order, lattice.cuts[node])
-    prove every n in 0..order.size { all[n] == n }
-    compare_below(lattice, bottom, node)
+    prove is_cut(order, cut)
+    number_set.same_members(cut.above, all)
   }
 }
 

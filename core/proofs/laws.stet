@@ -18,53 +18,6 @@ pub proof fn edges_lead_everywhere(h: Hierarchy, lower: Node, upper: Node) {
   direct.direct_steps_exist(h.lattice, lower.index, upper.index)
 }
 
-// Only the top has no parents, and only the bottom has no children.
-proof fn ends_have_no_edges(h: Hierarchy) {
-  claim every node in 0..h.size() {
-    h.parents_of[node].is_empty()
-      == every other in 0..h.size() { h.lattice.lies_below(other, node) }
-  } by {
-    top_has_no_parents(h, node)
-  }
-
-  claim every node in 0..h.size() {
-    h.children_of[node].is_empty()
-      == every other in 0..h.size() { h.lattice.lies_below(node, other) }
-  } by {
-    bottom_has_no_children(h, node)
-  }
-}
-
-proof fn top_has_no_parents(h: Hierarchy, node: Size) {
-  require node < h.size()
-  claim h.parents_of[node].is_empty()
-    == every other in 0..h.size() { h.lattice.lies_below(other, node) }
-
-  lattice.has_ends(h.lattice)
-  lattice.is_partial_order(h.lattice)
-  if h.parents_of[node].first() is some(parent) { prove direct.is_direct(h.lattice, node, parent) }
-  prove every other in 0..h.size() {
-    if other != node and h.lattice.lies_below(node, other) { not h.parents_of[node].is_empty() }
-  } by {
-    direct.direct_steps_exist(h.lattice, node, other)
-  }
-}
-
-proof fn bottom_has_no_children(h: Hierarchy, node: Size) {
-  require node < h.size()
-  claim h.children_of[node].is_empty()
-    == every other in 0..h.size() { h.lattice.lies_below(node, other) }
-
-  lattice.has_ends(h.lattice)
-  lattice.is_partial_order(h.lattice)
-  if h.children_of[node].first() is some(child) { prove direct.is_direct(h.lattice, child, node) }
-  prove every other in 0..h.size() {
-    if other != node and h.lattice.lies_below(other, node) { not h.children_of[node].is_empty() }
-  } by {
-    direct.direct_steps_exist(h.lattice, other, node)
-  }
-}
-
 // Each node is the meet of the originals above it, and the join of those below it. Any completion
 // needs a separate node for each such meet, so none can have fewer nodes than this one.
 pub proof fn every_node_is_needed(h: Hierarchy, node: Size, other: Size) {
