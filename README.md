@@ -34,6 +34,7 @@ implied by others, and `nodes` is for any that have no edges. It returns nothing
 | A Hierarchy's method | What it returns |
 |-|-|
 | `find(name)` | The `Node` with that name, or none |
+| `has(node)` | Whether the node is one of this hierarchy's |
 | `name(node)` | Its name, or none if it was added |
 | `label(node)` | Text to show: its name, `(top)`, `(bottom)`, or its nearest ancestors, as in `(mammal & pet)` |
 | `size()`, `nodes()`, `added()` | How many nodes there are, all of them, or just the new ones |
@@ -47,9 +48,10 @@ implied by others, and `nodes` is for any that have no edges. It returns nothing
 Unrelated nodes need a join and a meet too. So a hierarchy with several roots gains a top, and one
 with several leaves, such as a tree, gains a bottom.
 
-Use a `Node` only with the hierarchy that it came from. In another, it means some other node or
-causes a panic. Its `index` is below `size()`, so it can index a list of your own. The same input
-always gives the same indexes, but reordering the edges may change them.
+Use a `Node` only with the hierarchy that it came from, or one that was made from the same input. A
+different one panics if it's given the node, so `find` your names again after you change the edges.
+A node's `index` is below `size()`, so it can index a list of your own. Save names and not indexes,
+since reordering the edges, or a new version of this package, may change those.
 
 ## What's proved
 For any edges, nodes and limit, `complete` comes to an end without a panic, in one of three ways:
@@ -72,7 +74,8 @@ For that hierarchy:
 - `nodes` lists each node once: the originals, each before its ancestors, and then the added ones.
   `added` lists just those, once each, and `size` counts them all.
 - An original's `label` is its name.
-- Every method comes to an end without a panic, if it's given that hierarchy's nodes.
+- Every node that a method returns is one that the hierarchy `has`. Every method comes to an end
+  without a panic, if it's given such nodes.
 
 The claims are in hierarchy.stet and core/proofs/laws.stet. core/given.stet and core/poset.stet
 define a path, a cycle and a completion, without using any of the package's code.
@@ -92,8 +95,9 @@ random ones of up to forty. test/large.stet checks the exact size of ten large s
 slow/recount.stet works out the two random shapes' sizes without the package.
 
 ## What's checked at run time
-A method panics if a `Node`'s index is too large for the hierarchy. Nothing detects another
-hierarchy's `Node` whose index happens to fit.
+A method panics if it's given a `Node` from a different hierarchy. It tells by a 64-bit hash of the
+names and edges, which catches mistakes but could be fooled by chosen input. That different
+hierarchies get different hashes is only tested.
 
 ## Time and memory
 These are from test/large.stet, on one core.

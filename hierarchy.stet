@@ -9,6 +9,7 @@ must terminate
 
 part core/proofs/laws, core/proofs/smallest
 
+import fnv
 import ./core/edges as direct
 import ./core/given { Completion, Walk, is_cycle, is_given, leads_up }
 import ./core/lattice { Embedding, Lattice }
@@ -25,9 +26,10 @@ pub type TooLarge = lattice.TooLarge
 // A completion can be exponentially larger than its input, so there has to be some limit.
 pub const default_max_nodes = 100_000
 
-// An original or added node. It only has a meaning in the Hierarchy that it came from. Indexes
-// count from 0 with no gaps, so one can be a position in a list of your own.
-pub type Node { pub readonly index: Size }
+// An original or added node. It only has a meaning in the Hierarchy that it came from, and any
+// other panics if it's given one. Indexes count from 0 with no gaps, so one can be a position in a
+// list of your own.
+pub type Node { pub readonly index: Size, fingerprint: u64 }
 
 Node is Equal
 
@@ -43,6 +45,7 @@ pub type Hierarchy {
   lattice: Lattice,
   children_of: List<List<Size>>,
   parents_of: List<List<Size>>,
+  fingerprint: u64,
 }
   claim @lattice.is_complete() and @names.size == @lattice.order.size <= @lattice.cuts.size
   claim @names.size > 0 or @lattice.cuts.size == 0
@@ -156,28 +159,53 @@ pub fn complete(
 
   children_of = direct.all_children(completed)
   parents_of = order.turned_around(children_of)
-  hierarchy = Hierarchy { names, lattice: completed, children_of, parents_of }
+  fingerprint = fingerprint_of(names, parents_of)
+  hierarchy = Hierarchy { names, lattice: completed, children_of, parents_of, fingerprint }
   proof is_a_lattice(hierarchy)
   hierarchy
 }
 
+// Hashes what each index means, so that a Node from a different hierarchy can be told apart. It
+// catches mistakes, and isn't meant to stand up to chosen input.
+fn fingerprint_of(names: Set<Text>, parents_of: [List<Size>]) -> u64 {
+  var hash = fnv.hash_64(u64(names.size).le_bytes())
+  for name in names { hash = fnv.hash_64(name, hashed(name.size, hash)) }
+  for parents in parents_of {
+    hash = hashed(parents.size, hash)
+    for parent in parents { hash = hashed(parent, hash) }
+  }
+
+  hash
+}
+
+fn hashed(number: Size, earlier: u64) -> u64 { fnv.hash_64(u64(number).le_bytes(), earlier) }
+
+fn Hierarchy.node_at(self, index: Size) -> Node { Node { index, fingerprint: @fingerprint } }
+
+// Returns true if the node is one of this hierarchy's, as every call that takes a node requires.
+pub fn Hierarchy.has(self, node: Node) -> Bool {
+  node.fingerprint == @fingerprint and node.index < @lattice.cuts.size
+}
+
 // Returns how many nodes there are, both original and added.
 pub fn Hierarchy.size(self) -> Size {
-  claim every node: Node { @has(node) == (node.index < result) }
+  claim every node: Node {
+    @has(node) == (node == @node_at(node.index) and node.index < result)
+  }
 
   @lattice.cuts.size
 }
 
 // Returns the original nodes, each before its ancestors, and then the added ones.
 pub fn Hierarchy.nodes(self) -> List<Node> {
-  claim result.size == @size() and every at, node in result { node.index == at }
+  claim result.size == @size() and every at, node in result { node.index == at and @has(node) }
   claim every at, later in result {
     every earlier in result[..at] {
       if @is_original(later) { @is_original(earlier) and not @lies_below(later, earlier) }
     }
   }
 
-  List.filled_by(@size(), index => Node { index })
+  List.filled_by(@size(), index => @node_at(index))
 }
 
 // Returns the nodes that have no name, because the completion added them.
@@ -185,19 +213,20 @@ pub fn Hierarchy.added(self) -> List<Node> {
   claim every node: Node { result.has(node) == (@has(node) and not @is_original(node)) }
   claim result.all_distinct(node => node)
 
-  List.filled_by(@size() - @names.size, offset => Node { index: @names.size + offset })
+  List.filled_by(@size() - @names.size, offset => @node_at(@names.size + offset))
 }
 
 // Returns the original node that has this name.
 pub fn Hierarchy.find(self, name: Str) -> Node? {
   claim result?.index == @names.position(name)
+  claim if result is some(node) { @has(node) }
 
-  Node { index: try @names.position(name) }
+  @node_at(try @names.position(name))
 }
 
 // Returns an original node's name, or none for an added node.
 pub fn Hierarchy.name(self, node: Node) -> Str? {
-  require node.index < @size()
+  require @has(node)
   claim (result is not none) == @is_original(node)
   claim if result is some(name) { @names.position(name) == node.index }
 
@@ -206,7 +235,7 @@ pub fn Hierarchy.name(self, node: Node) -> Str? {
 
 // Returns true if `lower` lies below `upper`, or is the same node.
 pub fn Hierarchy.is_a(self, lower: Node, upper: Node) -> Bool {
-  require lower.index < @size(), upper.index < @size()
+  require @has(lower), @has(upper)
   claim result == @lies_below(lower, upper)
 
   @lattice.is_below(lower.index, upper.index)
@@ -214,7 +243,7 @@ pub fn Hierarchy.is_a(self, lower: Node, upper: Node) -> Bool {
 
 // Returns the nearest common ancestor. If one of the two lies above the other, it's that one.
 pub fn Hierarchy.join(self, a: Node, b: Node) -> Node {
-  require a.index < @size(), b.index < @size()
+  require @has(a), @has(b)
   claim never panics
   claim terminates
   claim @has(result)
@@ -222,12 +251,12 @@ pub fn Hierarchy.join(self, a: Node, b: Node) -> Node {
     @lies_below(result, node) == (@lies_below(a, node) and @lies_below(b, node))
   }
 
-  Node { index: @lattice.join(a.index, b.index) }
+  @node_at(@lattice.join(a.index, b.index))
 }
 
 // Returns the nearest common descendant. If one of the two lies below the other, it's that one.
 pub fn Hierarchy.meet(self, a: Node, b: Node) -> Node {
-  require a.index < @size(), b.index < @size()
+  require @has(a), @has(b)
   claim never panics
   claim terminates
   claim @has(result)
@@ -235,7 +264,7 @@ pub fn Hierarchy.meet(self, a: Node, b: Node) -> Node {
     @lies_below(node, result) == (@lies_below(node, a) and @lies_below(node, b))
   }
 
-  Node { index: @lattice.meet(a.index, b.index) }
+  @node_at(@lattice.meet(a.index, b.index))
 }
 
 // Returns the node that's above all the others, or none if the hierarchy is empty.
@@ -245,7 +274,7 @@ pub fn Hierarchy.top(self) -> Node? {
     @has(top) and every node: Node { @lies_below(node, top) == @has(node) }
   }
 
-  Node { index: try @lattice.top() }
+  @node_at(try @lattice.top())
 }
 
 // Returns the node that's below all the others, or none if the hierarchy is empty.
@@ -255,25 +284,25 @@ pub fn Hierarchy.bottom(self) -> Node? {
     @has(bottom) and every node: Node { @lies_below(bottom, node) == @has(node) }
   }
 
-  Node { index: try @lattice.bottom() }
+  @node_at(try @lattice.bottom())
 }
 
 // Returns the nodes that are directly above this one.
 pub fn Hierarchy.parents(self, node: Node) -> List<Node> {
-  require node.index < @size()
+  require @has(node)
   claim every parent: Node { result.has(parent) == @is_direct(node, parent) }
   claim result.all_distinct(parent => parent)
 
-  @parents_of[node.index].map(index => Node { index })
+  @parents_of[node.index].map(index => @node_at(index))
 }
 
 // Returns the nodes that are directly below this one.
 pub fn Hierarchy.children(self, node: Node) -> List<Node> {
-  require node.index < @size()
+  require @has(node)
   claim every child: Node { result.has(child) == @is_direct(child, node) }
   claim result.all_distinct(child => child)
 
-  @children_of[node.index].map(index => Node { index })
+  @children_of[node.index].map(index => @node_at(index))
 }
 
 // Returns each direct edge once. One of the original edges is left out if a longer path implies it.
@@ -283,7 +312,7 @@ pub fn Hierarchy.edges(self) -> List<Edge> {
 
   var found = List<Edge>()
   for index in 0..@size() {
-    child = Node { index }
+    child = @node_at(index)
     parents = @parents(child)
     for at, parent in parents {
       invariant every edge: Edge {
@@ -305,7 +334,7 @@ pub fn Hierarchy.edges(self) -> List<Edge> {
 // Returns the nearest original nodes above and below a node. An added node is the meet of those
 // above it and the join of those below it, so no two added nodes have the same description.
 pub fn Hierarchy.describe(self, node: Node) -> Description {
-  require node.index < @size()
+  require @has(node)
   claim @are_names(result.above) and @are_names(result.below)
   claim are_sorted_and_different(result.above) and are_sorted_and_different(result.below)
   claim every other in 0..@names.size {
@@ -331,7 +360,7 @@ pub fn Hierarchy.describe(self, node: Node) -> Description {
 
 // Returns all the original nodes above and below a node, however far away they are.
 pub fn Hierarchy.describe_fully(self, node: Node) -> Description {
-  require node.index < @size()
+  require @has(node)
   claim @are_names(result.above) and @are_names(result.below)
   claim are_sorted_and_different(result.above) and are_sorted_and_different(result.below)
   claim every other in 0..@names.size {
@@ -360,7 +389,7 @@ fn Hierarchy.sorted_names(self, originals: [Size]) -> List<Text> {
 // originals above it, as in `(mammal & pet)`. Your own names could look like these, so identify a
 // node by its Node and not by its label.
 pub fn Hierarchy.label(self, node: Node) -> Text {
-  require node.index < @size()
+  require @has(node)
   claim if @name(node) is some(name) { result == name }
 
   if @name(node) is some(name) { return name }
@@ -371,13 +400,13 @@ pub fn Hierarchy.label(self, node: Node) -> Text {
 
 // The claims above are written in these terms.
 
-pub spec fn Hierarchy.has(self, node: Node) -> Bool { node.index < @lattice.cuts.size }
-
-pub spec fn Hierarchy.is_original(self, node: Node) -> Bool { node.index < @names.size }
+pub spec fn Hierarchy.is_original(self, node: Node) -> Bool {
+  @has(node) and node.index < @names.size
+}
 
 // This is false unless both nodes are in the hierarchy.
 pub spec fn Hierarchy.lies_below(self, lower: Node, upper: Node) -> Bool {
-  @lattice.lies_below(lower.index, upper.index)
+  @has(lower) and @has(upper) and @lattice.lies_below(lower.index, upper.index)
 }
 
 // The same names, nodes and order, in the form that any other completion takes.
@@ -389,7 +418,7 @@ spec fn Hierarchy.completion(self) -> Completion {
 
 // Whether the child is below the parent, with no node between them.
 pub spec fn Hierarchy.is_direct(self, child: Node, parent: Node) -> Bool {
-  direct.is_direct(@lattice, child.index, parent.index)
+  @has(child) and @has(parent) and direct.is_direct(@lattice, child.index, parent.index)
 }
 
 // Whether both ends of an edge are nodes, and the child is strictly below the parent.

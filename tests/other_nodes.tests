@@ -55,7 +55,9 @@ test "a call takes another hierarchy's node only if the two are the same" (
   ask(h, call, completed(ours).nodes()[0], is_first)
 
   other = completed(theirs)
-  if meanings(other) == meanings(h) { return ask(h, call, other.nodes()[0], is_first) }
+  is_same = meanings(other) == meanings(h)
+  expect other.nodes().all(node => h.has(node) == is_same)
+  if is_same { return ask(h, call, other.nodes()[0], is_first) }
   sim.allow_panics(1)
   expect tasks.isolated(() => ask(h, call, other.nodes()[0], is_first)) fails tasks.StopReport {
     reason: :panic,

@@ -16,6 +16,19 @@ pub proof fn edges_lead_everywhere(h: Hierarchy, lower: Node, upper: Node) {
   claim any parent: Node { h.is_direct(lower, parent) and h.lies_below(parent, upper) }
 
   direct.direct_steps_exist(h.lattice, lower.index, upper.index)
+  prove every index in 0..h.size() {
+    if direct.is_direct(h.lattice, lower.index, index)
+        and h.lattice.lies_below(index, upper.index) {
+      any parent: Node { h.is_direct(lower, parent) and h.lies_below(parent, upper) }
+    }
+  } by {
+    is_step_toward(h, lower, h.node_at(index), upper)
+  }
+}
+
+proof fn is_step_toward(h: Hierarchy, lower: Node, step: Node, upper: Node) {
+  require h.is_direct(lower, step), h.lies_below(step, upper)
+  claim any parent: Node { h.is_direct(lower, parent) and h.lies_below(parent, upper) }
 }
 
 // Each node is the meet of the originals above it, and the join of those below it. Any completion
