@@ -70,6 +70,7 @@ For that hierarchy:
 - `edges`, `parents` and `children` give each direct edge once, and no others. Those edges lead from
   a node to all that's above it.
 - `describe` and `describe_fully` name exactly the originals that they should, sorted and once each.
+  No two added nodes get the same answer from `describe`.
 - `top` is above every node and `bottom` is below every node. They're none only if it's empty.
 - `nodes` lists each node once: the originals, each before its ancestors, and then the added ones.
   `added` lists just those, once each, and `size` counts them all.

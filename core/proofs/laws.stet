@@ -47,6 +47,61 @@ pub proof fn every_node_is_needed(h: Hierarchy, node: Size, other: Size) {
   lattice.originals_decide(h.lattice, node, other)
 }
 
+// The nearest originals above an added node are enough to tell it from every other added node.
+pub proof fn descriptions_differ(h: Hierarchy, a: Node, b: Node) {
+  require h.has(a), h.has(b), not h.is_original(a), not h.is_original(b)
+  claim if h.describe(a).above == h.describe(b).above { a == b }
+
+  if h.describe(a).above == h.describe(b).above {
+    prove every n in 0..h.names.size {
+      h.is_nearest_above(a.index, n) == h.is_nearest_above(b.index, n)
+    }
+
+    nearest_decide(h, a.index, b.index)
+    nearest_decide(h, b.index, a.index)
+    lattice.is_partial_order(h.lattice)
+  }
+}
+
+proof fn nearest_decide(h: Hierarchy, node: Size, other: Size) {
+  require h.names.size <= node < h.size(), other < h.size()
+  require every n in 0..h.names.size {
+    if h.is_nearest_above(node, n) { h.lattice.lies_below(other, n) }
+  }
+
+  claim h.lattice.lies_below(other, node)
+
+  prove every n in 0..h.names.size {
+    if h.lattice.lies_below(node, n) { h.lattice.lies_below(other, n) }
+  } by {
+    nearest_is_below(h, node, n)
+    lattice.is_partial_order(h.lattice)
+  }
+
+  every_node_is_needed(h, node, other)
+}
+
+proof fn nearest_is_below(h: Hierarchy, node: Size, upper: Size) {
+  require upper < h.names.size, h.is_strictly_below(node, upper)
+  claim any n in 0..h.names.size {
+    h.is_nearest_above(node, n) and h.lattice.lies_below(n, upper)
+  }
+
+  decreases h.names.size - h.lattice.depth(upper)
+
+  lattice.is_partial_order(h.lattice)
+  prove every middle in 0..h.names.size {
+    if h.is_strictly_below(node, middle) and h.is_strictly_below(middle, upper) {
+      any n in 0..h.names.size {
+        h.is_nearest_above(node, n) and h.lattice.lies_below(n, upper)
+      }
+    }
+  } by {
+    lattice.lower_is_deeper(h.lattice, middle, upper)
+    nearest_is_below(h, node, middle)
+  }
+}
+
 // If every pair of originals has a join and a meet among the originals, there are no other nodes.
 pub proof fn nothing_is_added_needlessly(h: Hierarchy) {
   require h.lattice.order.is_lattice()
