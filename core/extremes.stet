@@ -29,6 +29,7 @@ pub fn find(nodes: NumberSet, beyond: [NumberSet], direction: Direction) -> List
 
   var found = List<Size>(), rest = nodes, stack = List<Waiting>()
   loop {
+    // All that's left comes after what was found, and the first of it is at the front of each set.
     invariant every node in found { nodes.has(node) }
     invariant are_in_turn(beyond, found, direction)
     invariant every node in found {

@@ -55,6 +55,12 @@ pub fn Numbering.new(edges: [(Text, Text)], nodes: [Text]) -> Numbering fails Cy
   }
 
   names = reordered(seen, sorted)
+  prove every edge in edges {
+    names.position(edge.0) is some(child)
+      and names.position(edge.1) is some(parent)
+      and child < parent
+  }
+
   Numbering { names, parents: numbered(names, edges) }
 }
 

@@ -324,8 +324,7 @@ pub fn Order.rivals(self, lower: NumberSet, upper: NumberSet) -> List<Size> {
       or any rival in chosen { @accounts_for(rival, other, lower) }
   }
 
-  found = copy chosen + @highest(others)
-  prove every rival in chosen { found.has(rival) }
+  found = chosen + @highest(others)
   prove every other in 0..@size {
     if others.has(other) {
       any rival in found { @is_below(other, rival) }

@@ -11,13 +11,11 @@ proof fn top_is_found(lattice: Lattice, all: NumberSet) {
   prove every cut in lattice.cuts {
     if (every n in 0..lattice.order.size { cut.below.has(n) }) { cut.below == all }
   } by {
-    prove is_cut(lattice.order, cut)
     number_set.same_members(cut.below, all)
   }
 
   if lattice.by_below.get(all) is some(top) {
     prove every node in 0..lattice.cuts.size { lattice.lies_below(node, top) } by {
-      prove is_cut(lattice.order, lattice.cuts[node])
       compare_below(lattice, node, top)
     }
   }
@@ -36,7 +34,6 @@ proof fn bottom_is_found(lattice: Lattice, all: NumberSet) {
   prove every cut in lattice.cuts {
     if is_cut_under(order, cut, bounds) { cut.above == all }
   } by {
-    prove is_cut(order, cut)
     number_set.same_members(cut.above, all)
   }
 }

@@ -53,10 +53,6 @@ pub proof fn descriptions_differ(h: Hierarchy, a: Node, b: Node) {
   claim if h.describe(a).above == h.describe(b).above { a == b }
 
   if h.describe(a).above == h.describe(b).above {
-    prove every n in 0..h.names.size {
-      h.is_nearest_above(a.index, n) == h.is_nearest_above(b.index, n)
-    }
-
     nearest_decide(h, a.index, b.index)
     nearest_decide(h, b.index, a.index)
     lattice.is_partial_order(h.lattice)
@@ -75,7 +71,6 @@ proof fn nearest_decide(h: Hierarchy, node: Size, other: Size) {
     if h.lattice.lies_below(node, n) { h.lattice.lies_below(other, n) }
   } by {
     nearest_is_below(h, node, n)
-    lattice.is_partial_order(h.lattice)
   }
 
   every_node_is_needed(h, node, other)
@@ -89,7 +84,6 @@ proof fn nearest_is_below(h: Hierarchy, node: Size, upper: Size) {
 
   decreases h.names.size - h.lattice.depth(upper)
 
-  lattice.is_partial_order(h.lattice)
   prove every middle in 0..h.names.size {
     if h.is_strictly_below(node, middle) and h.is_strictly_below(middle, upper) {
       any n in 0..h.names.size {
