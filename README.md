@@ -88,7 +88,8 @@ that imports it also proves the claims that rule out its panics.
 ## What's only tested
 - An added node's `label`, and the errors' messages.
 - That the default limit is 100,000.
-- That large hierarchies finish in practice. No test sets a limit on their time or memory.
+- That everyday hierarchies are quick. test/speed.stet limits the time and memory for completing
+  and querying class trees, with any mix of interfaces, nullable types and a bottom.
 
 tests/model.tests also checks the rules by brute force, through the public calls, in case a claim
 says the wrong thing. It tries every acyclic graph of up to five nodes, every graph of three, and
@@ -105,12 +106,17 @@ These are from test/large.stet, on one core.
 
 | Hierarchy | Nodes given | Nodes added | Time | Memory |
 |-|-:|-:|-:|-:|
-| A chain, a tree or a flat list | 100,000 | 0 or 1 | 0.2 to 0.4 s | 60 MB |
-| Classes with interfaces and a null type | 30,003 | 1,287 | 1 s | 20 MB |
-| A taxonomy, where 5% have a second parent | 50,000 | 13,199 | 2 s | 36 MB |
-| 16 items, each of all but one of 16 kinds | 32 | 65,504 | 0.7 s | 77 MB |
-| A square grid | 99,856 | 0 | 8 s | 420 MB |
+| A chain, a tree or a flat list | 100,000 | 0 or 1 | 0.2 to 0.4 s | 70 MB |
+| Classes with interfaces and a null type | 30,003 | 1,287 | 0.2 s | 42 MB |
+| A taxonomy, where 5% have a second parent | 50,000 | 13,199 | 1 s | 42 MB |
+| 16 items, each of all but one of 16 kinds | 32 | 65,504 | 0.5 s | 78 MB |
+| A square grid | 99,856 | 0 | 5 s | 430 MB |
 
 `max_nodes` limits the nodes, and so only loosely limits time and memory, which can grow at least with
-its square. A deep, randomly tangled graph of 99,000 nodes took 2 GB before it was refused. Set a
-lower limit for graphs that you don't trust.
+its square. Two kinds of graph are known to cost far more than those above:
+- **Many nodes that each have thousands of ancestors,** in different combinations. Such a taxonomy
+  takes 4 minutes if it's turned upside down, so check that your edges are `(child, parent)`.
+- **Deep, randomly tangled ones.** One of 99,000 nodes took 6.6 GB before it was refused.
+
+For a graph that you don't trust, set a lower limit, and call `complete` inside `tasks.isolated` with
+limits on its CPU time and memory.
