@@ -114,8 +114,8 @@ These are from test/large.stet, on one core.
 
 `max_nodes` limits the nodes, and so only loosely limits time and memory, which can grow at least with
 its square. Two kinds of graph are known to cost far more than those above:
-- **Many nodes that each have thousands of ancestors,** in different combinations. Such a taxonomy
-  takes 4 minutes if it's turned upside down, so check that your edges are `(child, parent)`.
+- **Those whose nodes have thousands of ancestors,** in different combinations. The taxonomy above
+  takes minutes if it's turned upside down, so check that your edges are `(child, parent)`.
 - **Deep, randomly tangled ones.** One of 99,000 nodes took 6.6 GB before it was refused.
 
 For a graph that you don't trust, set a lower limit, and call `complete` inside `tasks.isolated` with

@@ -9,7 +9,7 @@ pub type Order {
   pub readonly size: Size,
   pub readonly above: List<NumberSet>,
   pub readonly below: List<NumberSet>,
-  // These only guide the choice of rivals, so no answer depends on them.
+  // These only guide the choice of rivals, so no claim needs their values.
   ancestor_counts: List<Size>,
 }
   claim @above.size == @size and @below.size == @size and @size <= number_set.capacity
