@@ -41,6 +41,8 @@ implied by others, and `nodes` is for any that have no edges. It returns nothing
 | `join(a, b)`, `meet(a, b)` | The nearest common ancestor or descendant, which may be `a` or `b` |
 | `is_a(a, b)` | Whether `a` lies below `b`, or is `b` |
 | `edges()`, `parents(node)`, `children(node)` | The direct edges, or a node's direct neighbors |
+| `stated_edges()` | The edges that it was given, implied ones included: by name, sorted and once each |
+| `lone_originals()` | The sorted names of the originals that are in no stated edge |
 | `describe(node)` | The sorted names of the nearest original nodes `above` and `below` it |
 | `describe_fully(node)` | The same, for all the original nodes above and below it |
 | `top()`, `bottom()` | The highest or lowest node, or none if the hierarchy is empty |
@@ -51,7 +53,8 @@ with several leaves, such as a tree, gains a bottom.
 Use a `Node` only with the hierarchy that it came from, or one that was made from the same input. A
 different one panics if it's given the node, so `find` your names again after you change the edges.
 A node's `index` is below `size()`, so it can index a list of your own. Save names and not indexes,
-since reordering the edges, or a new version of this package, may change those.
+since reordering the edges, or a new version of this package, may change those. To save a whole
+hierarchy, save `stated_edges()` and `lone_originals()`, and pass them to `complete` to get it back.
 
 ## What's proved
 For any edges, nodes and limit, `complete` comes to an end without a panic, in one of three ways:

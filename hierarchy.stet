@@ -16,6 +16,7 @@ import ./core/lattice { Embedding, Lattice }
 import ./core/numbering { Numbering }
 import ./core/order { Order }
 import ./core/poset { Poset }
+import ./core/stated
 
 // The edges lead around in a circle, whose nodes are in `names`.
 pub type Cycle = numbering.Cycle
@@ -42,12 +43,15 @@ pub data Description { above: List<Text>, below: List<Text> }
 // A completed hierarchy. It never changes once it's built.
 pub type Hierarchy {
   names: Set<Text>,
+  // Each original's parents in the edges that were given, implied ones included.
+  stated_parents: List<List<Size>>,
   lattice: Lattice,
   children_of: List<List<Size>>,
   parents_of: List<List<Size>>,
   fingerprint: u64,
 }
   claim @lattice.is_complete() and @names.size == @lattice.order.size <= @lattice.cuts.size
+  claim @stated_parents.size == @names.size and order.is_numbered(@stated_parents)
   claim @names.size > 0 or @lattice.cuts.size == 0
   claim @children_of.size == @lattice.cuts.size and order.are_opposite(@children_of, @parents_of)
   claim order.has_no_repeats(@children_of) and order.has_no_repeats(@parents_of)
@@ -160,7 +164,15 @@ pub fn complete(
   children_of = direct.all_children(completed)
   parents_of = order.turned_around(children_of)
   fingerprint = fingerprint_of(names, parents_of)
-  hierarchy = Hierarchy { names, lattice: completed, children_of, parents_of, fingerprint }
+  hierarchy = Hierarchy {
+    names,
+    stated_parents: parents,
+    lattice: completed,
+    children_of,
+    parents_of,
+    fingerprint,
+  }
+
   proof is_a_lattice(hierarchy)
   hierarchy
 }
@@ -329,6 +341,18 @@ pub fn Hierarchy.edges(self) -> List<Edge> {
   }
 
   found
+}
+
+// Returns the edges that the hierarchy was given, implied ones included. Each is `(child, parent)`,
+// and is listed once, in order of the child's name and then the parent's.
+pub fn Hierarchy.stated_edges(self) -> List<(Text, Text)> {
+  stated.sorted_edges(@names, @stated_parents)
+}
+
+// Returns the sorted names of the originals that are in no stated edge. To save a hierarchy, save
+// these and its stated edges, which are what `complete` takes.
+pub fn Hierarchy.lone_originals(self) -> List<Text> {
+  stated.lone_names(@names.keys(), @stated_edges())
 }
 
 // Returns the nearest original nodes above and below a node. An added node is the meet of those

@@ -53,6 +53,15 @@ test "an edge that's repeated, or implied by others, isn't returned" {
   ]
 }
 
+test "the stated edges are sorted, and include implied ones but not repeats" {
+  h = complete(
+    [("mammal", "animal"), ("cat", "mammal"), ("cat", "animal"), ("cat", "mammal")],
+    nodes: ["rock", "cat", "air", "rock"],
+  )
+  expect h.stated_edges() == [("cat", "animal"), ("cat", "mammal"), ("mammal", "animal")]
+  expect h.lone_originals() == ["air", "rock"]
+}
+
 test "names are compared exactly" {
   h = complete([("a", "A"), ("A", "")])
   expect h.size() == 3 and h.name(h.node("")) == ""

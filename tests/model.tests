@@ -146,6 +146,9 @@ fn check_call(size: Size, edges: [(Int, Int)], listed: [Int]) {
   expect h.size() == fewest and nodes.size == fewest
   expect h.find("n{size}") is none
   check_listing(h, names)
+  expect h.stated_edges() == Set.of(named(edges)).keys().sorted()
+  expect h.lone_originals()
+    == names.filter(name => not named(edges).any(edge => name == edge.0 or name == edge.1)).sorted()
 
   originals = names.map(name => h.find(name) else panic("{name} was lost"))
   after = nodes.map(a => nodes.map(b => h.is_a(a, b)))
