@@ -7,9 +7,10 @@ pub module
 must not panic
 must terminate
 
-part core/proofs/laws, core/proofs/smallest
+part revision, core/proofs/laws, core/proofs/smallest
 
 import fnv
+import ./core/draft { Draft }
 import ./core/edges as direct
 import ./core/given { Completion, Walk, is_cycle, is_given, leads_up }
 import ./core/lattice { Embedding, Lattice }
@@ -42,6 +43,8 @@ pub data Description { above: List<Text>, below: List<Text> }
 
 // A completed hierarchy. It never changes once it's built.
 pub type Hierarchy {
+  // The limit that it was completed with, which its revisions inherit.
+  pub readonly max_nodes: Size,
   names: Set<Text>,
   // Each original's parents in the edges that were given, implied ones included.
   stated_parents: List<List<Size>>,
@@ -71,7 +74,7 @@ pub fn complete(
 ) -> Hierarchy fails Cycle | TooLarge {
   claim never panics
   claim terminates
-  claim if succeeds { result.size() <= max_nodes }
+  claim if succeeds { result.size() <= max_nodes == result.max_nodes }
 
   // The result is a completion, and no other has fewer nodes.
   claim if succeeds { result.completion().completes(edges, nodes) }
@@ -165,6 +168,7 @@ pub fn complete(
   parents_of = order.turned_around(children_of)
   fingerprint = fingerprint_of(names, parents_of)
   hierarchy = Hierarchy {
+    max_nodes,
     names,
     stated_parents: parents,
     lattice: completed,

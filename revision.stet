@@ -1,0 +1,60 @@
+// Revises a hierarchy: edits its stated edges, and completes the result.
+part of hierarchy
+
+pub type Change =
+  // Adds an original, unless it's there already.
+  | add(Text)
+  // States an edge from a child to a parent, and adds either one if it's new.
+  | link(Text, Text)
+  // Takes away one stated edge, from a child to a parent. What the others imply still holds.
+  | unlink(Text, Text)
+  // Changes an original's name from the first to the second.
+  | rename(Text, Text)
+
+// Why a change was refused.
+pub type Reason = draft.Reason
+
+// The change at `position` in the list, counting from 0, couldn't be made at its turn. `names` has
+// the names that it gave, in order.
+pub data Refused { position: Size, reason: Reason, names: List<Text> }
+
+Refused is Shown {
+  fn text(self) -> Text {
+    "change {@position} ({@names.join(", ")}) is refused, since {@reason.explanation}"
+  }
+}
+
+pub type Revision { pub readonly hierarchy: Hierarchy }
+
+// Makes the changes in order, and completes the result as a new hierarchy. Cycles and size are only
+// judged at the end. The new hierarchy has this one's limit, unless it's given another.
+pub fn Hierarchy.revise(self, changes: [Change], max_nodes: Size? = none) -> Revision
+    fails Refused | Cycle | TooLarge {
+  var edited = Draft(@names, @stated_parents, @size())
+  for position, change in changes {
+    apply(edit edited, change) catch reason {
+      fail Refused { position, reason, names: change.names() }
+    }
+  }
+
+  // These are the lists that a user would save, so completing those gives the very same hierarchy.
+  edges = edited.edges()
+  lone = stated.lone_names(edited.originals(), edges)
+  Revision { hierarchy: complete(edges, lone, max_nodes else @max_nodes) }
+}
+
+fn apply(edit edited: Draft, change: Change) fails Reason {
+  match change {
+    :add(name) => _ = edited.add(name)
+    :link(child, parent) => edited.link(child, parent)
+    :unlink(child, parent) => edited.unlink(child, parent)
+    :rename(name, new_name) => edited.rename(name, new_name)
+  }
+}
+
+fn Change.names(self) -> List<Text> {
+  match self {
+    :add(name) => [name]
+    :link(first, second) | :unlink(first, second) | :rename(first, second) => [first, second]
+  }
+}

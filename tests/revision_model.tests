@@ -1,0 +1,143 @@
+// Checks revisions against the ticket's own words, on plain lists of names.
+import hierarchy { Change, Cycle, Hierarchy, Reason, Refused, Revision, TooLarge }
+import random { Rng }
+
+type Edges = List<(Text, Text)>
+type Model { originals: List<Text>, edges: Edges }
+
+fn Model.link(edit self, child: Text, parent: Text) {
+  @originals.push_unique(child)
+  @originals.push_unique(parent)
+  @edges.push_unique((child, parent))
+}
+
+fn renamed(name: Text, from: Text, to: Text) -> Text {
+  if name == from { to } else { name }
+}
+
+fn Model.apply(edit self, position: Size, change: Change) {
+  match change {
+    :add(name) => @originals.push_unique(name)
+    :link(child, parent) => @link(child, parent)
+    :unlink(child, parent) => {
+      if not @edges.has((child, parent)) { refuse(position, :not_stated, [child, parent]) }
+      @edges.retain(edge => edge != (child, parent))
+    }
+    :rename(from, to) => {
+      if not @originals.has(from) { refuse(position, :unknown_name, [from, to]) }
+      if from != to and @originals.has(to) { refuse(position, :name_taken, [from, to]) }
+      @originals = @originals.map(name => renamed(name, from, to))
+      @edges =
+        @edges.map(((child, parent)) => (renamed(child, from, to), renamed(parent, from, to)))
+    }
+  }
+}
+
+fn refuse(position: Size, reason: Reason, names: List<Text>) {
+  fail Refused { position, reason, names }
+}
+
+fn Model.lone(self) -> List<Text> {
+  @originals.filter(name => not @edges.any(edge => edge.0 == name or edge.1 == name)).sorted()
+}
+
+fn model_after(before: Hierarchy, changes: [Change]) -> Model {
+  originals = before.nodes().filter_map(node => copy before.name(node))
+  var model = Model { originals, edges: before.stated_edges() }
+  for position, change in changes { model.apply(position, change) }
+  model
+}
+
+type Failure = refused(Refused) | cycle(Cycle) | too_large(TooLarge)
+
+fn failure_of(run: fn() fails Refused | Cycle | TooLarge) -> Failure? {
+  run() catch e {
+    return match e {
+      Refused(refused) => :refused(refused)
+      Cycle(cycle) => :cycle(cycle)
+      TooLarge(error) => :too_large(error)
+    }
+  }
+
+  none
+}
+
+// Revises the hierarchy and checks the outcome. Returns the new hierarchy, if there is one.
+fn check(before: Hierarchy, changes: [Change], max_nodes: Size?) -> Hierarchy? {
+  limit = max_nodes else before.max_nodes
+  failure = failure_of(() => { _ = before.revise(changes, max_nodes) })
+  expect failure == failure_of(() => {
+    ended = model_after(before, changes)
+    _ = hierarchy.complete(ended.edges.sorted(), ended.lone(), limit)
+  })
+
+  if failure is not none { return none }
+
+  model = model_after(before, changes)
+  revision = before.revise(changes, max_nodes)
+  h = revision.hierarchy
+  expect h.stated_edges() == model.edges.sorted() and h.lone_originals() == model.lone()
+  expect h.max_nodes == limit
+
+  saved = hierarchy.complete(h.stated_edges(), h.lone_originals())
+  expect saved.nodes() == h.nodes() and saved.edges() == h.edges()
+  for node in h.nodes() {
+    expect saved.name(node) == h.name(node) and saved.describe(node) == h.describe(node)
+  }
+
+  h
+}
+
+// There are few names, so that changes often meet. A hierarchy starts with only some of them.
+const name_count = 12
+
+fn draw_name(edit rng: Rng) -> Text { "n{rng.below(name_count)}" }
+
+fn draw_hierarchy(edit rng: Rng) -> Hierarchy {
+  size = rng.below(name_count - 1)
+  var edges: Edges = []
+  for parent in 0..size {
+    for child in 0..parent {
+      // Many edges from the lower half to the upper one make for many added nodes.
+      is_across = child < size / 2 <= parent
+      if rng.chance(if is_across { 0.6 } else { 0.1 }) { edges.push(("n{child}", "n{parent}")) }
+    }
+  }
+
+  rng.shuffle(edit edges)
+  hierarchy.complete(edges, List<Text>.filled_by(size, node => "n{node}"))
+}
+
+fn draw_change(edit rng: Rng) -> Change {
+  (first, second) = (draw_name(edit rng), draw_name(edit rng))
+  match rng.below(8) {
+    0 => :add(first)
+    1 | 2 => :link(first, second)
+    3 => :rename(first, second)
+    else => :unlink(first, second)
+  }
+}
+
+// Most changes that would be refused are left out, or few lists would get far.
+fn draw_changes(before: Hierarchy, edit rng: Rng) -> List<Change> {
+  var changes = List<Change>()
+  for _ in 0..rng.below(25) {
+    var longer = copy changes
+    longer.insert(rng.below(changes.size + 1), draw_change(edit rng))
+    if rng.chance(0.03) or failure_of(() => { _ = model_after(before, longer) }) is none {
+      changes = longer
+    }
+  }
+
+  changes
+}
+
+test "each of a series of revisions agrees with the model" (seed: u32) {
+  set_time_limit(120s)
+  var rng = random.new(seed)
+  var h = draw_hierarchy(edit rng)
+  for _ in 0..6 {
+    max_nodes: Size? = if rng.chance(0.2) { rng.below(30) } else { none }
+    if check(h, draw_changes(h, edit rng), max_nodes) is some(next) { h = next }
+  }
+}
