@@ -10,6 +10,8 @@ pub type Change =
   | unlink(Text, Text)
   // Changes an original's name from the first to the second.
   | rename(Text, Text)
+  // Removes an original, and links each of its stated children to each of its stated parents.
+  | remove(Text)
 
 // Why a change was refused.
 pub type Reason = draft.Reason
@@ -49,12 +51,13 @@ fn apply(edit edited: Draft, change: Change) fails Reason {
     :link(child, parent) => edited.link(child, parent)
     :unlink(child, parent) => edited.unlink(child, parent)
     :rename(name, new_name) => edited.rename(name, new_name)
+    :remove(name) => edited.remove(name)
   }
 }
 
 fn Change.names(self) -> List<Text> {
   match self {
-    :add(name) => [name]
+    :add(name) | :remove(name) => [name]
     :link(first, second) | :unlink(first, second) | :rename(first, second) => [first, second]
   }
 }

@@ -53,6 +53,30 @@ test "an edge that's only implied can't be unlinked" {
   }
 }
 
+test "removing a node links its children to its parents" {
+  h = complete(whale_edges).revise([:remove("whale")]).hierarchy
+  expect h.size() == 3
+  expect h.stated_edges() == [("fish", "animal"), ("orca", "animal"), ("orca", "fish")]
+}
+
+test "an edge that a removal gave can be unlinked, and a later removal doesn't follow it" {
+  changes: List<Change> = [:remove("whale"), :unlink("orca", "animal"), :unlink("orca", "fish")]
+  h = complete(whale_edges).revise(changes + [:remove("fish")]).hierarchy
+  expect h.stated_edges().is_empty() and h.lone_originals() == ["animal", "orca"]
+}
+
+test "removing one of two nodes in a cycle leaves a smaller cycle" {
+  pair = complete([("a", "b")])
+  expect pair.revise([:link("b", "a"), :remove("b")]) fails Cycle { names: ["a"] }
+  expect pair.revise([:link("b", "a"), :remove("b"), :unlink("a", "a")]).hierarchy.size() == 1
+  expect pair.revise([:link("b", "b"), :remove("b")]).hierarchy.lone_originals() == ["a"]
+}
+
+test "a name that's used again doesn't get the removed node's edges" {
+  revision = complete(pet_edges).revise([:remove("pet"), :add("pet")])
+  expect revision.hierarchy.size() == 6 and revision.hierarchy.lone_originals() == ["pet"]
+}
+
 test "a name that was just added is taken" {
   expect complete(pet_edges).revise([:add("fox"), :rename("cat", "fox")]) fails Refused {
     position: 1,

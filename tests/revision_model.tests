@@ -30,6 +30,17 @@ fn Model.apply(edit self, position: Size, change: Change) {
       @edges =
         @edges.map(((child, parent)) => (renamed(child, from, to), renamed(parent, from, to)))
     }
+    :remove(name) => {
+      if not @originals.has(name) { refuse(position, :unknown_name, [name]) }
+      children = @edges.filter(edge => edge.1 == name).map(edge => edge.0)
+      parents = @edges.filter(edge => edge.0 == name).map(edge => edge.1)
+      for child in children {
+        for parent in parents { @edges.push_unique((child, parent)) }
+      }
+
+      @edges.retain(edge => edge.0 != name and edge.1 != name)
+      @originals.retain(other => other != name)
+    }
   }
 }
 
@@ -114,6 +125,7 @@ fn draw_change(edit rng: Rng) -> Change {
     0 => :add(first)
     1 | 2 => :link(first, second)
     3 => :rename(first, second)
+    4 => :remove(first)
     else => :unlink(first, second)
   }
 }
@@ -140,4 +152,42 @@ test "each of a series of revisions agrees with the model" (seed: u32) {
     max_nodes: Size? = if rng.chance(0.2) { rng.below(30) } else { none }
     if check(h, draw_changes(h, edit rng), max_nodes) is some(next) { h = next }
   }
+}
+
+// Removed nodes are only dealt with when they have to be, and differently if they have many
+// parents. So this piles up removals, among edges that go any way, and then unlinks whatever leads
+// down.
+test "long runs of links, removals and unlinks agree with the model" (seed: u32, is_dense: Bool) {
+  set_time_limit(120s)
+  var rng = random.new(seed), model = Model { originals: [], edges: [] }
+  size = if is_dense { 45 } else { 15 }
+  for parent in 0..size {
+    for child in 0..parent {
+      if rng.chance(if is_dense and child < 8 { 0.9 } else { 0.15 }) {
+        model.link("n{child}", "n{parent}")
+      }
+    }
+  }
+
+  before = hierarchy.complete(model.edges)
+  var changes = List<Change>()
+  for _ in 0..40 {
+    edge = rng.choice(model.edges) else break
+    change: Change = match rng.below(4) {
+      0 => :remove(edge.0)
+      1 => :unlink(edge.0, edge.1)
+      else => :link("n{rng.below(size)}", "n{rng.below(size)}")
+    }
+
+    model.apply(changes.size, change)
+    changes.push(change)
+  }
+
+  for (child, parent) in model.edges {
+    if child[1..].to_int() is some(a) and parent[1..].to_int() is some(b) and a >= b {
+      changes.push(:unlink(child, parent))
+    }
+  }
+
+  expect check(before, changes, none) is not none
 }
