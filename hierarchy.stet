@@ -14,6 +14,7 @@ import ./core/draft { Draft }
 import ./core/edges as direct
 import ./core/given { Completion, Walk, is_cycle, is_given, leads_up }
 import ./core/lattice { Embedding, Lattice }
+import ./core/naming
 import ./core/numbering { Numbering }
 import ./core/order { Order }
 import ./core/poset { Poset }

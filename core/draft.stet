@@ -3,6 +3,7 @@ import ./search
 
 // Why a change is refused.
 pub table Reason | explanation: Str {
+  already_named  | "the node has a name already"
   name_taken     | "another node has that name"
   not_stated     | "that edge isn't stated"
   unknown_name   | "no node has that name"
@@ -52,6 +53,23 @@ pub fn Draft.new(originals: Set<Text>, stated_parents: [List<Size>], size: Size)
   Draft { numbers, names, parents, removals: [], settled_at: List.filled(size, 0) }
 }
 
+// Makes one of the old hierarchy's added nodes an original. This has to come before any removal.
+pub fn Draft.give_name(edit self, node: Size, name: Str) fails Reason {
+  proved require node < @names.size
+
+  if @names[node] is not none { fail :already_named }
+  if @numbers.has(name) { fail :name_taken }
+  @numbers[name] = node
+  @names[node] = name
+}
+
+// Returns none for a node that was removed or never had a name.
+pub fn Draft.name(self, node: Size) -> Str? {
+  proved require node < @names.size
+
+  try @names[node]
+}
+
 // Adds an original unless it's there already, and returns its number.
 pub fn Draft.add(edit self, name: Str) -> Size {
   if @numbers.get(name) is some(node) { return node }
@@ -66,7 +84,13 @@ pub fn Draft.add(edit self, name: Str) -> Size {
 pub fn Draft.link(edit self, child: Str, parent: Str) {
   lower = @add(child)
   upper = @add(parent)
-  @parents[lower].add(upper)
+  @link_nodes(lower, upper)
+}
+
+pub fn Draft.link_nodes(edit self, child: Size, parent: Size) {
+  proved require child < @names.size, parent < @names.size
+
+  @parents[child].add(parent)
 }
 
 pub fn Draft.unlink(edit self, child: Str, parent: Str) fails Reason {

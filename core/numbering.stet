@@ -177,7 +177,7 @@ fn number_in(names: Set<Text>, name: Str) -> Size {
 // Lists the nodes with children first. Any such order would give the right answers, but this one
 // keeps a NumberSet's runs few. A subtree is one run, and so is a long line of ancestors, because
 // the tallest child comes last, next to its parent.
-fn depth_first(children: [List<Size>]) -> List<Size> fails Circle {
+pub fn depth_first(children: [List<Size>]) -> List<Size> fails Circle {
   proved require search.is_graph(children)
   claim never panics
   claim if fails Circle(circle) { search.is_circle(children, circle.nodes) }

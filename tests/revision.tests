@@ -1,5 +1,7 @@
 // Examples of revisions, using only the public calls.
 import hierarchy { Change, Cycle, Hierarchy, Node, Refused, TooLarge, complete }
+import sim
+import tasks
 
 const pet_edges: List<(Text, Text)> = [
   ("cat", "mammal"),
@@ -105,4 +107,95 @@ test "the old limit applies unless another is given, which is then kept" {
   revision = pets.revise([:add("rock")], max_nodes: 8)
   expect revision.hierarchy.size() == 8
   expect revision.hierarchy.revise([:add("air")]) fails TooLarge { max_nodes: 8 }
+}
+
+fn added_labels(h: Hierarchy) -> List<Text> { h.added().map(added => h.label(added)).sorted() }
+
+test "a named node becomes an original in the same place" {
+  pets = complete(pet_edges)
+  revision = pets.revise([:name(node(pets, "(mammal & pet)"), "companion")])
+  h = revision.hierarchy
+  expect h.size() == 7 and h.name(h.join(node(h, "cat"), node(h, "dog"))) == "companion"
+  expect h.stated_edges() == [
+    ("cat", "companion"),
+    ("cat", "mammal"),
+    ("cat", "pet"),
+    ("companion", "mammal"),
+    ("companion", "pet"),
+    ("dog", "companion"),
+    ("dog", "mammal"),
+    ("dog", "pet"),
+  ]
+  expect pets.find("companion") is none
+}
+
+test "nodes that are named together count each other as originals" {
+  before = complete([
+    ("a", "p"),
+    ("a", "q"),
+    ("a", "r"),
+    ("b", "p"),
+    ("b", "q"),
+    ("b", "r"),
+    ("c", "p"),
+    ("c", "q"),
+  ])
+  changes: List<Change> = [
+    :name(node(before, "(p & q & r)"), "X"),
+    :name(node(before, "(p & q)"), "Y"),
+  ]
+  h = before.revise(changes).hierarchy
+  expect before.size() == 10 and h.size() == 10
+  expect h.parents(node(h, "X")).has(node(h, "Y")) and added_labels(h) == ["(bottom)", "(top)"]
+  expect h.stated_edges().filter(edge => not before.stated_edges().has(edge))
+    == [("X", "Y"), ("X", "r"), ("Y", "p"), ("Y", "q"), ("a", "X"), ("b", "X"), ("c", "Y")]
+}
+
+test "a naming takes effect before the changes that are listed ahead of it" {
+  pets = complete(pet_edges)
+  shared = node(pets, "(mammal & pet)")
+  revision =
+    pets.revise([:link("hamster", "mammal"), :link("hamster", "pet"), :name(shared, "companion")])
+  h = revision.hierarchy
+  expect h.size() == 9 and not h.is_a(node(h, "hamster"), node(h, "companion"))
+  expect h.children(node(h, "(mammal & pet)")).map(child => h.label(child)).sorted()
+    == ["companion", "hamster"]
+
+  expect pets.revise([:remove("fox"), :name(shared, "cat")]) fails Refused {
+    position: 1,
+    reason: :name_taken,
+    names: ["cat"],
+  }
+}
+
+test "a node can't be named if it has a name, even one from the same revision" {
+  pets = complete(pet_edges)
+  expect pets.revise([:name(node(pets, "cat"), "dog")]) fails Refused {
+    position: 0,
+    reason: :already_named,
+    names: ["cat", "dog"],
+  }
+
+  top = node(pets, "(top)")
+  expect pets.revise([:name(top, "thing"), :name(top, "thing")]) fails Refused {
+    position: 1,
+    reason: :already_named,
+    names: ["thing", "thing"],
+  }
+}
+
+test "naming every added node fits the old limit" {
+  pets = complete(pet_edges, max_nodes: 7)
+  h = pets.revise(pets.added().map(added => Change.name(added, "{added.index}"))).hierarchy
+  expect h.size() == 7 and h.added().is_empty()
+}
+
+test "another hierarchy's node can't be named, whatever else is refused" {
+  pets = complete(pet_edges)
+  stranger = node(complete(pet_edges + [("fox", "mammal")]), "(mammal & pet)")
+  sim.allow_panics(1)
+  expect tasks.isolated(() => pets.revise([
+    :name(node(pets, "cat"), "x"),
+    :name(stranger, "y"),
+  ])) fails tasks.StopReport { reason: :panic, .. }
 }

@@ -1,14 +1,43 @@
 // Checks revisions against the ticket's own words, on plain lists of names.
-import hierarchy { Change, Cycle, Hierarchy, Reason, Refused, Revision, TooLarge }
+import hierarchy { Change, Cycle, Hierarchy, Node, Reason, Refused, Revision, TooLarge }
 import random { Rng }
 
 type Edges = List<(Text, Text)>
-type Model { originals: List<Text>, edges: Edges }
+
+type Model {
+  originals: List<Text> = [],
+  edges: Edges = [],
+  // The old nodes that were originals or have been named, and what each is called now.
+  known: List<(Node, Text)> = [],
+}
 
 fn Model.link(edit self, child: Text, parent: Text) {
   @originals.push_unique(child)
   @originals.push_unique(parent)
   @edges.push_unique((child, parent))
+}
+
+fn Model.name_nodes(edit self, before: Hierarchy, changes: [Change]) {
+  for position, change in changes {
+    :name(node, name) = change else continue
+    if @known.first_where(pair => pair.0 == node) is some((_, earlier)) {
+      refuse(position, :already_named, [earlier, name])
+    }
+
+    if @originals.has(name) { refuse(position, :name_taken, [name]) }
+    @originals.push(name)
+    @known.push((node, name))
+  }
+
+  known = @known
+  for (lower, child) in known {
+    for (upper, parent) in known {
+      // Only the two ends lie between the ends of an edge to a nearest original.
+      between = known.count(((node, _)) => before.is_a(lower, node) and before.is_a(node, upper))
+      is_new = before.name(lower) is none or before.name(upper) is none
+      if between == 2 and is_new { @link(child, parent) }
+    }
+  }
 }
 
 fn renamed(name: Text, from: Text, to: Text) -> Text {
@@ -17,6 +46,7 @@ fn renamed(name: Text, from: Text, to: Text) -> Text {
 
 fn Model.apply(edit self, position: Size, change: Change) {
   match change {
+    :name(_, _) => {}
     :add(name) => @originals.push_unique(name)
     :link(child, parent) => @link(child, parent)
     :unlink(child, parent) => {
@@ -53,8 +83,9 @@ fn Model.lone(self) -> List<Text> {
 }
 
 fn model_after(before: Hierarchy, changes: [Change]) -> Model {
-  originals = before.nodes().filter_map(node => copy before.name(node))
-  var model = Model { originals, edges: before.stated_edges() }
+  known = before.nodes().filter_map(node => (node, copy try before.name(node)))
+  var model = Model { originals: known.map(pair => pair.1), edges: before.stated_edges(), known }
+  model.name_nodes(before, changes)
   for position, change in changes { model.apply(position, change) }
   model
 }
@@ -119,8 +150,12 @@ fn draw_hierarchy(edit rng: Rng) -> Hierarchy {
   hierarchy.complete(edges, List<Text>.filled_by(size, node => "n{node}"))
 }
 
-fn draw_change(edit rng: Rng) -> Change {
+fn draw_change(before: Hierarchy, edit rng: Rng) -> Change {
   (first, second) = (draw_name(edit rng), draw_name(edit rng))
+  if rng.chance(0.25) and rng.choice(before.nodes()) is some(node) {
+    return :name(node, if rng.chance(0.5) { first } else { "named {rng.below(name_count)}" })
+  }
+
   match rng.below(8) {
     0 => :add(first)
     1 | 2 => :link(first, second)
@@ -135,7 +170,7 @@ fn draw_changes(before: Hierarchy, edit rng: Rng) -> List<Change> {
   var changes = List<Change>()
   for _ in 0..rng.below(25) {
     var longer = copy changes
-    longer.insert(rng.below(changes.size + 1), draw_change(edit rng))
+    longer.insert(rng.below(changes.size + 1), draw_change(before, edit rng))
     if rng.chance(0.03) or failure_of(() => { _ = model_after(before, longer) }) is none {
       changes = longer
     }
@@ -159,7 +194,7 @@ test "each of a series of revisions agrees with the model" (seed: u32) {
 // down.
 test "long runs of links, removals and unlinks agree with the model" (seed: u32, is_dense: Bool) {
   set_time_limit(120s)
-  var rng = random.new(seed), model = Model { originals: [], edges: [] }
+  var rng = random.new(seed), model = Model {}
   size = if is_dense { 45 } else { 15 }
   for parent in 0..size {
     for child in 0..parent {
