@@ -28,7 +28,13 @@ Refused is Shown {
   }
 }
 
-pub type Revision { pub readonly hierarchy: Hierarchy }
+// A revised hierarchy, and what became of the old one's nodes.
+pub type Revision {
+  pub readonly hierarchy: Hierarchy,
+  // There's one for each old node's index.
+  counterparts: List<Node?>,
+  old_fingerprint: u64,
+}
 
 // Makes the changes, and completes the result as a new hierarchy. The namings go first, and then
 // the other changes in order. Cycles and size are only judged at the end. The new hierarchy has
@@ -38,7 +44,7 @@ pub fn Hierarchy.revise(self, changes: [Change], max_nodes: Size? = none) -> Rev
   require changes.all(change => change is not :name(node, _) or @has(node))
 
   var edited = Draft(@names, @stated_parents, @size())
-  _ = @name_nodes(edit edited, changes)
+  named = @name_nodes(edit edited, changes)
   for position, change in changes {
     apply(edit edited, change) catch reason {
       fail Refused { position, reason, names: change.names() }
@@ -48,7 +54,60 @@ pub fn Hierarchy.revise(self, changes: [Change], max_nodes: Size? = none) -> Rev
   // These are the lists that a user would save, so completing those gives the very same hierarchy.
   edges = edited.edges()
   lone = stated.lone_names(edited.originals(), edges)
-  Revision { hierarchy: complete(edges, lone, max_nodes else @max_nodes) }
+  revised = complete(edges, lone, max_nodes else @max_nodes)
+
+  // An added node's counterpart depends on those of the originals, which come before it.
+  var counterparts = List<Node?>()
+  for index in 0..@size() {
+    counterparts.push(
+      if index < @names.size or named.has(index) {
+        revised.find_if_named(edited.name(index))
+      } else {
+        revised.meet_of_all(@nearest_above(index).map(original => counterparts[original]))
+      }
+    )
+  }
+
+  Revision { hierarchy: revised, counterparts, old_fingerprint: @fingerprint }
+}
+
+// Returns true if the node is one of the old hierarchy's, as `counterpart` requires.
+pub fn Revision.is_old(self, node: Node) -> Bool {
+  node.fingerprint == @old_fingerprint and node.index < @counterparts.size
+}
+
+// Returns what an old node became. An original, or a node that was named, stays the same original
+// until it's removed. Any other becomes the meet of the counterparts of its nearest originals
+// above, or the top if it had none. It has no counterpart if one of those was removed, or nothing
+// is left.
+pub fn Revision.counterpart(self, node: Node) -> Node? {
+  require @is_old(node)
+
+  @counterparts[node.index]
+}
+
+// Returns the new hierarchy's added nodes that are no old node's counterpart.
+pub fn Revision.fresh(self) -> List<Node> {
+  var is_taken = List.filled(@hierarchy.size(), false)
+  for counterpart in @counterparts {
+    if counterpart is some(node) { is_taken[node.index] = true }
+  }
+
+  @hierarchy.added().filter(node => not is_taken[node.index])
+}
+
+fn Hierarchy.find_if_named(self, name: Str?) -> Node? { @find(try name) }
+
+// Returns the nearest originals above an added node.
+fn Hierarchy.nearest_above(self, node: Size) -> List<Size> {
+  @lattice.order.lowest(@lattice.cuts[node].above)
+}
+
+// The meet of no nodes is the top. Returns none if a node is missing, or there's no top.
+fn Hierarchy.meet_of_all(self, nodes: [Node?]) -> Node? {
+  var meet = try @top()
+  for node in nodes { meet = @meet(meet, try node) }
+  meet
 }
 
 // Makes all the namings, and returns the nodes that were named.

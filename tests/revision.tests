@@ -1,5 +1,5 @@
 // Examples of revisions, using only the public calls.
-import hierarchy { Change, Cycle, Hierarchy, Node, Refused, TooLarge, complete }
+import hierarchy { Change, Cycle, Hierarchy, Node, Refused, Revision, TooLarge, complete }
 import sim
 import tasks
 
@@ -21,6 +21,15 @@ fn node(h: Hierarchy, label: Str) -> Node {
   h.nodes().first_where(each_node => h.label(each_node) == label) else panic("{label} is missing")
 }
 
+// Returns the label of what the old node with this label became.
+fn became(before: Hierarchy, revision: Revision, label: Str) -> Text? {
+  revision.hierarchy.label(try revision.counterpart(node(before, label)))
+}
+
+fn fresh_labels(revision: Revision) -> List<Text> {
+  revision.fresh().map(fresh => revision.hierarchy.label(fresh))
+}
+
 test "linking creates the nodes that are new, and leaves the old hierarchy alone" {
   pets = complete(pet_edges)
   revision = pets.revise([
@@ -31,6 +40,8 @@ test "linking creates the nodes that are new, and leaves the old hierarchy alone
   ])
   h = revision.hierarchy
   expect h.size() == 10 and h.is_a(node(h, "hamster"), node(h, "(mammal & pet)"))
+  expect became(pets, revision, "(mammal & pet)") == "(mammal & pet)"
+  expect fresh_labels(revision) == ["(hunter & mammal & pet)"]
   expect pets.size() == 7 and pets.stated_edges() == pet_edges
 }
 
@@ -43,7 +54,7 @@ test "repeating what's already there does nothing" {
 test "unlinking an edge keeps what the others imply" {
   revision = complete(whale_edges).revise([:unlink("whale", "fish")])
   h = revision.hierarchy
-  expect h.size() == 5
+  expect h.size() == 5 and fresh_labels(revision) == ["(bottom)"]
   expect h.is_a(node(h, "orca"), node(h, "animal")) and not h.is_a(node(h, "orca"), node(h, "fish"))
 }
 
@@ -74,8 +85,10 @@ test "removing one of two nodes in a cycle leaves a smaller cycle" {
   expect pair.revise([:link("b", "b"), :remove("b")]).hierarchy.lone_originals() == ["a"]
 }
 
-test "a name that's used again doesn't get the removed node's edges" {
-  revision = complete(pet_edges).revise([:remove("pet"), :add("pet")])
+test "a name that's used again isn't the node that was removed" {
+  pets = complete(pet_edges)
+  revision = pets.revise([:remove("pet"), :add("pet")])
+  expect became(pets, revision, "pet") is none and became(pets, revision, "(mammal & pet)") is none
   expect revision.hierarchy.size() == 6 and revision.hierarchy.lone_originals() == ["pet"]
 }
 
@@ -105,7 +118,7 @@ test "the old limit applies unless another is given, which is then kept" {
   expect pets.revise([:add("rock")]) fails TooLarge { max_nodes: 7 }
 
   revision = pets.revise([:add("rock")], max_nodes: 8)
-  expect revision.hierarchy.size() == 8
+  expect revision.hierarchy.size() == 8 and revision.fresh().is_empty()
   expect revision.hierarchy.revise([:add("air")]) fails TooLarge { max_nodes: 8 }
 }
 
@@ -126,7 +139,7 @@ test "a named node becomes an original in the same place" {
     ("dog", "mammal"),
     ("dog", "pet"),
   ]
-  expect pets.find("companion") is none
+  expect revision.fresh().is_empty() and pets.find("companion") is none
 }
 
 test "nodes that are named together count each other as originals" {
@@ -160,6 +173,8 @@ test "a naming takes effect before the changes that are listed ahead of it" {
   expect h.size() == 9 and not h.is_a(node(h, "hamster"), node(h, "companion"))
   expect h.children(node(h, "(mammal & pet)")).map(child => h.label(child)).sorted()
     == ["companion", "hamster"]
+  expect became(pets, revision, "(mammal & pet)") == "companion"
+  expect fresh_labels(revision) == ["(mammal & pet)"]
 
   expect pets.revise([:remove("fox"), :name(shared, "cat")]) fails Refused {
     position: 1,
@@ -198,4 +213,40 @@ test "another hierarchy's node can't be named, whatever else is refused" {
     :name(node(pets, "cat"), "x"),
     :name(stranger, "y"),
   ])) fails tasks.StopReport { reason: :panic, .. }
+}
+
+test "a counterpart follows a rename, even to a name that another node had" {
+  pets = complete(pet_edges)
+  revision = pets.revise([:remove("dog"), :rename("cat", "dog")])
+  expect revision.hierarchy.size() == 4
+  expect became(pets, revision, "cat") == "dog"
+    and became(pets, revision, "(mammal & pet)") == "dog"
+  expect became(pets, revision, "(top)") == "(top)"
+  expect became(pets, revision, "dog") is none and became(pets, revision, "(bottom)") is none
+}
+
+test "nothing has a counterpart in an empty hierarchy" {
+  pets = complete(pet_edges)
+  revision = pets.revise([:remove("cat"), :remove("dog"), :remove("mammal"), :remove("pet")])
+  expect revision.hierarchy.size() == 0 and revision.fresh().is_empty()
+  expect pets.nodes().all(gone => revision.counterpart(gone) is none)
+  expect fresh_labels(revision.hierarchy.revise([:add("a"), :add("b")])) == ["(top)", "(bottom)"]
+}
+
+test "a node that's named and then removed has no counterpart" {
+  pets = complete(pet_edges)
+  revision = pets.revise([:remove("companion"), :name(node(pets, "(mammal & pet)"), "companion")])
+  expect became(pets, revision, "(mammal & pet)") is none
+  expect fresh_labels(revision) == ["(mammal & pet)"]
+}
+
+test "only an old node has a counterpart to ask for" {
+  revision = complete(pet_edges).revise([:link("fox", "mammal")])
+  cat = node(revision.hierarchy, "cat")
+  expect not revision.is_old(cat)
+  sim.allow_panics(1)
+  expect tasks.isolated(() => revision.counterpart(cat)) fails tasks.StopReport {
+    reason: :panic,
+    ..,
+  }
 }

@@ -56,6 +56,7 @@ fn Model.apply(edit self, position: Size, change: Change) {
     :rename(from, to) => {
       if not @originals.has(from) { refuse(position, :unknown_name, [from, to]) }
       if from != to and @originals.has(to) { refuse(position, :name_taken, [from, to]) }
+      @known = @known.map(((node, name)) => (node, renamed(name, from, to)))
       @originals = @originals.map(name => renamed(name, from, to))
       @edges =
         @edges.map(((child, parent)) => (renamed(child, from, to), renamed(parent, from, to)))
@@ -70,6 +71,7 @@ fn Model.apply(edit self, position: Size, change: Change) {
 
       @edges.retain(edge => edge.0 != name and edge.1 != name)
       @originals.retain(other => other != name)
+      @known.retain(pair => pair.1 != name)
     }
   }
 }
@@ -80,6 +82,30 @@ fn refuse(position: Size, reason: Reason, names: List<Text>) {
 
 fn Model.lone(self) -> List<Text> {
   @originals.filter(name => not @edges.any(edge => edge.0 == name or edge.1 == name)).sorted()
+}
+
+fn Model.original(self, node: Node, after: Hierarchy) -> Node? {
+  after.find((try @known.first_where(pair => pair.0 == node)).1)
+}
+
+fn Model.counterpart(
+  self,
+  node: Node,
+  before: Hierarchy,
+  changes: [Change],
+  after: Hierarchy,
+) -> Node? {
+  if before.name(node) is not none or changes.any(change => change is :name(n, _) and n == node) {
+    return @original(node, after)
+  }
+
+  var bounds = List<Node>()
+  for name in before.describe(node).above {
+    bounds.push(try @original(before.find(name) else panic("it's in a description"), after))
+  }
+
+  below = after.nodes().filter(lower => bounds.all(bound => after.is_a(lower, bound)))
+  below.first_where(highest => below.all(lower => after.is_a(lower, highest)))
 }
 
 fn model_after(before: Hierarchy, changes: [Change]) -> Model {
@@ -120,6 +146,10 @@ fn check(before: Hierarchy, changes: [Change], max_nodes: Size?) -> Hierarchy? {
   h = revision.hierarchy
   expect h.stated_edges() == model.edges.sorted() and h.lone_originals() == model.lone()
   expect h.max_nodes == limit
+
+  counterparts = before.nodes().map(node => model.counterpart(node, before, changes, h))
+  expect before.nodes().map(node => revision.counterpart(node)) == counterparts
+  expect revision.fresh() == h.added().filter(node => not counterparts.has(node))
 
   saved = hierarchy.complete(h.stated_edges(), h.lone_originals())
   expect saved.nodes() == h.nodes() and saved.edges() == h.edges()
@@ -225,4 +255,29 @@ test "long runs of links, removals and unlinks agree with the model" (seed: u32,
   }
 
   expect check(before, changes, none) is not none
+}
+
+test "naming any of the added nodes changes only names" (seed: u32, is_all: Bool) {
+  set_time_limit(120s)
+  var rng = random.new(seed)
+  before = draw_hierarchy(edit rng)
+  var changes = before.added()
+    .filter(_ => is_all or rng.chance(0.5))
+    .map(node => Change.name(node, "named {node.index}"))
+  rng.shuffle(edit changes)
+  expect check(before, changes, before.size()) is not none
+
+  revision = before.revise(changes)
+  h = revision.hierarchy
+  after = before.nodes().map(node => revision.counterpart(node) else panic("a node vanished"))
+  expect after.sorted_by(node => node.index) == h.nodes() and revision.fresh().is_empty()
+  expect h.added().size == before.added().size - changes.size
+  for a in before.nodes() {
+    for b in before.nodes() {
+      (new_a, new_b) = (after[a.index], after[b.index])
+      expect h.is_a(new_a, new_b) == before.is_a(a, b)
+      expect h.join(new_a, new_b) == after[before.join(a, b).index]
+      expect h.meet(new_a, new_b) == after[before.meet(a, b).index]
+    }
+  }
 }
