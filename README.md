@@ -56,6 +56,73 @@ A node's `index` is below `size()`, so it can index a list of your own. Save nam
 since reordering the edges, or a new version of this package, may change those. To save a whole
 hierarchy, save `stated_edges()` and `lone_originals()`, and pass them to `complete` to get it back.
 
+## Revising
+`revise` takes a list of changes, and returns a new completed hierarchy. The old one stays as it was.
+This example is demo/revise.stet, which `stet run demo/revise.stet` runs.
+
+```stet
+import local/hierarchy
+
+fn main() {
+  pets = hierarchy.complete([("cat", "mammal"), ("cat", "pet"), ("dog", "mammal"), ("dog", "pet")])
+  cat = pets.find("cat") else panic("it's in an edge")
+  dog = pets.find("dog") else panic("it's in an edge")
+
+  revision = pets.revise([
+    :name(pets.join(cat, dog), "companion"),
+    :rename("cat", "house cat"),
+    :link("hamster", "mammal"),
+    :link("hamster", "pet"),
+  ])
+  revised = revision.hierarchy
+
+  // An old node belongs to the old hierarchy, so ask what it became.
+  new_cat = revision.counterpart(cat) else panic("it wasn't removed")
+  Console.print(revised.label(new_cat))  // house cat
+  for node in revision.fresh() {
+    Console.print(revised.label(node))                      // (mammal & pet)
+    Console.print(revised.describe(node).below.join(", "))  // companion, hamster
+  }
+
+  // These two lists are all that you need to save.
+  reloaded = hierarchy.complete(revised.stated_edges(), revised.lone_originals())
+  Console.print("{reloaded.size()} nodes")  // 9 nodes
+}
+```
+
+Changes edit the stated edges. Namings take effect first, all together, and the others follow in the
+order given. That's why the hamster above isn't a companion.
+
+| A `Change` | What it does |
+|-|-|
+| `:name(node, name)` | Makes an added node an original, in just that place. It gains stated edges to and from its nearest originals, counting the others being named |
+| `:add(name)` | Adds an original, unless it's there |
+| `:link(child, parent)` | States an edge, unless it's stated, and adds either end if it's new |
+| `:unlink(child, parent)` | Takes away one stated edge. What the others imply still holds |
+| `:rename(name, new_name)` | Renames an original, and keeps its edges |
+| `:remove(name)` | Removes an original, and links each of its stated children to each of its stated parents |
+
+`revise(changes, max_nodes: none)` returns a `Revision`. The limit is the old hierarchy's `max_nodes`
+unless you give another, which the new one then keeps. It returns nothing, and fails, with:
+- `Refused { position, reason, names }` for the first change that can't be made at its turn. Positions
+  count from 0. The reason is `:already_named`, `:name_taken`, `:not_stated` or `:unknown_name`.
+  `names` has the change's names, and before them, if it's `:already_named`, the one that the node has.
+- Otherwise `Cycle` or `TooLarge`, just as `complete` would for the end result.
+
+| A Revision's | What it is |
+|-|-|
+| `hierarchy` | The new hierarchy |
+| `counterpart(node)` | What an old node became, or none |
+| `fresh()` | The new hierarchy's added nodes that are no old node's counterpart, in their usual order |
+| `is_old(node)` | Whether the node is one of the old hierarchy's |
+
+An original, or a node just named, stays the same original through any renames. Once removed it has
+no counterpart, even if its name is used again. Any other added node becomes the meet of the
+counterparts of the originals that `describe` gave as above it, or the new top if it gave none. It has
+no counterpart if one of those was removed, or the new hierarchy is empty.
+
+`:name` and `counterpart` take the old hierarchy's nodes, and panic if they're given another's.
+
 ## What's proved
 For any edges, nodes and limit, `complete` comes to an end without a panic, in one of three ways:
 - It fails with `Cycle` exactly if your edges have one. The cycle that it names is real, and has no
