@@ -56,6 +56,7 @@ pub type Hierarchy {
 }
   claim @lattice.is_complete() and @names.size == @lattice.order.size <= @lattice.cuts.size
   claim @stated_parents.size == @names.size and order.is_numbered(@stated_parents)
+  claim order.has_no_repeats(@stated_parents) and has_order_of(@lattice, @stated_parents)
   claim @names.size > 0 or @lattice.cuts.size == 0
   claim @children_of.size == @lattice.cuts.size and order.are_opposite(@children_of, @parents_of)
   claim order.has_no_repeats(@children_of) and order.has_no_repeats(@parents_of)
@@ -104,6 +105,11 @@ pub fn complete(
     every name: Text {
       (result.find(name) is not none) == is_given(edges, nodes, name)
     }
+  }
+
+  // The stated edges are exactly those that were given.
+  claim if succeeds {
+    every edge: (Text, Text) { result.states(edge.0, edge.1) == edges.has(edge) }
   }
 
   // One original lies below another exactly if the edges lead from the first up to the second.
@@ -351,12 +357,21 @@ pub fn Hierarchy.edges(self) -> List<Edge> {
 // Returns the edges that the hierarchy was given, implied ones included. Each is `(child, parent)`,
 // and is listed once, in order of the child's name and then the parent's.
 pub fn Hierarchy.stated_edges(self) -> List<(Text, Text)> {
+  claim every edge: (Text, Text) { result.has(edge) == @states(edge.0, edge.1) }
+  claim result.all_distinct(edge => edge) and result.is_sorted()
+
   stated.sorted_edges(@names, @stated_parents)
 }
 
 // Returns the sorted names of the originals that are in no stated edge. To save a hierarchy, save
 // these and its stated edges, which are what `complete` takes.
 pub fn Hierarchy.lone_originals(self) -> List<Text> {
+  claim every name: Text {
+    result.has(name) == (@names.has(name) and not is_given(@stated_edges(), [], name))
+  }
+
+  claim result.all_distinct(name => name) and result.is_sorted()
+
   stated.lone_names(@names.keys(), @stated_edges())
 }
 
@@ -436,6 +451,18 @@ pub spec fn Hierarchy.is_original(self, node: Node) -> Bool {
 // This is false unless both nodes are in the hierarchy.
 pub spec fn Hierarchy.lies_below(self, lower: Node, upper: Node) -> Bool {
   @has(lower) and @has(upper) and @lattice.lies_below(lower.index, upper.index)
+}
+
+pub spec fn Hierarchy.states(self, child: Text, parent: Text) -> Bool {
+  stated.is_stated(@names, @stated_parents, child, parent)
+}
+
+// Whether one original lies below another exactly if the edges lead there.
+spec fn has_order_of(completed: Lattice, parents: [List<Size>]) -> Bool {
+  opaque
+  every a in 0..parents.size {
+    every b in 0..parents.size { completed.lies_below(a, b) == order.has_path(parents, a, b) }
+  }
 }
 
 // The same names, nodes and order, in the form that any other completion takes.

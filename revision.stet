@@ -35,6 +35,9 @@ pub type Revision {
   counterparts: List<Node?>,
   old_fingerprint: u64,
 }
+  claim every counterpart in @counterparts {
+    if counterpart is some(node) { @hierarchy.has(node) }
+  }
 
 // Makes the changes, and completes the result as a new hierarchy. The namings go first, and then
 // the other changes in order. Cycles and size are only judged at the end. The new hierarchy has
@@ -42,32 +45,55 @@ pub type Revision {
 pub fn Hierarchy.revise(self, changes: [Change], max_nodes: Size? = none) -> Revision
     fails Refused | Cycle | TooLarge {
   require changes.all(change => change is not :name(node, _) or @has(node))
+  claim never panics
+  claim terminates
 
-  var edited = Draft(@names, @stated_parents, @size())
-  named = @name_nodes(edit edited, changes)
-  for position, change in changes {
-    apply(edit edited, change) catch reason {
-      fail Refused { position, reason, names: change.names() }
+  // The new hierarchy is the very one that its saved lists give, so all that `complete` claims
+  // holds.
+  claim if succeeds {
+    identical(
+      result.hierarchy,
+      complete(
+        result.hierarchy.stated_edges(),
+        result.hierarchy.lone_originals(),
+        max_nodes else @max_nodes,
+      ),
+    )
+  }
+
+  claim if succeeds {
+    every node: Node { result.is_old(node) == @has(node) }
+  }
+
+  // An original, or a node that's named, stays that original through renames, until it's removed.
+  claim if succeeds {
+    every index in 0..@size() {
+      every name: Text {
+        if @starts_with_name(changes, index, name) {
+          result.hierarchy.is_called(result.counterparts[index], name_after(name, changes))
+        }
+      }
     }
   }
+
+  // Any other node becomes the meet of what its nearest originals above became.
+  claim if succeeds {
+    every index in @names.size..@size() {
+      is_named(changes, index) or @becomes_meet(index, result.hierarchy, result.counterparts)
+    }
+  }
+
+  var (edited, named) = @with_names(changes)
+  edit_in_turn(edit edited, changes)
 
   // These are the lists that a user would save, so completing those gives the very same hierarchy.
   edges = edited.edges()
   lone = stated.lone_names(edited.originals(), edges)
   revised = complete(edges, lone, max_nodes else @max_nodes)
+  prove every name: Text { revised.names.has(name) == edited.has(name) }
+  proof saves_what_it_was_given(revised, edges, lone)
 
-  // An added node's counterpart depends on those of the originals, which come before it.
-  var counterparts = List<Node?>()
-  for index in 0..@size() {
-    counterparts.push(
-      if index < @names.size or named.has(index) {
-        revised.find_if_named(edited.name(index))
-      } else {
-        revised.meet_of_all(@nearest_above(index).map(original => counterparts[original]))
-      }
-    )
-  }
-
+  counterparts = @counterparts_in(revised, edited, named)
   Revision { hierarchy: revised, counterparts, old_fingerprint: @fingerprint }
 }
 
@@ -82,38 +108,42 @@ pub fn Revision.is_old(self, node: Node) -> Bool {
 // is left.
 pub fn Revision.counterpart(self, node: Node) -> Node? {
   require @is_old(node)
+  claim result == @counterparts[node.index]
+  claim if result is some(became) { @hierarchy.has(became) }
 
   @counterparts[node.index]
 }
 
 // Returns the new hierarchy's added nodes that are no old node's counterpart.
 pub fn Revision.fresh(self) -> List<Node> {
+  claim result == @hierarchy.added().filter(node => not @counterparts.has(node))
+
   var is_taken = List.filled(@hierarchy.size(), false)
-  for counterpart in @counterparts {
+  for at, counterpart in @counterparts {
+    invariant is_taken.size == @hierarchy.size()
+    invariant every index in 0..is_taken.size {
+      is_taken[index] == @counterparts[..at].has(@hierarchy.node_at(index))
+    }
+
     if counterpart is some(node) { is_taken[node.index] = true }
   }
 
   @hierarchy.added().filter(node => not is_taken[node.index])
 }
 
-fn Hierarchy.find_if_named(self, name: Str?) -> Node? { @find(try name) }
+// Starts a draft, and makes all the namings. Returns it, and the nodes that were named.
+fn Hierarchy.with_names(self, changes: [Change]) -> (Draft, Set<Size>) fails Refused {
+  proved require every change in changes { change is not :name(node, _) or @has(node) }
+  claim if succeeds { @is_named_in(changes, result.0, result.1) }
+  claim if succeeds { @has_gained(result.0, result.1) }
 
-// Returns the nearest originals above an added node.
-fn Hierarchy.nearest_above(self, node: Size) -> List<Size> {
-  @lattice.order.lowest(@lattice.cuts[node].above)
-}
-
-// The meet of no nodes is the top. Returns none if a node is missing, or there's no top.
-fn Hierarchy.meet_of_all(self, nodes: [Node?]) -> Node? {
-  var meet = try @top()
-  for node in nodes { meet = @meet(meet, try node) }
-  meet
-}
-
-// Makes all the namings, and returns the nodes that were named.
-fn Hierarchy.name_nodes(self, edit edited: Draft, changes: [Change]) -> Set<Size> fails Refused {
-  var named = Set<Size>()
+  var edited = Draft(@names, @stated_parents, @size()), named = Set<Size>()
   for position, change in changes {
+    invariant @is_named_in(changes[..position], edited, named) and not edited.has_removals()
+    invariant every child: Text {
+      every parent: Text { edited.states(child, parent) == @states(child, parent) }
+    }
+
     :name(node, name) = change else continue
     edited.give_name(node.index, name) catch reason {
       var names = change.names()
@@ -124,14 +154,55 @@ fn Hierarchy.name_nodes(self, edit edited: Draft, changes: [Change]) -> Set<Size
     named.add(node.index)
   }
 
-  for (child, parent) in naming.gained_edges(@lattice, @children_of, @parents_of, named) {
+  spec unlinked = edited
+  gained = naming.gained_edges(@lattice, @children_of, @parents_of, named)
+  for at, (child, parent) in gained {
+    invariant edited.has_nodes_of(unlinked)
+    invariant every a: Text {
+      every b: Text {
+        edited.states(a, b)
+          == (@states(a, b)
+            or (edited.number(a) is some(x)
+              and edited.number(b) is some(y)
+              and gained[..at].has((x, y))))
+      }
+    }
+
+    prove naming.is_gained(@lattice, named, child, parent)
     edited.link_nodes(child, parent)
   }
 
-  named
+  (edited, named)
+}
+
+// Makes the changes other than namings.
+fn edit_in_turn(edit edited: Draft, changes: [Change]) fails Refused {
+  claim edited.size() >= old edited.size()
+  claim if succeeds { follows_names(old edited, changes, edited) }
+  claim if are_namings(changes) { succeeds and identical(edited, old edited) }
+
+  for position, change in changes {
+    invariant edited.size() >= old edited.size()
+    invariant follows_names(old edited, changes[..position], edited)
+    invariant if are_namings(changes) { identical(edited, old edited) }
+
+    apply(edit edited, change) catch reason {
+      fail Refused { position, reason, names: change.names() }
+    }
+
+    prove changes[..position + 1][..position] == changes[..position]
+  }
 }
 
 fn apply(edit edited: Draft, change: Change) fails Reason {
+  claim edited.size() >= old edited.size()
+  claim if change is :name(_, _) { succeeds and identical(edited, old edited) }
+  claim if succeeds {
+    every node in 0..old edited.size() {
+      edited.name_of(node) == change.effect_on((old edited).name_of(node))
+    }
+  }
+
   match change {
     :name(_, _) => {}  // It has been made already.
     :add(name) => _ = edited.add(name)
@@ -146,5 +217,221 @@ fn Change.names(self) -> List<Text> {
   match self {
     :name(_, name) | :add(name) | :remove(name) => [name]
     :link(first, second) | :unlink(first, second) | :rename(first, second) => [first, second]
+  }
+}
+
+// Returns what each node became in the completion of the draft.
+fn Hierarchy.counterparts_in(
+  self,
+  revised: Hierarchy,
+  edited: Draft,
+  named: Set<Size>,
+) -> List<Node?> {
+  proved require @size() <= edited.size(),
+    every name: Text { revised.names.has(name) == edited.has(name) }
+  claim result.size == @size()
+  claim every counterpart in result {
+    if counterpart is some(node) { revised.has(node) }
+  }
+
+  claim every index, counterpart in result {
+    if index < @names.size or named.has(index) {
+      revised.is_called(counterpart, edited.name_of(index))
+    } else {
+      @becomes_meet(index, revised, result)
+    }
+  }
+
+  originals = List<Node?>.filled_by(@names.size, index => revised.find(try edited.name(index)))
+  var found = copy originals
+  for index in @names.size..@size() {
+    invariant found.size == index and found[..@names.size] == originals
+    invariant every counterpart in found {
+      if counterpart is some(node) { revised.has(node) }
+    }
+
+    invariant every other in @names.size..index {
+      if named.has(other) {
+        revised.is_called(found[other], edited.name_of(other))
+      } else {
+        @is_meet_above(other, revised, originals, found[other])
+      }
+    }
+
+    found.push(
+      if named.has(index) {
+        if edited.name(index) is some(name) { revised.find(name) } else { none }
+      } else {
+        @meet_above(index, revised, originals)
+      }
+    )
+  }
+
+  found
+}
+
+// Returns the meet of the counterparts of an added node's nearest originals above.
+fn Hierarchy.meet_above(self, index: Size, revised: Hierarchy, originals: [Node?]) -> Node? {
+  proved require originals.size == @names.size <= index < @size()
+  proved require every original in originals {
+    if original is some(node) { revised.has(node) }
+  }
+
+  claim if result is some(node) { revised.has(node) }
+  claim @is_meet_above(index, revised, originals, result)
+
+  revised.meet_of_all(@nearest_above(index).map(original => originals[original]))
+}
+
+// Returns the nearest originals above an added node.
+fn Hierarchy.nearest_above(self, node: Size) -> List<Size> {
+  proved require @names.size <= node < @size()
+  claim every other: Size {
+    result.has(other) == (other < @names.size and @is_nearest_above(node, other))
+  }
+
+  (above, _) = @lattice.originals_around(node)
+  prove every a in 0..@names.size {
+    every b in 0..@names.size { @lattice.lies_below(a, b) == @lattice.order.is_below(a, b) }
+  } by {
+    lattice.cut_describes(@lattice, a, b)
+  }
+
+  @lattice.order.lowest(above)
+}
+
+// The meet of no nodes is the top. Returns none if a node is missing, or there's no top.
+fn Hierarchy.meet_of_all(self, nodes: [Node?]) -> Node? {
+  proved require every bound in nodes {
+    if bound is some(node) { @has(node) }
+  }
+
+  claim (result is none) == (@size() == 0 or nodes.has(none))
+  claim if result is some(meet) {
+    @has(meet) and every lower in 0..@size() {
+      @lattice.lies_below(lower, meet.index) == every bound in nodes { @is_under(lower, bound) }
+    }
+  }
+
+  var meet = try @top()
+  prove every lower in 0..@size() { @lies_below(@node_at(lower), meet) }
+  for at, node in nodes {
+    invariant @has(meet) and not nodes[..at].has(none)
+    invariant every lower in 0..@size() {
+      @lattice.lies_below(lower, meet.index) == every i in 0..at { @is_under(lower, nodes[i]) }
+    }
+
+    meet = @node_at(@lattice.meet(meet.index, (try node).index))
+  }
+
+  meet
+}
+
+// The claims above are written in these terms.
+
+spec fn are_namings(changes: [Change]) -> Bool {
+  every change in changes { change is :name(_, _) }
+}
+
+spec fn is_named(changes: [Change], index: Int) -> Bool {
+  any change in changes { change is :name(node, _) and node.index == index }
+}
+
+// Whether an old node has this name once the namings are made.
+spec fn Hierarchy.starts_with_name(self, changes: [Change], index: Int, name: Text) -> Bool {
+  @names.position(name) == index or any change in changes {
+    change is :name(node, text) and node.index == index and text == name
+  }
+}
+
+// What an original is called after the changes, or none if it's removed.
+spec fn name_after(name: Text?, changes: [Change]) -> Text? {
+  last = changes.last() else return name
+  last.effect_on(name_after(name, changes[..changes.size - 1]))
+}
+
+spec fn Change.effect_on(self, name: Text?) -> Text? {
+  match self {
+    :rename(from, to) if name == from => to
+    :remove(removed) if name == removed => none
+    else => name
+  }
+}
+
+// Whether the node is the original with this name, or else both are none.
+spec fn Hierarchy.is_called(self, node: Node?, name: Text?) -> Bool {
+  if name is some(text) {
+    node is some(found) and @has(found) and @names.position(text) == found.index
+  } else {
+    node is none
+  }
+}
+
+spec fn Hierarchy.is_under(self, lower: Int, bound: Node?) -> Bool {
+  bound is some(node) and @lattice.lies_below(lower, node.index)
+}
+
+// Whether an old node's counterpart is the meet of those of its nearest originals above. It has to
+// be none exactly if one of those is, or the revised hierarchy is empty.
+spec fn Hierarchy.becomes_meet(
+  self,
+  index: Int,
+  revised: Hierarchy,
+  counterparts: [Node?],
+) -> Bool {
+  0 <= index < counterparts.size
+    and @names.size <= counterparts.size
+    and @is_meet_above(index, revised, counterparts[..@names.size], counterparts[index])
+}
+
+spec fn Hierarchy.is_meet_above(
+  self,
+  index: Int,
+  revised: Hierarchy,
+  originals: [Node?],
+  meet: Node?,
+) -> Bool {
+  opaque
+  (meet is none)
+      == (revised.size() == 0
+        or any n in 0..originals.size { @is_nearest_above(index, n) and originals[n] is none })
+    and (meet is none or every lower in 0..revised.size() {
+      revised.is_under(lower, meet) == every n in 0..originals.size {
+        if @is_nearest_above(index, n) { revised.is_under(lower, originals[n]) }
+      }
+    })
+}
+
+spec fn follows_names(before: Draft, changes: [Change], after: Draft) -> Bool {
+  every node in 0..before.size() {
+    after.name_of(node) == name_after(before.name_of(node), changes)
+  }
+}
+
+// Whether the draft has the originals and the nodes that the changes name, and no others.
+spec fn Hierarchy.is_named_in(self, changes: [Change], edited: Draft, named: Set<Size>) -> Bool {
+  edited.size() == @size()
+    and (every index: Size { named.has(index) == is_named(changes, index) })
+    and (every index in named { @names.size <= index < @size() })
+    and (every index in 0..@size() {
+      (edited.name_of(index) is not none) == naming.has_name(@lattice, named, index)
+    })
+    and every index in 0..@size() {
+      every name: Text {
+        (edited.name_of(index) == name) == @starts_with_name(changes, index, name)
+      }
+    }
+}
+
+// Whether the draft's edges are the old stated ones, and those that the named nodes gain.
+spec fn Hierarchy.has_gained(self, edited: Draft, named: Set<Size>) -> Bool {
+  every child: Text {
+    every parent: Text {
+      edited.states(child, parent)
+        == (@states(child, parent)
+          or (edited.number(child) is some(a)
+            and edited.number(parent) is some(b)
+            and naming.is_gained(@lattice, named, a, b)))
+    }
   }
 }

@@ -1,4 +1,6 @@
 // A hierarchy's originals and stated edges, while a revision edits them. They may have cycles.
+part proofs/removals
+
 import ./search
 
 // Why a change is refused.
@@ -37,109 +39,266 @@ pub type Draft {
   claim every listed in @parents {
     every parent in listed { parent < @parents.size }
   }
+  claim every node in @removals { node < @names.size and @names[node] is none }
+  claim every node, listed in @parents {
+    every parent in listed {
+      if @names[node] is none {
+        @removals.size > 0
+      } else if @names[parent] is none {
+        any at in @settled_at[node]..@removals.size { @removals[at] == parent }
+      }
+    }
+  }
+
+// How many numbers have been used.
+pub spec fn Draft.size(self) -> Int { @names.size }
+
+pub spec fn Draft.has(self, name: Text) -> Bool { @numbers.has(name) }
+
+pub spec fn Draft.number(self, name: Text) -> Size? { @numbers.get(name) }
+
+pub spec fn Draft.name_of(self, node: Int) -> Text? { try @names.get(node) }
+
+pub spec fn Draft.is_called(self, node: Int, name: Text) -> Bool { @numbers.get(name) == node }
+
+pub spec fn Draft.has_removals(self) -> Bool { @removals.size > 0 }
+
+pub spec fn Draft.states(self, child: Text, parent: Text) -> Bool {
+  @numbers.get(child) is some(from) and @numbers.get(parent) is some(to) and @leads(from, to)
+}
 
 // Starts from a hierarchy of `size` nodes, of which the first are these originals.
 pub fn Draft.new(originals: Set<Text>, stated_parents: [List<Size>], size: Size) -> Draft {
   proved require stated_parents.size == originals.size <= size, search.is_graph(stated_parents)
-
-  var numbers = Map<Text, Size>()
-  var names = List<Text?>.filled(size, none), parents = List.filled(size, Set<Size>())
-  for node, listed in stated_parents {
-    numbers[originals.key_at(node)] = node
-    names[node] = originals.key_at(node)
-    parents[node] = Set.of(listed)
+  claim result.size() == size and not result.has_removals()
+  claim every name: Text { result.numbers.get(name) == originals.position(name) }
+  claim every child: Text {
+    every parent: Text {
+      result.states(child, parent)
+        == (originals.position(child) is some(a)
+          and originals.position(parent) is some(b)
+          and stated_parents[a].has(b))
+    }
   }
 
-  Draft { numbers, names, parents, removals: [], settled_at: List.filled(size, 0) }
+  var numbers = Map<Text, Size>()
+  for node in 0..originals.size {
+    invariant every name: Text {
+      numbers.get(name)
+        == if originals.position(name) is some(at) and at < node { at } else { none }
+    }
+
+    numbers[originals.key_at(node)] = node
+  }
+
+  names = List<Text?>.filled_by(size, node => if node < originals.size {
+    originals.key_at(node)
+  } else {
+    none
+  })
+
+  parents = List<Set<Size>>.filled_by(size, node => if node < originals.size {
+    Set.of(stated_parents[node])
+  } else {
+    Set()
+  })
+
+  started = Draft { numbers, names, parents, removals: [], settled_at: List.filled(size, 0) }
+  proof leads_by_steps(started)
+  started
 }
 
 // Makes one of the old hierarchy's added nodes an original. This has to come before any removal.
 pub fn Draft.give_name(edit self, node: Size, name: Str) fails Reason {
-  proved require node < @names.size
+  proved require node < @size(), not @has_removals()
+  claim @size() == old @size() and not @has_removals()
+  claim (fails Reason.already_named) == (old @names[node] is not none)
+  claim (fails Reason.name_taken) == (old @names[node] is none and (old self).has(name))
+  claim if old @names[node] is none and not (old self).has(name) { succeeds }
+  claim if succeeds {
+    every other: Text {
+      @numbers.get(other) == if other == name { node } else { (old @numbers).get(other) }
+    }
+  }
+
+  claim @has_edges_of(old self)
 
   if @names[node] is not none { fail :already_named }
   if @numbers.has(name) { fail :name_taken }
   @numbers[name] = node
   @names[node] = name
+  proof leads_by_steps(old self)
+  proof leads_by_steps(self)
 }
 
 // Returns none for a node that was removed or never had a name.
 pub fn Draft.name(self, node: Size) -> Str? {
-  proved require node < @names.size
+  proved require node < @size()
+  claim result == @name_of(node)
 
   try @names[node]
 }
 
 // Adds an original unless it's there already, and returns its number.
 pub fn Draft.add(edit self, name: Str) -> Size {
+  claim @size() >= old @size() and @is_called(result, name)
+  claim result == ((old @numbers).get(name) else old @size())
+  claim every other: Text {
+    other == name or @numbers.get(other) == (old @numbers).get(other)
+  }
+
+  claim @has_edges_of(old self)
+
   if @numbers.get(name) is some(node) { return node }
   node = @names.size
   @numbers[name] = node
   @names.push(name)
   @parents.push(Set())
   @settled_at.push(@removals.size)
+  proof only_originals_changed(old self, self)
   node
 }
 
 pub fn Draft.link(edit self, child: Str, parent: Str) {
+  claim @size() >= old @size()
+  claim every name: Text {
+    @has(name) == ((old self).has(name) or name == child or name == parent)
+  }
+
+  claim every name: Text {
+    if (old self).has(name) { @numbers.get(name) == (old @numbers).get(name) }
+  }
+
+  claim every a: Text {
+    every b: Text {
+      @states(a, b) == ((old self).states(a, b) or (a == child and b == parent))
+    }
+  }
+
   lower = @add(child)
   upper = @add(parent)
   @link_nodes(lower, upper)
 }
 
 pub fn Draft.link_nodes(edit self, child: Size, parent: Size) {
-  proved require child < @names.size, parent < @names.size
+  proved require child < @size(),
+    parent < @size(),
+    @names[child] is not none,
+    @names[parent] is not none
+  claim @has_nodes_of(old self)
+  claim every a: Text {
+    every b: Text {
+      @states(a, b) == ((old self).states(a, b) or (@is_called(child, a) and @is_called(parent, b)))
+    }
+  }
 
   @parents[child].add(parent)
+  proof only_originals_changed(old self, self)
 }
 
 pub fn Draft.unlink(edit self, child: Str, parent: Str) fails Reason {
+  claim @has_nodes_of(old self)
+  claim if (old self).states(child, parent) { succeeds } else { fails Reason.not_stated }
+  claim every a: Text {
+    every b: Text {
+      @states(a, b) == ((old self).states(a, b) and not (a == child and b == parent))
+    }
+  }
+
   lower = @numbers.get(child) else fail :not_stated
   upper = @numbers.get(parent) else fail :not_stated
   @settle(lower)
-  if not @parents[lower].swap_remove(upper) { fail :not_stated }
+  spec settled = self
+  was_stated = @parents[lower].swap_remove(upper)
+  proof only_originals_changed(settled, self)
+  if not was_stated { fail :not_stated }
 }
 
 pub fn Draft.rename(edit self, name: Str, new_name: Str) fails Reason {
+  claim @size() == old @size()
+  claim if not (old self).has(name) {
+    fails Reason.unknown_name
+  } else if new_name != name and (old self).has(new_name) {
+    fails Reason.name_taken
+  } else {
+    succeeds
+  }
+
+  claim if succeeds {
+    every other: Text {
+      @numbers.get(other) == (old @numbers).get(swapped(other, name, new_name))
+    }
+  }
+
+  claim if succeeds {
+    every a: Text {
+      every b: Text {
+        @states(a, b) == (old self).states(swapped(a, name, new_name), swapped(b, name, new_name))
+      }
+    }
+  }
+
   node = @numbers.get(name) else fail :unknown_name
   if new_name != name and @numbers.has(new_name) { fail :name_taken }
   @numbers.swap_remove(name)
   @numbers[new_name] = node
   @names[node] = new_name
+  proof only_originals_changed(old self, self)
 }
 
 pub fn Draft.remove(edit self, name: Str) fails Reason {
-  node = @numbers.swap_remove(name) else fail :unknown_name
+  claim @size() == old @size()
+  claim if (old self).has(name) { succeeds } else { fails Reason.unknown_name }
+  claim every other: Text {
+    @numbers.get(other) == if other == name { none } else { (old @numbers).get(other) }
+  }
+
+  claim every a: Text {
+    every b: Text {
+      @states(a, b)
+        == (a != name
+          and b != name
+          and ((old self).states(a, b)
+            or ((old self).states(a, name) and (old self).states(name, b))))
+    }
+  }
+
+  node = @numbers.get(name) else fail :unknown_name
+  @numbers.swap_remove(name)
   @names[node] = none
   @removals.push(node)
+  proof removal_bridges(old self, self, node)
 }
 
 // Replaces an original's removed parents with the originals that they lead to.
 fn Draft.settle(edit self, node: Size) {
-  proved require node < @names.size
-
-  removed = @removed_parents(node)
-  var reached = Set.of(removed), done = 0
-  while done < reached.size {
-    decreases @names.size - done
-
-    next = reached.key_at(done)
-    if @names[next] is none { reached.add_all(@parents[next]) }
-    done += 1
+  proved require node < @size(), @names[node] is not none
+  claim @has_nodes_of(old self) and @has_edges_of(old self) and @is_settled(node)
+  claim every other in 0..@size() {
+    if (old self).is_settled(other) { @is_settled(other) }
   }
 
-  for parent in removed { @parents[node].swap_remove(parent) }
-  @settled_at[node] = @removals.size
+  removed = @removed_parents(node)
+  reached = @reached_from(removed)
+  @bypass(node, removed, reached)
 
   // A parent usually has a higher number than its child, so this shortens each path from the top.
   for other in reached.keys().sorted_by(other => -other) {
-    if @names[other] is none { @shorten(other) } else { @parents[node].add(other) }
+    invariant @has_nodes_of(old self) and @has_edges_of(old self) and @is_settled(node)
+    invariant every done in 0..@size() {
+      if (old self).is_settled(done) { @is_settled(done) }
+    }
+
+    if @names[other] is none { @shorten(other) }
   }
 }
 
 // Either list may be huge while the other is short, so this looks through the shorter.
 fn Draft.removed_parents(self, node: Size) -> List<Size> {
-  proved require node < @names.size
+  proved require node < @size(), @names[node] is not none
+  claim every parent: Size {
+    result.has(parent) == (@points(node, parent) and @is_nameless(parent))
+  }
 
   recent = @removals[@settled_at[node]..]
   if recent.size < @parents[node].size {
@@ -149,13 +308,75 @@ fn Draft.removed_parents(self, node: Size) -> List<Size> {
   }
 }
 
+// Returns these removed nodes, and all the nodes that they lead to.
+fn Draft.reached_from(self, removed: [Size]) -> Set<Size> {
+  proved require every node in removed { @is_nameless(node) }
+  claim every node in result { node < @size() }
+  claim every node: Size { result.has(node) == @is_reached(removed, node) }
+
+  var reached = Set.of(removed), done = 0
+  while done < reached.size {
+    invariant 0 <= done <= reached.size
+    invariant every node in reached { node < @size() and @is_reached(removed, node) }
+    invariant every node in removed { reached.has(node) }
+    invariant every i in 0..done {
+      if @is_nameless(reached.key_at(i)) {
+        every parent in @parents[reached.key_at(i)] { reached.has(parent) }
+      }
+    }
+
+    decreases @size() - done
+
+    proof pigeonhole_in_range(reached.keys(), node => node, 0, @size())
+    next = reached.key_at(done)
+    proof reaches_further(self, removed, next)
+    if @names[next] is none { reached.add_all(@parents[next]) }
+    done += 1
+  }
+
+  proof nothing_else_is_reached(self, removed, reached)
+  reached
+}
+
+fn Draft.bypass(edit self, node: Size, removed: [Size], reached: Set<Size>) {
+  proved require node < @size(), @names[node] is not none
+  proved require every parent: Size {
+    removed.has(parent) == (@points(node, parent) and @is_nameless(parent))
+  }
+
+  proved require every other in reached { other < @size() }
+  proved require every other: Size { reached.has(other) == @is_reached(removed, other) }
+  claim @has_nodes_of(old self) and @has_edges_of(old self) and @is_settled(node)
+  claim every other in 0..@size() {
+    if (old self).is_settled(other) { @is_settled(other) }
+  }
+
+  inherited = reached.keys().filter(other => @names[other] is not none)
+  @parents[node].remove_all(Set.of(removed))
+  @parents[node].extend(inherited)
+  @settled_at[node] = @removals.size
+  prove every to in 0..@size() {
+    @points(node, to) == (not @is_nameless(to) and ((old self).points(node, to) or reached.has(to)))
+  }
+
+  proof bypassing_keeps_edges(old self, self, node, removed)
+}
+
 // Has a removed node skip over its removed parents, so that the next search through it is shorter.
 // Those that have many parents stay, or a line of removed nodes could take quadratic memory.
 fn Draft.shorten(edit self, node: Size) {
-  proved require node < @names.size
+  proved require @is_nameless(node)
+  claim @has_nodes_of(old self) and @has_edges_of(old self)
+  claim every other in 0..@size() {
+    if (old self).is_settled(other) { @is_settled(other) }
+  }
 
   var further = Set<Size>()
-  for parent in @parents[node] {
+  for at, parent in @parents[node].keys() {
+    invariant every next: Size {
+      further.has(next) == any i in 0..at { @stands_in(@parents[node].key_at(i), next) }
+    }
+
     if @names[parent] is none and @parents[parent].size <= few_parents {
       further.add_all(@parents[parent])
     } else {
@@ -164,24 +385,78 @@ fn Draft.shorten(edit self, node: Size) {
   }
 
   @parents[node] = further
+  proof shortening_keeps_edges(old self, self, node)
 }
 
-pub fn Draft.originals(self) -> List<Text> { @numbers.keys() }
+pub fn Draft.originals(self) -> List<Text> {
+  claim every name: Text { result.has(name) == @has(name) }
+  claim result.all_distinct(name => name)
+
+  @numbers.keys()
+}
 
 // Returns the stated edges, sorted and once each.
 pub fn Draft.edges(edit self) -> List<(Text, Text)> {
+  claim @has_nodes_of(old self) and @has_edges_of(old self)
+  claim every child: Text {
+    every parent: Text { result.has((child, parent)) == @states(child, parent) }
+  }
+
+  claim result.all_distinct(edge => edge) and result.is_sorted()
+
   for node in 0..@names.size {
+    invariant @has_nodes_of(old self) and @has_edges_of(old self)
+    invariant every done in 0..node { @is_nameless(done) or @is_settled(done) }
+
     if @names[node] is not none { @settle(node) }
   }
 
+  proof leads_by_steps(self)
   var edges = List<(Text, Text)>()
   for node, listed in @parents {
+    invariant edges.all_distinct(edge => edge)
+    invariant every a: Text {
+      every b: Text {
+        edges.has((a, b)) == (@states(a, b) and @numbers.get(a) is some(done) and done < node)
+      }
+    }
+
     child = @names[node] else continue
-    for number in listed {
-      if @names[number] is some(parent) { edges.push((child, parent)) }
+    for at in 0..listed.size {
+      invariant edges.all_distinct(edge => edge)
+      invariant every a: Text {
+        every b: Text {
+          edges.has((a, b))
+            == (@states(a, b)
+              and @numbers.get(a) is some(done)
+              and (done < node
+                or (done == node
+                  and @numbers.get(b) is some(to)
+                  and listed.position(to) is some(i)
+                  and i < at)))
+        }
+      }
+
+      parent = @names[listed.key_at(at)] else panic("a settled node has no removed parent")
+      edges.push((child, parent))
     }
   }
 
   edges.sort()
   edges
+}
+
+// Whether the same nodes have the same names.
+pub spec fn Draft.has_nodes_of(self, other: Draft) -> Bool {
+  @names == other.names and identical(@numbers, other.numbers) and @removals == other.removals
+}
+
+pub spec fn Draft.has_edges_of(self, other: Draft) -> Bool {
+  every child: Text {
+    every parent: Text { @states(child, parent) == other.states(child, parent) }
+  }
+}
+
+spec fn swapped(name: Text, a: Text, b: Text) -> Text {
+  if name == a { b } else if name == b { a } else { name }
 }

@@ -105,3 +105,23 @@ pub proof fn nothing_is_added_needlessly(h: Hierarchy) {
     lattice.node_is_original(h.lattice, h.names.size)
   }
 }
+
+// A hierarchy that was completed from two saved lists has those same lists.
+proof fn saves_what_it_was_given(h: Hierarchy, edges: [(Text, Text)], lone: [Text]) {
+  require edges.all_distinct(edge => edge),
+    edges.is_sorted(),
+    lone.all_distinct(name => name),
+    lone.is_sorted()
+  require every edge: (Text, Text) { h.states(edge.0, edge.1) == edges.has(edge) }
+  require every name: Text {
+    lone.has(name) == (h.names.has(name) and not is_given(edges, [], name))
+  }
+
+  claim h.stated_edges() == edges and h.lone_originals() == lone
+
+  saved = h.stated_edges()
+  prove every i in 1..edges.size { edges[i - 1] < edges[i] }
+  prove every i in 1..saved.size { saved[i - 1] < saved[i] }
+  same_members_sorted(saved, edges, (a, b) => a < b)
+  same_members_sorted(h.lone_originals(), lone, (a, b) => a < b)
+}
