@@ -7,7 +7,7 @@ pub module
 must not panic
 must terminate
 
-part revision, core/proofs/laws, core/proofs/smallest
+part revision, core/proofs/laws, core/proofs/renaming, core/proofs/smallest
 
 import fnv
 import ./core/draft { Draft }

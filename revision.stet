@@ -83,6 +83,11 @@ pub fn Hierarchy.revise(self, changes: [Change], max_nodes: Size? = none) -> Rev
     }
   }
 
+  // Naming changes only names. `same_shape_keeps_bounds` adds that joins and meets are kept too.
+  claim if succeeds and are_namings(changes) {
+    @has_shape_of(result.hierarchy, result.counterparts)
+  }
+
   var (edited, named) = @with_names(changes)
   edit_in_turn(edit edited, changes)
 
@@ -90,10 +95,14 @@ pub fn Hierarchy.revise(self, changes: [Change], max_nodes: Size? = none) -> Rev
   edges = edited.edges()
   lone = stated.lone_names(edited.originals(), edges)
   revised = complete(edges, lone, max_nodes else @max_nodes)
-  prove every name: Text { revised.names.has(name) == edited.has(name) }
+  prove revised.is_completion_of(edited)
   proof saves_what_it_was_given(revised, edges, lone)
 
   counterparts = @counterparts_in(revised, edited, named)
+  prove if are_namings(changes) { @has_shape_of(revised, counterparts) } by {
+    naming_changes_only_names(self, changes, edited, named, revised, counterparts)
+  }
+
   Revision { hierarchy: revised, counterparts, old_fingerprint: @fingerprint }
 }
 
@@ -229,18 +238,7 @@ fn Hierarchy.counterparts_in(
 ) -> List<Node?> {
   proved require @size() <= edited.size(),
     every name: Text { revised.names.has(name) == edited.has(name) }
-  claim result.size == @size()
-  claim every counterpart in result {
-    if counterpart is some(node) { revised.has(node) }
-  }
-
-  claim every index, counterpart in result {
-    if index < @names.size or named.has(index) {
-      revised.is_called(counterpart, edited.name_of(index))
-    } else {
-      @becomes_meet(index, revised, result)
-    }
-  }
+  claim @are_counterparts(revised, edited, named, result)
 
   originals = List<Node?>.filled_by(@names.size, index => revised.find(try edited.name(index)))
   var found = copy originals
@@ -434,4 +432,43 @@ spec fn Hierarchy.has_gained(self, edited: Draft, named: Set<Size>) -> Bool {
             and naming.is_gained(@lattice, named, a, b)))
     }
   }
+}
+
+// Whether the hierarchy has the draft's originals and stated edges.
+spec fn Hierarchy.is_completion_of(self, edited: Draft) -> Bool {
+  (every name: Text { @names.has(name) == edited.has(name) }) and every child: Text {
+    every parent: Text { @states(child, parent) == edited.states(child, parent) }
+  }
+}
+
+spec fn Hierarchy.are_counterparts(
+  self,
+  revised: Hierarchy,
+  edited: Draft,
+  named: Set<Size>,
+  counterparts: [Node?],
+) -> Bool {
+  counterparts.size == @size() and every index, counterpart in counterparts {
+    (if counterpart is some(node) { revised.has(node) })
+      and if index < @names.size or named.has(index) {
+        revised.is_called(counterpart, edited.name_of(index))
+      } else {
+        @becomes_meet(index, revised, counterparts)
+      }
+  }
+}
+
+// Whether the counterparts pair off the old nodes with the new ones, and keep their order.
+spec fn Hierarchy.has_shape_of(self, revised: Hierarchy, counterparts: [Node?]) -> Bool {
+  opaque
+  revised.size() == @size() == counterparts.size
+    and (every node: Node { counterparts.has(node) == revised.has(node) })
+    and every a in 0..@size() {
+      every b in 0..@size() {
+        counterparts[a] is some(new_a)
+          and counterparts[b] is some(new_b)
+          and revised.has(new_a)
+          and revised.lies_below(new_a, new_b) == @lattice.lies_below(a, b)
+      }
+    }
 }

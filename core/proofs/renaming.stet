@@ -1,0 +1,466 @@
+// Why naming added nodes changes only names. The named nodes and the originals keep their order,
+// and in both hierarchies every node is told apart by which of those lie below it.
+part of hierarchy
+
+// `places` has the old node that each of the revised hierarchy's originals is.
+spec data Renaming { before: Hierarchy, after: Hierarchy, named: Set<Size>, places: List<Size> }
+
+spec fn Renaming.has_places(self) -> Bool {
+  @places.size == @after.names.size and @places.all_distinct(place => place) and every node: Size {
+    @places.has(node) == (node < @before.size() and naming.has_name(@before.lattice, @named, node))
+  }
+}
+
+// Whether the new stated edges are the old ones, and those that the named nodes gain.
+spec fn Renaming.has_edges(self) -> Bool {
+  opaque
+  every a in 0..@places.size {
+    every b in 0..@places.size {
+      @after.stated_parents[a].has(b)
+        == ((@places[a] < @before.names.size and @before.stated_parents[@places[a]].has(@places[b]))
+          or naming.is_gained(@before.lattice, @named, @places[a], @places[b]))
+    }
+  }
+}
+
+spec fn Renaming.keeps_order(self) -> Bool {
+  opaque
+  every a in 0..@places.size {
+    every b in 0..@places.size {
+      @after.lattice.lies_below(a, b) == @before.lattice.lies_below(@places[a], @places[b])
+    }
+  }
+}
+
+// Whether the same originals of the revised hierarchy lie below an old node and a new one.
+spec fn Renaming.matches(self, node: Int, became: Int) -> Bool {
+  opaque
+  0 <= node < @before.size() and 0 <= became < @after.size() and every a in 0..@places.size {
+    @after.lattice.lies_below(a, became) == @before.lattice.lies_below(@places[a], node)
+  }
+}
+
+proof fn follows_stated(h: Hierarchy, a: Size, b: Size) {
+  require a < h.names.size, b < h.names.size
+  claim h.lattice.lies_below(a, b)
+    == (a == b or any parent in h.stated_parents[a] { h.lattice.lies_below(parent, b) })
+
+  prove has_order_of(h.lattice, h.stated_parents)
+  prove every parent in h.stated_parents[a] {
+    a < parent < h.names.size
+      and h.lattice.lies_below(parent, b) == order.has_path(h.stated_parents, parent, b)
+  }
+}
+
+proof fn naming_adds_no_order(r: Renaming, a: Size, b: Size) {
+  require r.has_places(),
+    r.has_edges(),
+    a < r.places.size,
+    b < r.places.size,
+    r.after.lattice.lies_below(a, b)
+  claim r.before.lattice.lies_below(r.places[a], r.places[b])
+  decreases r.places.size - a
+
+  lattice.is_partial_order(r.before.lattice)
+  follows_stated(r.after, a, b)
+  prove r.places.has(r.places[a])
+  prove every parent in r.after.stated_parents[a] {
+    if r.after.lattice.lies_below(parent, b) {
+      r.before.lattice.lies_below(r.places[a], r.places[b])
+    }
+  } by {
+    naming_adds_no_order(r, parent, b)
+    if not naming.is_gained(r.before.lattice, r.named, r.places[a], r.places[parent]) {
+      follows_stated(r.before, r.places[a], r.places[parent])
+    }
+
+    prove r.before.lattice.lies_below(r.places[a], r.places[parent])
+  }
+}
+
+proof fn naming_loses_no_order(r: Renaming, a: Size, b: Size) {
+  require r.has_places(), r.has_edges(), a < r.places.size, b < r.places.size
+  require r.before.lattice.lies_below(r.places[a], r.places[b])
+  claim r.after.lattice.lies_below(a, b)
+  decreases r.before.lattice.depth(r.places[a]) - r.before.lattice.depth(r.places[b])
+
+  old_order = r.before.lattice
+  (lower, upper) = (r.places[a], r.places[b])
+  lattice.is_partial_order(r.after.lattice)
+  prove every middle in 0..r.places.size {
+    if middle != a
+        and middle != b
+        and old_order.lies_below(lower, r.places[middle])
+        and old_order.lies_below(r.places[middle], upper) {
+      r.after.lattice.lies_below(a, b)
+    }
+  } by {
+    lattice.lower_is_deeper(old_order, lower, r.places[middle])
+    lattice.lower_is_deeper(old_order, r.places[middle], upper)
+    naming_loses_no_order(r, a, middle)
+    naming_loses_no_order(r, middle, b)
+  }
+
+  if not r.after.lattice.lies_below(a, b) {
+    prove r.places.has(lower) and r.places.has(upper)
+    prove every middle in 0..r.before.size() {
+      if naming.has_name(old_order, r.named, middle) { r.places.has(middle) }
+    }
+
+    prove naming.are_nearest(old_order, r.named, lower, upper)
+    if not r.named.has(lower) and not r.named.has(upper) {
+      nearest_are_stated(r.before, r.named, lower, upper)
+    }
+
+    prove r.after.stated_parents[a].has(b)
+    follows_stated(r.after, a, b)
+  }
+}
+
+proof fn nearest_are_stated(h: Hierarchy, named: Set<Size>, a: Size, b: Size) {
+  require a < h.names.size, b < h.names.size, naming.are_nearest(h.lattice, named, a, b)
+  claim h.stated_parents[a].has(b)
+
+  lattice.is_partial_order(h.lattice)
+  follows_stated(h, a, b)
+  prove every parent in h.stated_parents[a] {
+    a < parent < h.names.size and h.lattice.lies_below(a, parent)
+  } by {
+    follows_stated(h, a, parent)
+  }
+}
+
+proof fn naming_keeps_order(r: Renaming) {
+  require r.has_places(), r.has_edges()
+  claim r.keeps_order()
+
+  prove every a in 0..r.places.size {
+    every b in 0..r.places.size {
+      r.after.lattice.lies_below(a, b) == r.before.lattice.lies_below(r.places[a], r.places[b])
+    }
+  } by {
+    if r.after.lattice.lies_below(a, b) { naming_adds_no_order(r, a, b) }
+    if r.before.lattice.lies_below(r.places[a], r.places[b]) { naming_loses_no_order(r, a, b) }
+  }
+}
+
+proof fn matches_keep_order(r: Renaming, a: Size, b: Size, new_a: Size, new_b: Size) {
+  require r.has_places(), r.matches(a, new_a), r.matches(b, new_b)
+  claim r.after.lattice.lies_below(new_a, new_b) == r.before.lattice.lies_below(a, b)
+
+  lattice.is_partial_order(r.before.lattice)
+  lattice.is_partial_order(r.after.lattice)
+  lattice.originals_decide(r.before.lattice, a, b)
+  lattice.originals_decide(r.after.lattice, new_a, new_b)
+  prove every n in 0..r.before.names.size { r.places.has(n) }
+}
+
+// A new node matches the old meet of the originals that are above it.
+proof fn new_node_has_a_match(r: Renaming, became: Size) {
+  require r.has_places(), r.keeps_order(), became < r.after.size()
+  claim any node in 0..r.before.size() { r.matches(node, became) }
+
+  prove r.places.has(r.places[0])
+
+  above = range_list(0, r.places.size).filter(b => r.after.lattice.lies_below(became, b))
+  prove every b: Int {
+    above.has(b) == (0 <= b < r.places.size and r.after.lattice.lies_below(became, b))
+  }
+
+  bounds = above.map(b => Int(r.places.get(b) else 0))
+  prove every b in 0..r.places.size { r.places.has(r.places[b]) }
+  old_order = r.before.completion().poset
+  is_a_lattice(r.before)
+  poset.all_have_a_meet(old_order, bounds)
+  prove every a in 0..r.places.size {
+    r.after.lattice.lies_below(a, became)
+      == every bound in bounds { old_order.lies_below(r.places[a], bound) }
+  } by {
+    lattice.originals_decide(r.after.lattice, a, became)
+  }
+
+  prove every node in 0..r.before.size() {
+    if old_order.is_meet_of_all(node, bounds) { r.matches(node, became) }
+  }
+}
+
+proof fn meet_is_a_match(r: Renaming, node: Size, originals: [Node?], meet: Node?) {
+  require r.has_places(),
+    r.keeps_order(),
+    originals.size == r.before.names.size <= node < r.before.size()
+  require every n, original in originals {
+    original is some(found) and found.index < r.places.size and r.places[found.index] == n
+  }
+
+  require r.before.is_meet_above(node, r.after, originals, meet),
+    if meet is some(found) { r.after.has(found) }
+  claim meet is some(became) and r.matches(node, became.index)
+
+  prove originals[0] is not none
+  prove meet is not none
+
+  lattice.is_partial_order(r.before.lattice)
+  prove every a in 0..r.places.size {
+    r.after.is_under(a, meet) == r.before.lattice.lies_below(r.places[a], node)
+  } by {
+    prove r.places.has(r.places[a])
+    prove every n in 0..originals.size {
+      r.after.is_under(a, originals[n]) == r.before.lattice.lies_below(r.places[a], n)
+    }
+
+    if r.after.is_under(a, meet) { nearest_decide(r.before, node, r.places[a]) }
+  }
+}
+
+proof fn matches_are_one_to_one(r: Renaming, counterparts: [Node?]) {
+  require r.has_places(), r.keeps_order(), counterparts.size == r.before.size()
+  require every node, counterpart in counterparts {
+    counterpart is some(became) and r.after.has(became) and r.matches(node, became.index)
+  }
+
+  claim r.before.has_shape_of(r.after, counterparts)
+
+  indexes = counterparts.map(counterpart => Int(counterpart?.index else 0))
+  prove every node, index in indexes { 0 <= index < r.after.size() and r.matches(node, index) }
+  lattice.is_partial_order(r.before.lattice)
+  lattice.is_partial_order(r.after.lattice)
+  prove every a in 0..indexes.size {
+    every b in 0..indexes.size {
+      r.after.lattice.lies_below(indexes[a], indexes[b]) == r.before.lattice.lies_below(a, b)
+    }
+  } by {
+    matches_keep_order(r, a, b, indexes[a], indexes[b])
+  }
+
+  prove every became in 0..r.after.size() { indexes.has(became) } by {
+    new_node_has_a_match(r, became)
+    prove every node in 0..r.before.size() {
+      if r.matches(node, became) { indexes[node] == became }
+    } by {
+      matches_keep_order(r, node, node, became, indexes[node])
+      matches_keep_order(r, node, node, indexes[node], became)
+    }
+  }
+
+  pigeonhole_in_range(indexes, index => index, 0, r.after.size())
+  pigeonhole(range_list(0, r.after.size()), index => index, indexes)
+  prove every became: Node {
+    if r.after.has(became) { counterparts.has(became) }
+  } by {
+    prove indexes.has(became.index)
+  }
+}
+
+spec fn places_in(edited: Draft, after: Hierarchy) -> [Size] {
+  after.names.keys().map(name => edited.number(name) else 0)
+}
+
+proof fn draft_gives_renaming(r: Renaming, changes: [Change], edited: Draft) {
+  require r.places == places_in(edited, r.after)
+  require r.before.is_named_in(changes, edited, r.named), r.before.has_gained(edited, r.named)
+  require r.after.is_completion_of(edited)
+  claim r.has_places() and r.has_edges()
+  claim every a, place in r.places { edited.name_of(place) == r.after.names.key_at(a) }
+
+  prove every a, place in r.places {
+    edited.number(r.after.names.key_at(a)) == place
+      and edited.name_of(place) == r.after.names.key_at(a)
+  }
+
+  prove every node in 0..r.before.size() {
+    if edited.name_of(node) is some(name) {
+      r.after.names.position(name) is some(a) and r.places[a] == node
+    }
+  }
+
+  prove every n in 0..r.before.names.size { edited.name_of(n) == r.before.names.key_at(n) }
+  prove every a, place in r.places {
+    r.before.names.position(r.after.names.key_at(a))
+      == if place < r.before.names.size { place } else { none }
+  }
+
+  prove every a in 0..r.places.size {
+    every b in 0..r.places.size {
+      r.after.stated_parents[a].has(b)
+        == edited.states(r.after.names.key_at(a), r.after.names.key_at(b))
+    }
+  }
+}
+
+proof fn naming_changes_only_names(
+  before: Hierarchy,
+  changes: [Change],
+  edited: Draft,
+  named: Set<Size>,
+  after: Hierarchy,
+  counterparts: [Node?],
+) {
+  require before.is_named_in(changes, edited, named), before.has_gained(edited, named)
+  require after.is_completion_of(edited),
+    before.are_counterparts(after, edited, named, counterparts)
+  claim before.has_shape_of(after, counterparts)
+
+  r = Renaming { before, after, named, places: places_in(edited, after) }
+  draft_gives_renaming(r, changes, edited)
+  naming_keeps_order(r)
+  prove every node, counterpart in counterparts {
+    if naming.has_name(before.lattice, named, node) {
+      counterpart is some(became)
+        and became.index < r.places.size
+        and r.places[became.index] == node
+    }
+  }
+
+  prove every node, counterpart in counterparts {
+    counterpart is some(became) and after.has(became) and r.matches(node, became.index)
+  } by {
+    if not naming.has_name(before.lattice, named, node) {
+      meet_is_a_match(r, node, counterparts[..before.names.size], counterpart)
+    }
+  }
+
+  matches_are_one_to_one(r, counterparts)
+}
+
+// If a revision keeps the hierarchy's shape, as one that only names nodes does, then nothing is
+// fresh, and the counterparts keep their order, joins and meets.
+pub proof fn same_shape_keeps_bounds(h: Hierarchy, revision: Revision, a: Node, b: Node) {
+  require h.has_shape_of(revision.hierarchy, revision.counterparts), h.has(a), h.has(b)
+  require every node: Node { revision.is_old(node) == h.has(node) }
+  claim revision.fresh().is_empty()
+  claim revision.counterpart(a) is some(new_a)
+    and revision.counterpart(b) is some(new_b)
+    and revision.hierarchy.is_a(new_a, new_b) == h.is_a(a, b)
+    and revision.counterpart(h.join(a, b)) == revision.hierarchy.join(new_a, new_b)
+    and revision.counterpart(h.meet(a, b)) == revision.hierarchy.meet(new_a, new_b)
+
+  (revised, counterparts) = (revision.hierarchy, revision.counterparts)
+  prove every node in revised.added() { counterparts.has(node) } by {
+    is_a_counterpart(h, revised, counterparts, node)
+  }
+
+  same_order(h, revised, counterparts, a, b)
+  if counterparts[a.index] is some(new_a) and counterparts[b.index] is some(new_b) {
+    same_join(
+      h,
+      revised,
+      counterparts,
+      a,
+      b,
+      h.join(a, b),
+      new_a,
+      new_b,
+      revised.join(new_a, new_b),
+    )
+    same_meet(
+      h,
+      revised,
+      counterparts,
+      a,
+      b,
+      h.meet(a, b),
+      new_a,
+      new_b,
+      revised.meet(new_a, new_b),
+    )
+  }
+}
+
+proof fn is_a_counterpart(h: Hierarchy, revised: Hierarchy, counterparts: [Node?], node: Node) {
+  require h.has_shape_of(revised, counterparts), revised.has(node)
+  claim counterparts.has(node) and counterparts.size == h.size()
+}
+
+proof fn same_order(h: Hierarchy, revised: Hierarchy, counterparts: [Node?], a: Node, b: Node) {
+  require h.has_shape_of(revised, counterparts), h.has(a), h.has(b)
+  claim counterparts.size == h.size()
+    and counterparts[a.index] is some(new_a)
+    and counterparts[b.index] is some(new_b)
+    and revised.has(new_a)
+    and revised.has(new_b)
+    and revised.lies_below(new_a, new_b) == h.lies_below(a, b)
+}
+
+proof fn same_join(
+  h: Hierarchy,
+  revised: Hierarchy,
+  counterparts: [Node?],
+  a: Node,
+  b: Node,
+  join: Node,
+  new_a: Node,
+  new_b: Node,
+  new_join: Node,
+) {
+  require h.has_shape_of(revised, counterparts),
+    counterparts.size == h.size(),
+    h.has(a),
+    h.has(b),
+    h.has(join),
+    revised.has(new_join)
+  require counterparts[a.index] == new_a, counterparts[b.index] == new_b
+  require every c: Node {
+    h.lies_below(join, c) == (h.lies_below(a, c) and h.lies_below(b, c))
+  }
+
+  require every c: Node {
+    revised.lies_below(new_join, c)
+      == (revised.lies_below(new_a, c) and revised.lies_below(new_b, c))
+  }
+
+  claim counterparts[join.index] == new_join
+
+  is_a_counterpart(h, revised, counterparts, new_join)
+  lattice.is_partial_order(h.lattice)
+  lattice.is_partial_order(revised.lattice)
+  prove h.lies_below(join, join) and revised.lies_below(new_join, new_join)
+  same_order(h, revised, counterparts, a, join)
+  same_order(h, revised, counterparts, b, join)
+  if counterparts.find(new_join) is some(index) {
+    same_order(h, revised, counterparts, a, h.node_at(index))
+    same_order(h, revised, counterparts, b, h.node_at(index))
+    same_order(h, revised, counterparts, join, h.node_at(index))
+  }
+}
+
+proof fn same_meet(
+  h: Hierarchy,
+  revised: Hierarchy,
+  counterparts: [Node?],
+  a: Node,
+  b: Node,
+  meet: Node,
+  new_a: Node,
+  new_b: Node,
+  new_meet: Node,
+) {
+  require h.has_shape_of(revised, counterparts),
+    counterparts.size == h.size(),
+    h.has(a),
+    h.has(b),
+    h.has(meet),
+    revised.has(new_meet)
+  require counterparts[a.index] == new_a, counterparts[b.index] == new_b
+  require every c: Node {
+    h.lies_below(c, meet) == (h.lies_below(c, a) and h.lies_below(c, b))
+  }
+
+  require every c: Node {
+    revised.lies_below(c, new_meet)
+      == (revised.lies_below(c, new_a) and revised.lies_below(c, new_b))
+  }
+
+  claim counterparts[meet.index] == new_meet
+
+  is_a_counterpart(h, revised, counterparts, new_meet)
+  lattice.is_partial_order(h.lattice)
+  lattice.is_partial_order(revised.lattice)
+  prove h.lies_below(meet, meet) and revised.lies_below(new_meet, new_meet)
+  same_order(h, revised, counterparts, meet, a)
+  same_order(h, revised, counterparts, meet, b)
+  if counterparts.find(new_meet) is some(index) {
+    same_order(h, revised, counterparts, h.node_at(index), a)
+    same_order(h, revised, counterparts, h.node_at(index), b)
+    same_order(h, revised, counterparts, h.node_at(index), meet)
+  }
+}
