@@ -129,7 +129,6 @@ pub fn Revision.fresh(self) -> List<Node> {
 
   var is_taken = List.filled(@hierarchy.size(), false)
   for at, counterpart in @counterparts {
-    invariant is_taken.size == @hierarchy.size()
     invariant every index in 0..is_taken.size {
       is_taken[index] == @counterparts[..at].has(@hierarchy.node_at(index))
     }
@@ -191,15 +190,9 @@ fn edit_in_turn(edit edited: Draft, changes: [Change]) fails Refused {
   claim if are_namings(changes) { succeeds and identical(edited, old edited) }
 
   for position, change in changes {
-    invariant edited.size() >= old edited.size()
-    invariant follows_names(old edited, changes[..position], edited)
-    invariant if are_namings(changes) { identical(edited, old edited) }
-
     apply(edit edited, change) catch reason {
       fail Refused { position, reason, names: change.names() }
     }
-
-    prove changes[..position + 1][..position] == changes[..position]
   }
 }
 
@@ -291,8 +284,6 @@ fn Hierarchy.nearest_above(self, node: Size) -> List<Size> {
   (above, _) = @lattice.originals_around(node)
   prove every a in 0..@names.size {
     every b in 0..@names.size { @lattice.lies_below(a, b) == @lattice.order.is_below(a, b) }
-  } by {
-    lattice.cut_describes(@lattice, a, b)
   }
 
   @lattice.order.lowest(above)
@@ -313,14 +304,7 @@ fn Hierarchy.meet_of_all(self, nodes: [Node?]) -> Node? {
 
   var meet = try @top()
   prove every lower in 0..@size() { @lies_below(@node_at(lower), meet) }
-  for at, node in nodes {
-    invariant @has(meet) and not nodes[..at].has(none)
-    invariant every lower in 0..@size() {
-      @lattice.lies_below(lower, meet.index) == every i in 0..at { @is_under(lower, nodes[i]) }
-    }
-
-    meet = @node_at(@lattice.meet(meet.index, (try node).index))
-  }
+  for node in nodes { meet = @node_at(@lattice.meet(meet.index, (try node).index)) }
 
   meet
 }

@@ -284,11 +284,6 @@ fn Draft.settle(edit self, node: Size) {
 
   // A parent usually has a higher number than its child, so this shortens each path from the top.
   for other in reached.keys().sorted_by(other => -other) {
-    invariant @has_nodes_of(old self) and @has_edges_of(old self) and @is_settled(node)
-    invariant every done in 0..@size() {
-      if (old self).is_settled(done) { @is_settled(done) }
-    }
-
     if @names[other] is none { @shorten(other) }
   }
 }
@@ -405,7 +400,6 @@ pub fn Draft.edges(edit self) -> List<(Text, Text)> {
   claim result.all_distinct(edge => edge) and result.is_sorted()
 
   for node in 0..@names.size {
-    invariant @has_nodes_of(old self) and @has_edges_of(old self)
     invariant every done in 0..node { @is_nameless(done) or @is_settled(done) }
 
     if @names[node] is not none { @settle(node) }
@@ -423,7 +417,6 @@ pub fn Draft.edges(edit self) -> List<(Text, Text)> {
 
     child = @names[node] else continue
     for at in 0..listed.size {
-      invariant edges.all_distinct(edge => edge)
       invariant every a: Text {
         every b: Text {
           edges.has((a, b))

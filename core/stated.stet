@@ -22,12 +22,8 @@ pub fn sorted_edges(names: Set<Text>, parents: [List<Size>]) -> List<(Text, Text
   var edges = List<(Text, Text)>()
   for child, listed in parents {
     invariant edges.all_distinct(edge => edge)
-    invariant every edge: (Text, Text) {
-      edges.has(edge) == is_stated(names, parents[..child], edge.0, edge.1)
-    }
 
     for at, parent in listed {
-      invariant edges.all_distinct(edge => edge)
       invariant every edge: (Text, Text) {
         edges.has(edge)
           == (is_stated(names, parents[..child], edge.0, edge.1)

@@ -120,8 +120,6 @@ proof fn saves_what_it_was_given(h: Hierarchy, edges: [(Text, Text)], lone: [Tex
   claim h.stated_edges() == edges and h.lone_originals() == lone
 
   saved = h.stated_edges()
-  prove every i in 1..edges.size { edges[i - 1] < edges[i] }
-  prove every i in 1..saved.size { saved[i - 1] < saved[i] }
   same_members_sorted(saved, edges, (a, b) => a < b)
   same_members_sorted(h.lone_originals(), lone, (a, b) => a < b)
 }

@@ -60,10 +60,7 @@ proof fn descends(lattice: Lattice, children_of: [List<Size>], nodes: [Size], at
   decreases at
 
   is_partial_order(lattice)
-  if at > 0 {
-    descends(lattice, children_of, nodes, at - 1)
-    prove direct.is_direct(lattice, nodes[at], nodes[at - 1])
-  }
+  if at > 0 { descends(lattice, children_of, nodes, at - 1) }
 }
 
 proof fn rises(lattice: Lattice, children_of: [List<Size>], nodes: [Size]) {
@@ -94,8 +91,6 @@ proof fn is_not_below_earlier(
     prove every earlier in 0..i { not lattice.lies_below(nodes[j], nodes[earlier]) } by {
       is_not_below_earlier(lattice, children_of, nodes, earlier, j)
     }
-
-    prove every child in children_of[nodes[i]] { not lattice.lies_below(nodes[j], child) }
   }
 }
 

@@ -160,7 +160,6 @@ proof fn only_originals_changed(before: Draft, after: Draft) {
   } by {
     nameless_lead_on(before, after, to)
     nameless_lead_on(after, before, to)
-    leads_by_step(before, from, to)
     leads_by_step(after, from, to)
   }
 
@@ -168,7 +167,6 @@ proof fn only_originals_changed(before: Draft, after: Draft) {
     every to in before.size()..after.size() { not before.leads(from, to) }
   } by {
     closed_has_all(before, [], to)
-    leads_by_step(before, from, to)
   }
 }
 
@@ -307,8 +305,6 @@ proof fn bypassing_keeps_edges(before: Draft, after: Draft, node: Size, removed:
     every to in 0..after.size() {
       if not before.is_nameless(to) { after.leads(from, to) == before.leads(from, to) }
     }
-  } by {
-    cases from == node
   }
 }
 

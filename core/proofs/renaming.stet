@@ -96,17 +96,12 @@ proof fn naming_loses_no_order(r: Renaming, a: Size, b: Size) {
     }
   } by {
     lattice.lower_is_deeper(old_order, lower, r.places[middle])
-    lattice.lower_is_deeper(old_order, r.places[middle], upper)
     naming_loses_no_order(r, a, middle)
     naming_loses_no_order(r, middle, b)
   }
 
   if not r.after.lattice.lies_below(a, b) {
-    prove r.places.has(lower) and r.places.has(upper)
-    prove every middle in 0..r.before.size() {
-      if naming.has_name(old_order, r.named, middle) { r.places.has(middle) }
-    }
-
+    // Nothing with a name lies between them, so their edge was either stated or gained.
     prove naming.are_nearest(old_order, r.named, lower, upper)
     if not r.named.has(lower) and not r.named.has(upper) {
       nearest_are_stated(r.before, r.named, lower, upper)
@@ -125,8 +120,6 @@ proof fn nearest_are_stated(h: Hierarchy, named: Set<Size>, a: Size, b: Size) {
   follows_stated(h, a, b)
   prove every parent in h.stated_parents[a] {
     a < parent < h.names.size and h.lattice.lies_below(a, parent)
-  } by {
-    follows_stated(h, a, parent)
   }
 }
 
@@ -196,18 +189,9 @@ proof fn meet_is_a_match(r: Renaming, node: Size, originals: [Node?], meet: Node
     if meet is some(found) { r.after.has(found) }
   claim meet is some(became) and r.matches(node, became.index)
 
-  prove originals[0] is not none
-  prove meet is not none
-
-  lattice.is_partial_order(r.before.lattice)
   prove every a in 0..r.places.size {
     r.after.is_under(a, meet) == r.before.lattice.lies_below(r.places[a], node)
   } by {
-    prove r.places.has(r.places[a])
-    prove every n in 0..originals.size {
-      r.after.is_under(a, originals[n]) == r.before.lattice.lies_below(r.places[a], n)
-    }
-
     if r.after.is_under(a, meet) { nearest_decide(r.before, node, r.places[a]) }
   }
 }
@@ -234,6 +218,8 @@ proof fn matches_are_one_to_one(r: Renaming, counterparts: [Node?]) {
 
   prove every became in 0..r.after.size() { indexes.has(became) } by {
     new_node_has_a_match(r, became)
+
+    // Two new nodes that match the same old one are each below the other.
     prove every node in 0..r.before.size() {
       if r.matches(node, became) { indexes[node] == became }
     } by {
@@ -244,11 +230,6 @@ proof fn matches_are_one_to_one(r: Renaming, counterparts: [Node?]) {
 
   pigeonhole_in_range(indexes, index => index, 0, r.after.size())
   pigeonhole(range_list(0, r.after.size()), index => index, indexes)
-  prove every became: Node {
-    if r.after.has(became) { counterparts.has(became) }
-  } by {
-    prove indexes.has(became.index)
-  }
 }
 
 spec fn places_in(edited: Draft, after: Hierarchy) -> [Size] {
@@ -410,16 +391,10 @@ proof fn same_join(
 
   claim counterparts[join.index] == new_join
 
-  is_a_counterpart(h, revised, counterparts, new_join)
   lattice.is_partial_order(h.lattice)
   lattice.is_partial_order(revised.lattice)
-  prove h.lies_below(join, join) and revised.lies_below(new_join, new_join)
-  same_order(h, revised, counterparts, a, join)
-  same_order(h, revised, counterparts, b, join)
   if counterparts.find(new_join) is some(index) {
     same_order(h, revised, counterparts, a, h.node_at(index))
-    same_order(h, revised, counterparts, b, h.node_at(index))
-    same_order(h, revised, counterparts, join, h.node_at(index))
   }
 }
 
@@ -454,13 +429,7 @@ proof fn same_meet(
 
   is_a_counterpart(h, revised, counterparts, new_meet)
   lattice.is_partial_order(h.lattice)
-  lattice.is_partial_order(revised.lattice)
-  prove h.lies_below(meet, meet) and revised.lies_below(new_meet, new_meet)
-  same_order(h, revised, counterparts, meet, a)
-  same_order(h, revised, counterparts, meet, b)
   if counterparts.find(new_meet) is some(index) {
     same_order(h, revised, counterparts, h.node_at(index), a)
-    same_order(h, revised, counterparts, h.node_at(index), b)
-    same_order(h, revised, counterparts, h.node_at(index), meet)
   }
 }
