@@ -333,6 +333,7 @@ fn Draft.reached_from(self, removed: [Size]) -> Set<Size> {
   reached
 }
 
+// Swaps an original's removed parents for the originals among the nodes that they reach.
 fn Draft.bypass(edit self, node: Size, removed: [Size], reached: Set<Size>) {
   proved require node < @size(), @names[node] is not none
   proved require every parent: Size {
@@ -347,7 +348,7 @@ fn Draft.bypass(edit self, node: Size, removed: [Size], reached: Set<Size>) {
   }
 
   inherited = reached.keys().filter(other => @names[other] is not none)
-  @parents[node].remove_all(Set.of(removed))
+  swap_remove_all(edit @parents[node], removed)
   @parents[node].extend(inherited)
   @settled_at[node] = @removals.size
   prove every to in 0..@size() {
@@ -355,6 +356,15 @@ fn Draft.bypass(edit self, node: Size, removed: [Size], reached: Set<Size>) {
   }
 
   proof bypassing_keeps_edges(old self, self, node, removed)
+}
+
+// A Set's own `remove_all` would visit every member, however few are removed.
+fn swap_remove_all(edit nodes: Set<Size>, removed: [Size]) {
+  claim every node: Size {
+    nodes.has(node) == ((old nodes).has(node) and not removed.has(node))
+  }
+
+  for node in removed { nodes.swap_remove(node) }
 }
 
 // Has a removed node skip over its removed parents, so that the next search through it is shorter.
