@@ -54,8 +54,8 @@ proof fn has_no_circle(lattice: Lattice, children_of: [List<Size>], nodes: [Size
   }
 }
 
-proof fn descends(lattice: Lattice, children_of: [List<Size>], nodes: [Size], at: Size) {
-  require are_children(lattice, children_of), search.is_circle(children_of, nodes), at < nodes.size
+proof fn descends(lattice: Lattice, children_of: [List<Size>], nodes: [Size], at: Int) {
+  require are_children(lattice, children_of), search.is_circle(children_of, nodes), 0 <= at < nodes.size
   claim lattice.lies_below(nodes[at], nodes[0])
   decreases at
 
@@ -78,11 +78,11 @@ proof fn is_not_below_earlier(
   lattice: Lattice,
   children_of: [List<Size>],
   nodes: [Size],
-  i: Size,
-  j: Size,
+  i: Int,
+  j: Int,
 ) {
   require are_children(lattice, children_of), search.has_children_first(children_of, nodes)
-  require i < j < nodes.size
+  require 0 <= i < j < nodes.size
   claim not lattice.lies_below(nodes[j], nodes[i])
   decreases i
 
@@ -173,6 +173,15 @@ proof fn finds_nearest(
   prove every other in nearest {
     every middle in 0..ranked.size {
       if above[rank].has(middle) and above[middle].has(other) { middle == rank or middle == other }
+    }
+  }
+
+  // A node with a name has a rank, so none of those lies between either.
+  prove every other in nearest {
+    every middle in 0..lattice.cuts.size {
+      if has_name(lattice, named, middle) and lattice.lies_below(ranked.key_at(rank), middle) and lattice.lies_below(middle, ranked.key_at(other)) {
+        ranked.position(middle) is some(at) and above[rank].has(at) and above[at].has(other)
+      }
     }
   }
 
