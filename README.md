@@ -144,12 +144,28 @@ For that hierarchy:
 - `top` is above every node and `bottom` is below every node. They're none only if it's empty.
 - `nodes` lists each node once: the originals, each before its ancestors, and then the added ones.
   `added` lists just those, once each, and `size` counts them all.
+- `stated_edges` lists exactly the edges that you gave, and `lone_originals` exactly the originals in
+  none of them. Both are sorted, with no repeats.
 - An original's `label` is its name.
 - Every node that a method returns is one that the hierarchy `has`. Every method comes to an end
   without a panic, if it's given such nodes.
 
-The claims are in hierarchy.stet and core/proofs/laws.stet. core/given.stet and core/poset.stet
-define a path, a cycle and a completion, without using any of the package's code.
+For any changes that name only its own nodes, `revise` comes to an end without a panic. If it returns
+a revision:
+- The new hierarchy is the very one that `complete` gives for its two saved lists and the limit. So
+  all of the above holds for it.
+- Each old node's counterpart is the one described under Revising, and `fresh` lists just the added
+  nodes that are no node's counterpart, in order.
+- If the changes were all namings, the counterparts pair off the old nodes with the new ones, and keep
+  their order, joins and meets. Nothing is fresh.
+
+Each kind of change, taken by itself, edits the originals and stated edges just as its row of the
+table says, and is refused just when it should be. Taking the changes in turn is only tested.
+
+The claims are in hierarchy.stet, revision.stet and core/proofs/laws.stet. Those about one change are
+in core/draft.stet and core/naming.stet, and the one about naming's joins and meets is in
+core/proofs/renaming.stet. core/given.stet and core/poset.stet define a path, a cycle and a
+completion, without using any of the package's code.
 
 The proofs assume that Stet's standard library works as it says, and that memory doesn't run out.
 They don't limit how long a call takes. Since hierarchy.stet says `must not panic`, proving a program
@@ -158,6 +174,10 @@ that imports it also proves the claims that rule out its panics.
 ## What's only tested
 - An added node's `label`, and the errors' messages.
 - That the default limit is 100,000.
+- That `revise` makes the changes in turn, and so which edges a whole list leaves, when it fails and
+  what the error holds. That includes that namings alone never give a cycle or go over the old limit.
+- That a revision takes about as long as completing its result. test/revising.stet compares the two,
+  for thousands of changes to large hierarchies.
 - That everyday hierarchies are quick. test/speed.stet limits the time and memory for completing
   and querying class trees, with any mix of interfaces, nullable types and a bottom.
 
@@ -165,6 +185,7 @@ tests/model.tests also checks the rules by brute force, through the public calls
 says the wrong thing. It tries every acyclic graph of up to five nodes, every graph of three, and
 random ones of up to forty. test/large.stet checks the exact size of ten large shapes, and
 slow/recount.stet works out the two random shapes' sizes without the package.
+tests/revision_model.tests compares random revisions with a plain model of the changes.
 
 ## What's checked at run time
 A method panics if it's given a `Node` from a different hierarchy. It tells by a 64-bit hash of the
@@ -188,5 +209,13 @@ its square. Two kinds of graph are known to cost far more than those above:
   takes minutes if it's turned upside down, so check that your edges are `(child, parent)`.
 - **Deep, randomly tangled ones.** One of 99,000 nodes took 6.6 GB before it was refused.
 
-For a graph that you don't trust, set a lower limit, and call `complete` inside `tasks.isolated` with
-limits on its CPU time and memory.
+A revision usually takes one to two times as long as completing its result, even with tens of
+thousands of changes. It can be slower in two ways:
+- **Naming can make the result itself slow to complete,** since it gives nodes more ancestors. Naming
+  5,000 of the taxonomy's added nodes takes under 3 s, but 5,000 of the 16 kinds' takes a minute.
+- **It reads the old hierarchy's description of every added node,** to find its counterpart. That only
+  matters if the result is far smaller, or thousands of added nodes each have thousands of nearest
+  originals above. With 19,000 of each, completing took 0.4 s and revising took 37 s.
+
+For a graph or changes that you don't trust, set a lower limit, and call `complete` or `revise` inside
+`tasks.isolated` with limits on its CPU time and memory.
