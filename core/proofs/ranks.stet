@@ -55,7 +55,9 @@ proof fn has_no_circle(lattice: Lattice, children_of: [List<Size>], nodes: [Size
 }
 
 proof fn descends(lattice: Lattice, children_of: [List<Size>], nodes: [Size], at: Int) {
-  require are_children(lattice, children_of), search.is_circle(children_of, nodes), 0 <= at < nodes.size
+  require are_children(lattice, children_of),
+    search.is_circle(children_of, nodes),
+    0 <= at < nodes.size
   claim lattice.lies_below(nodes[at], nodes[0])
   decreases at
 
@@ -179,7 +181,9 @@ proof fn finds_nearest(
   // A node with a name has a rank, so none of those lies between either.
   prove every other in nearest {
     every middle in 0..lattice.cuts.size {
-      if has_name(lattice, named, middle) and lattice.lies_below(ranked.key_at(rank), middle) and lattice.lies_below(middle, ranked.key_at(other)) {
+      if has_name(lattice, named, middle)
+          and lattice.lies_below(ranked.key_at(rank), middle)
+          and lattice.lies_below(middle, ranked.key_at(other)) {
         ranked.position(middle) is some(at) and above[rank].has(at) and above[at].has(other)
       }
     }
