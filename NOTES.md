@@ -1,7 +1,12 @@
 # Notes
 
 ## Open questions about the spec
-None.
+**What should unnaming do to a node that wouldn't be there without its name?** "Take a name back"
+lets any original be unnamed, and says that it stays in just its place and only names change. But
+unname cat in Pets, and what's left completes to 4 nodes, not 7, with none where cat was. Its
+counterpart would be dog. Keeping a node for it would break rules 3 and 9, and letting it merge would
+break rule 11. So for now that unnaming is refused, as `:name_needed`, though the ticket lists no such
+refusal. If you'd rather have it merge, the refusal can go, and rule 11 then needs an exception.
 
 ## Rules that must always hold
 1. One of my nodes lies below another afterward exactly when it did before.
@@ -12,12 +17,16 @@ None.
 6. I get the whole hierarchy if it fits my limit. If it doesn't, or my edges have a cycle, I get an
    error and no hierarchy.
 7. A node from a different hierarchy is refused, and isn't taken for one of this one's. That goes for
-   naming it, and for asking what it became, too.
+   naming or unnaming it, and for asking what it became, too.
 8. Naming added nodes, any number at once, changes only names. No node appears or vanishes, and
    counterparts keep their order, joins and meets.
 9. A revised hierarchy is the completion of its stated edges and originals, and keeps every rule of
    one. Completing its two saved lists gives the same names, order and descriptions.
 10. A revision leaves my old hierarchy as it was. If it fails, I get no new one.
+11. Unnaming, any number at once, changes only names. Counterparts keep their order, joins and meets,
+    and nothing is fresh.
+12. If I name added nodes and then unname them, I have the labels, order and descriptions that I began
+    with.
 
 ## Other rules
 - The size limit is `max_nodes`, the number of nodes in the result, original and added together. It's
@@ -36,14 +45,22 @@ None.
 Of revisions:
 - Namings take their turns first, in the order listed. So of two that clash, the later is refused,
   even if it only repeats the earlier. A name isn't free for a naming because a later turn frees it.
+- Unnamings take their turns next, in the order listed, and before all other changes. So a node can be
+  named and unnamed in one revision, but not unnamed and then named.
+- A node needs its name if it has just one parent, or just one child, or is the only node. That's
+  judged in the old hierarchy, counting added nodes, whatever later changes would do.
 - Naming a node that has a name is refused for that reason, even if the new name is taken too.
 - Renaming an unknown name is refused for that reason, even if the new name is the same, or is taken.
 - Unlinking an unknown name is refused as an edge that isn't stated. An original stays when its last
   edge is unlinked.
-- A naming of another hierarchy's node panics, even if some other change would have been refused.
+- A naming or unnaming of another hierarchy's node panics, even if some other change would have been
+  refused.
+- Naming and then unnaming can leave more stated edges than there were, though only implied ones.
 - Removing b from a→b and b→a leaves a→a. That's a cycle, unless a later change takes it away.
 - A node that's named and then removed has no counterpart. That doesn't cost the added nodes below it
   theirs, since the old hierarchy didn't describe them by it.
 - Two hierarchies take each other's nodes if each index has the same name and parents in both,
   whatever their stated edges and limits. A revision's old and new ones may happen to be such a pair.
 - A revision should take about as long as completing its result, even with thousands of changes.
+  The exceptions are the two kinds of slow revision that README.md lists, which are accepted.
+- Thousands of unnamings should cost about what thousands of removals do.
