@@ -4,6 +4,8 @@ part of hierarchy
 pub type Change =
   // Makes an added node of the old hierarchy an original, in just the place where it is.
   | name(Node, Text)
+  // Makes an original an added node, in just the place where it is. Its edges go as in a removal.
+  | unname(Node)
   // Adds an original, unless it's there already.
   | add(Text)
   // States an edge from a child to a parent, and adds either one if it's new.
@@ -24,7 +26,8 @@ pub data Refused { position: Size, reason: Reason, names: List<Text> }
 
 Refused is Shown {
   fn text(self) -> Text {
-    "change {@position} ({@names.join(", ")}) is refused, since {@reason.explanation}"
+    listed = if @names.is_empty() { "" } else { " ({@names.join(", ")})" }
+    "change {@position}{listed} is refused, since {@reason.explanation}"
   }
 }
 
@@ -39,12 +42,13 @@ pub type Revision {
     if counterpart is some(node) { @hierarchy.has(node) }
   }
 
-// Makes the changes, and completes the result as a new hierarchy. The namings go first, and then
-// the other changes in order. Cycles and size are only judged at the end. The new hierarchy has
-// this one's limit, unless it's given another.
+// Makes the changes, and completes the result as a new hierarchy. The namings go first, then the
+// unnamings, and then the other changes in order. Cycles and size are only judged at the end. The
+// new hierarchy has this one's limit, unless it's given another.
 pub fn Hierarchy.revise(self, changes: [Change], max_nodes: Size? = none) -> Revision
     fails Refused | Cycle | TooLarge {
   require changes.all(change => change is not :name(node, _) or @has(node))
+  require changes.all(change => change is not :unname(node) or @has(node))
   claim never panics
   claim terminates
 
@@ -66,10 +70,11 @@ pub fn Hierarchy.revise(self, changes: [Change], max_nodes: Size? = none) -> Rev
   }
 
   // An original, or a node that's named, stays that original through renames, until it's removed.
+  // That's unless it's unnamed.
   claim if succeeds {
     every index in 0..@size() {
       every name: Text {
-        if @starts_with_name(changes, index, name) {
+        if @starts_with_name(changes, index, name) and not is_unnamed(changes, index) {
           result.hierarchy.is_called(result.counterparts[index], name_after(name, changes))
         }
       }
@@ -78,8 +83,10 @@ pub fn Hierarchy.revise(self, changes: [Change], max_nodes: Size? = none) -> Rev
 
   // Any other node becomes the meet of what its nearest originals above became.
   claim if succeeds {
-    every index in @names.size..@size() {
-      is_named(changes, index) or @becomes_meet(index, result.hierarchy, result.counterparts)
+    every index in 0..@size() {
+      if is_unnamed(changes, index) or (index >= @names.size and not is_named(changes, index)) {
+        @becomes_meet(index, result.hierarchy, result.counterparts)
+      }
     }
   }
 
@@ -89,6 +96,7 @@ pub fn Hierarchy.revise(self, changes: [Change], max_nodes: Size? = none) -> Rev
   }
 
   var (edited, named) = @with_names(changes)
+  unnamed = @take_names_back(edit edited, changes)
   edit_in_turn(edit edited, changes)
 
   // These are the lists that a user would save, so completing those gives the very same hierarchy.
@@ -98,7 +106,7 @@ pub fn Hierarchy.revise(self, changes: [Change], max_nodes: Size? = none) -> Rev
   prove revised.is_completion_of(edited)
   proof saves_what_it_was_given(revised, edges, lone)
 
-  counterparts = @counterparts_in(revised, edited, named)
+  counterparts = @counterparts_in(revised, edited, named, unnamed)
   prove if are_namings(changes) { @has_shape_of(revised, counterparts) } by {
     naming_changes_only_names(self, changes, edited, named, revised, counterparts)
   }
@@ -112,9 +120,9 @@ pub fn Revision.is_old(self, node: Node) -> Bool {
 }
 
 // Returns what an old node became. An original, or a node that was named, stays the same original
-// until it's removed. Any other becomes the meet of the counterparts of its nearest originals
-// above, or the top if it had none. It has no counterpart if one of those was removed, or nothing
-// is left.
+// until it's removed. Any other, or one that was unnamed, becomes the meet of the counterparts of
+// its nearest originals above, or the top if it had none. It has no counterpart if one of those has
+// none, or nothing is left.
 pub fn Revision.counterpart(self, node: Node) -> Node? {
   require @is_old(node)
   claim result == @counterparts[node.index]
@@ -183,7 +191,25 @@ fn Hierarchy.with_names(self, changes: [Change]) -> (Draft, Set<Size>) fails Ref
   (edited, named)
 }
 
-// Makes the changes other than namings.
+// Makes all the unnamings, and returns the nodes that were unnamed.
+fn Hierarchy.take_names_back(self, edit edited: Draft, changes: [Change]) -> Set<Size>
+    fails Refused {
+  proved require edited.size() == @size()
+  proved require every change in changes { change is not :unname(node) or @has(node) }
+
+  var unnamed = Set<Size>()
+  for position, change in changes {
+    :unname(node) = change else continue
+    name = copy edited.name(node.index)
+      else fail Refused { position, reason: :not_named, names: [] }
+    edited.remove(name) catch _ { panic("the draft has just given that name") }
+    unnamed.add(node.index)
+  }
+
+  unnamed
+}
+
+// Makes the changes other than namings and unnamings.
 fn edit_in_turn(edit edited: Draft, changes: [Change]) fails Refused {
   claim edited.size() >= old edited.size()
   claim if succeeds { follows_names(old edited, changes, edited) }
@@ -206,7 +232,7 @@ fn apply(edit edited: Draft, change: Change) fails Reason {
   }
 
   match change {
-    :name(_, _) => {}  // It has been made already.
+    :name(_, _) | :unname(_) => {}  // It has been made already.
     :add(name) => _ = edited.add(name)
     :link(child, parent) => edited.link(child, parent)
     :unlink(child, parent) => edited.unlink(child, parent)
@@ -217,6 +243,7 @@ fn apply(edit edited: Draft, change: Change) fails Reason {
 
 fn Change.names(self) -> List<Text> {
   match self {
+    :unname(_) => []
     :name(_, name) | :add(name) | :remove(name) => [name]
     :link(first, second) | :unlink(first, second) | :rename(first, second) => [first, second]
   }
@@ -228,30 +255,27 @@ fn Hierarchy.counterparts_in(
   revised: Hierarchy,
   edited: Draft,
   named: Set<Size>,
+  unnamed: Set<Size>,
 ) -> List<Node?> {
   proved require @size() <= edited.size(),
     every name: Text { revised.names.has(name) == edited.has(name) }
   claim @are_counterparts(revised, edited, named, result)
 
-  originals = List<Node?>.filled_by(@names.size, index => revised.find(try edited.name(index)))
+  // An unnamed original needs the counterparts of those above it, which have higher indexes.
+  var originals = List<Node?>.filled(@names.size, none)
+  for index in reverse 0..@names.size {
+    originals[index] = if unnamed.has(index) {
+      @meet_above(index, revised, originals)
+    } else {
+      revised.find_drafted(edited, index)
+    }
+  }
+
   var found = copy originals
   for index in @names.size..@size() {
-    invariant found.size == index and found[..@names.size] == originals
-    invariant every counterpart in found {
-      if counterpart is some(node) { revised.has(node) }
-    }
-
-    invariant every other in @names.size..index {
-      if named.has(other) {
-        revised.is_called(found[other], edited.name_of(other))
-      } else {
-        @is_meet_above(other, revised, originals, found[other])
-      }
-    }
-
     found.push(
-      if named.has(index) {
-        if edited.name(index) is some(name) { revised.find(name) } else { none }
+      if named.has(index) and not unnamed.has(index) {
+        revised.find_drafted(edited, index)
       } else {
         @meet_above(index, revised, originals)
       }
@@ -261,9 +285,16 @@ fn Hierarchy.counterparts_in(
   found
 }
 
-// Returns the meet of the counterparts of an added node's nearest originals above.
+// Returns the original that has the name of one of the draft's nodes.
+fn Hierarchy.find_drafted(self, edited: Draft, index: Size) -> Node? {
+  proved require index < edited.size()
+
+  @find(try edited.name(index))
+}
+
+// Returns the meet of the counterparts of a node's nearest originals above.
 fn Hierarchy.meet_above(self, index: Size, revised: Hierarchy, originals: [Node?]) -> Node? {
-  proved require originals.size == @names.size <= index < @size()
+  proved require originals.size == @names.size, index < @size()
   proved require every original in originals {
     if original is some(node) { revised.has(node) }
   }
@@ -274,9 +305,9 @@ fn Hierarchy.meet_above(self, index: Size, revised: Hierarchy, originals: [Node?
   revised.meet_of_all(@nearest_above(index).map(original => originals[original]))
 }
 
-// Returns the nearest originals above an added node.
+// Returns the nearest originals above a node.
 fn Hierarchy.nearest_above(self, node: Size) -> List<Size> {
-  proved require @names.size <= node < @size()
+  proved require node < @size()
   claim every other: Size {
     result.has(other) == (other < @names.size and @is_nearest_above(node, other))
   }
@@ -317,6 +348,10 @@ spec fn are_namings(changes: [Change]) -> Bool {
 
 spec fn is_named(changes: [Change], index: Int) -> Bool {
   any change in changes { change is :name(node, _) and node.index == index }
+}
+
+spec fn is_unnamed(changes: [Change], index: Int) -> Bool {
+  any change in changes { change is :unname(node) and node.index == index }
 }
 
 // Whether an old node has this name once the namings are made.

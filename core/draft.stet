@@ -9,6 +9,7 @@ pub table Reason | explanation: Str {
   name_taken     | "another node has that name"
   not_stated     | "that edge isn't stated"
   unknown_name   | "no node has that name"
+  not_named      | "the node has no name"
 }
 
 // A removed node with at most this many parents is skipped over once it has been passed through.

@@ -17,6 +17,17 @@ const whale_edges: List<(Text, Text)> = [
   ("whale", "animal"),
 ]
 
+const nested_edges: List<(Text, Text)> = [
+  ("a", "p"),
+  ("a", "q"),
+  ("a", "r"),
+  ("b", "p"),
+  ("b", "q"),
+  ("b", "r"),
+  ("c", "p"),
+  ("c", "q"),
+]
+
 fn node(h: Hierarchy, label: Str) -> Node {
   h.nodes().first_where(each_node => h.label(each_node) == label) else panic("{label} is missing")
 }
@@ -143,16 +154,7 @@ test "a named node becomes an original in the same place" {
 }
 
 test "nodes that are named together count each other as originals" {
-  before = complete([
-    ("a", "p"),
-    ("a", "q"),
-    ("a", "r"),
-    ("b", "p"),
-    ("b", "q"),
-    ("b", "r"),
-    ("c", "p"),
-    ("c", "q"),
-  ])
+  before = complete(nested_edges)
   changes: List<Change> = [
     :name(node(before, "(p & q & r)"), "X"),
     :name(node(before, "(p & q)"), "Y"),
@@ -249,4 +251,144 @@ test "only an old node has a counterpart to ask for" {
     reason: :panic,
     ..,
   }
+}
+
+// Completes the edges, and then names the nodes that have these labels.
+fn with_names(edges: [(Text, Text)], names: [(Text, Text)]) -> Hierarchy {
+  h = complete(edges)
+  h.revise(names.map(((label, name)) => Change.name(node(h, label), name))).hierarchy
+}
+
+fn companions() -> Hierarchy { with_names(pet_edges, [("(mammal & pet)", "companion")]) }
+
+test "an unnamed node becomes an added one in the same place" {
+  before = companions()
+  revision = before.revise([:unname(node(before, "companion"))])
+  h = revision.hierarchy
+  expect h.size() == 7 and revision.fresh().is_empty() and h.find("companion") is none
+  expect became(before, revision, "companion") == "(mammal & pet)"
+  expect revision.counterpart(node(before, "companion")) == h.join(node(h, "cat"), node(h, "dog"))
+  expect h.stated_edges() == pet_edges and before.find("companion") is not none
+}
+
+test "a name needn't have come from a revision to be taken back" {
+  before = complete([
+    ("cat", "companion"),
+    ("dog", "companion"),
+    ("companion", "mammal"),
+    ("companion", "pet"),
+  ])
+  revision = before.revise([:unname(node(before, "companion"))])
+  h = revision.hierarchy
+  expect h.size() == 7 and revision.fresh().is_empty() and h.stated_edges() == pet_edges
+}
+
+test "an added node that was described by an unnamed one keeps its counterpart" {
+  before = with_names(nested_edges, [("(p & q)", "Y")])
+  revision = before.revise([:unname(node(before, "Y"))])
+  h = revision.hierarchy
+  expect h.size() == 10 and revision.fresh().is_empty() and h.stated_edges() == nested_edges
+  expect became(before, revision, "Y") == "(p & q)"
+  expect became(before, revision, "(Y & r)") == "(p & q & r)"
+}
+
+test "a node that's named inherits the parents of one that's unnamed" {
+  before = with_names(nested_edges, [("(p & q)", "Y")])
+  revision = before.revise([:unname(node(before, "Y")), :name(node(before, "(Y & r)"), "X")])
+  h = revision.hierarchy
+  expect h.size() == 10 and revision.fresh().is_empty()
+  expect became(before, revision, "Y") == "(p & q)"
+  expect h.parents(node(h, "X")).has(node(h, "(p & q)"))
+  expect h.stated_edges()
+    == (nested_edges + [("X", "p"), ("X", "q"), ("X", "r"), ("a", "X"), ("b", "X")]).sorted()
+}
+
+test "nested nodes can be unnamed together, in either order" {
+  before = with_names(nested_edges, [("(p & q & r)", "X"), ("(p & q)", "Y")])
+  changes: List<Change> = [:unname(node(before, "X")), :unname(node(before, "Y"))]
+  revision = before.revise(if each(false, true) { changes.reversed() } else { changes })
+  h = revision.hierarchy
+  expect h.size() == 10 and revision.fresh().is_empty() and h.stated_edges() == nested_edges
+  expect became(before, revision, "X") == "(p & q & r)"
+  expect became(before, revision, "Y") == "(p & q)"
+}
+
+test "the top and the bottom can be unnamed" {
+  before = with_names(pet_edges, [("(top)", "thing"), ("(bottom)", "nothing")])
+  revision = before.revise([:unname(node(before, "thing")), :unname(node(before, "nothing"))])
+  h = revision.hierarchy
+  expect h.size() == 7 and revision.fresh().is_empty() and h.stated_edges() == pet_edges
+  expect became(before, revision, "thing") == "(top)"
+  expect became(before, revision, "nothing") == "(bottom)"
+}
+
+test "an unnamed node stands for all that's below its nearest originals" {
+  before = companions()
+  revision = before.revise([
+    :link("hamster", "mammal"),
+    :link("hamster", "pet"),
+    :unname(node(before, "companion")),
+  ])
+  h = revision.hierarchy
+  expect h.size() == 8 and revision.fresh().is_empty()
+  expect became(before, revision, "companion") == "(mammal & pet)"
+  expect h.is_a(node(h, "hamster"), node(h, "(mammal & pet)"))
+}
+
+test "an unnaming frees its name for the changes that are listed ahead of it" {
+  before = companions()
+  revision = before.revise([:rename("pet", "companion"), :unname(node(before, "companion"))])
+  expect revision.hierarchy.size() == 7 and revision.fresh().is_empty()
+  expect became(before, revision, "pet") == "companion"
+  expect became(before, revision, "companion") == "(companion & mammal)"
+}
+
+test "an unnaming comes after the namings, and before the other changes" {
+  before = companions()
+  unnaming = Change.unname(node(before, "companion"))
+  expect before.revise([unnaming, :name(node(before, "(top)"), "companion")]) fails Refused {
+    position: 1,
+    reason: :name_taken,
+    names: ["companion"],
+  }
+
+  expect before.revise([:remove("companion"), unnaming]) fails Refused {
+    position: 0,
+    reason: :unknown_name,
+    names: ["companion"],
+  }
+}
+
+test "a node can't be unnamed if it has no name at its turn" {
+  pets = complete(pet_edges)
+  shared = node(pets, "(mammal & pet)")
+  refused = Refused { position: 0, reason: :not_named, names: [] }
+  expect pets.revise([:unname(shared)]) fails Refused { position: 0, reason: :not_named, names: [] }
+  expect "{refused}" == "change 0 is refused, since the node has no name"
+
+  before = companions()
+  unnaming = Change.unname(node(before, "companion"))
+  expect before.revise([unnaming, unnaming]) fails Refused {
+    position: 1,
+    reason: :not_named,
+    names: [],
+  }
+
+  revision = pets.revise([:unname(shared), :name(shared, "companion")])
+  expect revision.counterpart(shared) == shared and revision.hierarchy.stated_edges() == pet_edges
+}
+
+test "an unnamed node has no counterpart if an original above it has none" {
+  before = with_names(nested_edges, [("(p & q)", "Y")])
+  revision = before.revise([:remove("p"), :unname(node(before, "Y"))])
+  expect became(before, revision, "Y") is none and became(before, revision, "(Y & r)") is none
+}
+
+test "another hierarchy's node can't be unnamed, whatever else is refused" {
+  pets = complete(pet_edges)
+  sim.allow_panics(1)
+  expect tasks.isolated(() => pets.revise([
+    :name(node(pets, "cat"), "x"),
+    :unname(node(companions(), "companion")),
+  ])) fails tasks.StopReport { reason: :panic, .. }
 }

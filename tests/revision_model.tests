@@ -40,13 +40,23 @@ fn Model.name_nodes(edit self, before: Hierarchy, changes: [Change]) {
   }
 }
 
+fn Model.unname_nodes(edit self, changes: [Change]) {
+  for position, change in changes {
+    :unname(node) = change else continue
+    (_, name) = @known.first_where(pair => pair.0 == node)
+      else fail Refused { position, reason: :not_named, names: [] }
+
+    @apply(position, :remove(name))
+  }
+}
+
 fn renamed(name: Text, from: Text, to: Text) -> Text {
   if name == from { to } else { name }
 }
 
 fn Model.apply(edit self, position: Size, change: Change) {
   match change {
-    :name(_, _) => {}
+    :name(_, _) | :unname(_) => {}
     :add(name) => @originals.push_unique(name)
     :link(child, parent) => @link(child, parent)
     :unlink(child, parent) => {
@@ -95,13 +105,15 @@ fn Model.counterpart(
   changes: [Change],
   after: Hierarchy,
 ) -> Node? {
-  if before.name(node) is not none or changes.any(change => change is :name(n, _) and n == node) {
+  is_named = changes.any(change => change is :name(n, _) and n == node)
+  if (before.name(node) is not none or is_named) and not changes.has(:unname(node)) {
     return @original(node, after)
   }
 
   var bounds = List<Node>()
   for name in before.describe(node).above {
-    bounds.push(try @original(before.find(name) else panic("it's in a description"), after))
+    above = before.find(name) else panic("it's in a description")
+    bounds.push(try @counterpart(above, before, changes, after))
   }
 
   below = after.nodes().filter(lower => bounds.all(bound => after.is_a(lower, bound)))
@@ -112,6 +124,7 @@ fn model_after(before: Hierarchy, changes: [Change]) -> Model {
   known = before.nodes().filter_map(node => (node, copy try before.name(node)))
   var model = Model { originals: known.map(pair => pair.1), edges: before.stated_edges(), known }
   model.name_nodes(before, changes)
+  model.unname_nodes(changes)
   for position, change in changes { model.apply(position, change) }
   model
 }
@@ -185,6 +198,8 @@ fn draw_change(before: Hierarchy, edit rng: Rng) -> Change {
   if rng.chance(0.25) and rng.choice(before.nodes()) is some(node) {
     return :name(node, if rng.chance(0.5) { first } else { "named {rng.below(name_count)}" })
   }
+
+  if rng.chance(0.25) and rng.choice(before.nodes()) is some(node) { return :unname(node) }
 
   match rng.below(8) {
     0 => :add(first)
