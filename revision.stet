@@ -5,6 +5,7 @@ pub type Change =
   // Makes an added node of the old hierarchy an original, in just the place where it is.
   | name(Node, Text)
   // Makes an original an added node, in just the place where it is. Its edges go as in a removal.
+  // It's refused if the completion wouldn't add a node there.
   | unname(Node)
   // Adds an original, unless it's there already.
   | add(Text)
@@ -21,7 +22,8 @@ pub type Change =
 pub type Reason = draft.Reason
 
 // The change at `position` in the list, counting from 0, couldn't be made at its turn. `names` has
-// the names that it gave, in order. For `already_named`, the name that the node has comes first.
+// the names that it gave, in order. For `already_named` and `name_needed`, the name that the node
+// has comes first.
 pub data Refused { position: Size, reason: Reason, names: List<Text> }
 
 Refused is Shown {
@@ -202,11 +204,24 @@ fn Hierarchy.take_names_back(self, edit edited: Draft, changes: [Change]) -> Set
     :unname(node) = change else continue
     name = copy edited.name(node.index)
       else fail Refused { position, reason: :not_named, names: [] }
+    if @needs_name(node.index) {
+      fail Refused { position, reason: :name_needed, names: [name] }
+    }
+
     edited.remove(name) catch _ { panic("the draft has just given that name") }
     unnamed.add(node.index)
   }
 
   unnamed
+}
+
+// Returns true if the completion of the other originals would have no node in this one's place. A
+// node is only added as the join of its children and the meet of its parents, which it isn't if it
+// has just one of either. Naming or unnaming other nodes moves none, so it can't change the answer.
+fn Hierarchy.needs_name(self, index: Size) -> Bool {
+  proved require index < @size()
+
+  @size() == 1 or @parents_of[index].size == 1 or @children_of[index].size == 1
 }
 
 // Makes the changes other than namings and unnamings.

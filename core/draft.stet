@@ -10,6 +10,7 @@ pub table Reason | explanation: Str {
   not_stated     | "that edge isn't stated"
   unknown_name   | "no node has that name"
   not_named      | "the node has no name"
+  name_needed    | "the node wouldn't be there without its name"
 }
 
 // A removed node with at most this many parents is skipped over once it has been passed through.

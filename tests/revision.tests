@@ -378,6 +378,42 @@ test "a node can't be unnamed if it has no name at its turn" {
   expect revision.counterpart(shared) == shared and revision.hierarchy.stated_edges() == pet_edges
 }
 
+test "a node that wouldn't be there without its name keeps it" {
+  // Cat has one child and one parent, both added. The top of a line has just one child, and its
+  // bottom just one parent.
+  whales = complete(whale_edges)
+  (before, name) = each((complete(pet_edges), "cat"), (whales, "animal"), (whales, "orca"))
+  expect before.revise([:add("rock"), :unname(node(before, name))]) fails Refused {
+    position: 1,
+    reason: :name_needed,
+    names: [name],
+  }
+
+  alone = complete([], ["rock"])
+  expect alone.revise([:unname(node(alone, "rock"))]) fails Refused {
+    position: 0,
+    reason: :name_needed,
+    names: ["rock"],
+  }
+}
+
+test "later edits can make a node need the name that it was given" {
+  before = companions().revise([:link("hamster", "mammal"), :link("hamster", "pet")]).hierarchy
+  expect before.revise([:unname(node(before, "companion"))]) fails Refused {
+    position: 0,
+    reason: :name_needed,
+    names: ["companion"],
+  }
+}
+
+test "naming and then unnaming can leave an implied edge stated" {
+  // The edge from cat to mammal is only implied, by way of feline.
+  edges = pet_edges[1..] + [("cat", "feline"), ("feline", "mammal")]
+  before = with_names(edges, [("(mammal & pet)", "companion")])
+  h = before.revise([:unname(node(before, "companion"))]).hierarchy
+  expect h.stated_edges() == (edges + [("cat", "mammal")]).sorted()
+}
+
 test "an unnamed node has no counterpart if an original above it has none" {
   before = with_names(nested_edges, [("(p & q)", "Y")])
   revision = before.revise([:remove("p"), :unname(node(before, "Y"))])

@@ -40,13 +40,15 @@ fn Model.name_nodes(edit self, before: Hierarchy, changes: [Change]) {
   }
 }
 
-fn Model.unname_nodes(edit self, changes: [Change]) {
+fn Model.unname_nodes(edit self, before: Hierarchy, changes: [Change]) {
   for position, change in changes {
     :unname(node) = change else continue
-    (_, name) = @known.first_where(pair => pair.0 == node)
+    (_, name) = copy @known.first_where(pair => pair.0 == node)
       else fail Refused { position, reason: :not_named, names: [] }
 
     @apply(position, :remove(name))
+    has_vanished = hierarchy.complete(@edges, @originals).size() < before.size()
+    if has_vanished { refuse(position, :name_needed, [name]) }
   }
 }
 
@@ -124,7 +126,7 @@ fn model_after(before: Hierarchy, changes: [Change]) -> Model {
   known = before.nodes().filter_map(node => (node, copy try before.name(node)))
   var model = Model { originals: known.map(pair => pair.1), edges: before.stated_edges(), known }
   model.name_nodes(before, changes)
-  model.unname_nodes(changes)
+  model.unname_nodes(before, changes)
   for position, change in changes { model.apply(position, change) }
   model
 }
@@ -272,27 +274,78 @@ test "long runs of links, removals and unlinks agree with the model" (seed: u32,
   expect check(before, changes, none) is not none
 }
 
-test "naming any of the added nodes changes only names" (seed: u32, is_all: Bool) {
-  set_time_limit(120s)
-  var rng = random.new(seed)
-  before = draw_hierarchy(edit rng)
-  var changes = before.added()
-    .filter(_ => is_all or rng.chance(0.5))
-    .map(node => Change.name(node, "named {node.index}"))
-  rng.shuffle(edit changes)
+// Revises the hierarchy, and checks that the counterparts are all the new nodes, in the old order.
+fn change_only_names(before: Hierarchy, changes: [Change]) -> Revision {
   expect check(before, changes, before.size()) is not none
 
   revision = before.revise(changes)
   h = revision.hierarchy
   after = before.nodes().map(node => revision.counterpart(node) else panic("a node vanished"))
   expect after.sorted_by(node => node.index) == h.nodes() and revision.fresh().is_empty()
-  expect h.added().size == before.added().size - changes.size
   for a in before.nodes() {
     for b in before.nodes() {
       (new_a, new_b) = (after[a.index], after[b.index])
       expect h.is_a(new_a, new_b) == before.is_a(a, b)
       expect h.join(new_a, new_b) == after[before.join(a, b).index]
       expect h.meet(new_a, new_b) == after[before.meet(a, b).index]
+    }
+  }
+
+  revision
+}
+
+fn draw_namings(before: Hierarchy, is_all: Bool, edit rng: Rng) -> List<Change> {
+  var changes = before.added()
+    .filter(_ => is_all or rng.chance(0.5))
+    .map(node => Change.name(node, "named {node.index}"))
+  rng.shuffle(edit changes)
+  changes
+}
+
+test "naming any of the added nodes changes only names" (seed: u32, is_all: Bool) {
+  set_time_limit(120s)
+  var rng = random.new(seed)
+  before = draw_hierarchy(edit rng)
+  changes = draw_namings(before, is_all, edit rng)
+  h = change_only_names(before, changes).hierarchy
+  expect h.added().size == before.added().size - changes.size
+}
+
+test "all the nodes that can be unnamed one by one can be unnamed at once" (seed: u32) {
+  set_time_limit(120s)
+  var rng = random.new(seed)
+  drawn = draw_hierarchy(edit rng)
+  before = drawn.revise(draw_namings(drawn, false, edit rng)).hierarchy
+  var changes = before.nodes()
+    .map(node => Change.unname(node))
+    .filter(change => check(before, [change], none) is not none)
+  rng.shuffle(edit changes)
+  h = change_only_names(before, changes).hierarchy
+  expect h.added().size == before.added().size + changes.size
+}
+
+test "unnaming the nodes that were named gives back what there was" (seed: u32, is_all: Bool) {
+  set_time_limit(120s)
+  var rng = random.new(seed)
+  before = draw_hierarchy(edit rng)
+  naming = before.revise(draw_namings(before, is_all, edit rng))
+  between = before.nodes().map(node => naming.counterpart(node) else panic("a node vanished"))
+  var changes = before.added()
+    .map(node => between[node.index])
+    .filter(node => naming.hierarchy.name(node) is not none)
+    .map(node => Change.unname(node))
+  rng.shuffle(edit changes)
+
+  unnaming = change_only_names(naming.hierarchy, changes)
+  h = unnaming.hierarchy
+  after = between.map(node => unnaming.counterpart(node) else panic("a node vanished"))
+  expect h.size() == before.size()
+  for a in before.nodes() {
+    expect h.label(after[a.index]) == before.label(a)
+    expect h.describe(after[a.index]) == before.describe(a)
+    expect h.describe_fully(after[a.index]) == before.describe_fully(a)
+    for b in before.nodes() {
+      expect h.is_a(after[a.index], after[b.index]) == before.is_a(a, b)
     }
   }
 }
