@@ -348,11 +348,21 @@ fn Hierarchy.meet_of_all(self, nodes: [Node?]) -> Node? {
     }
   }
 
+  // Thousands of nodes may share two parents that each have thousands of runs below them. Starting
+  // from the bound with the fewest spares meeting those two for every one.
   var meet = try @top()
   prove every lower in 0..@size() { @lies_below(@node_at(lower), meet) }
+  if nodes.min_by(node => @runs_below(node)) is some(smallest) { meet = try smallest }
   for node in nodes { meet = @node_at(@lattice.meet(meet.index, (try node).index)) }
 
   meet
+}
+
+// Returns how many runs of numbers the originals below a node make up. A meet has to walk those.
+fn Hierarchy.runs_below(self, bound: Node?) -> Size {
+  proved require if bound is some(node) { @has(node) }
+
+  if bound is some(node) { @lattice.cuts[node.index].below.run_count() } else { 0 }
 }
 
 // The claims above are written in these terms.

@@ -168,6 +168,21 @@ fn try_unnaming_diamonds(count: Size) {
   try_unnaming("a line of diamonds", hierarchy.complete(edges), hubs)
 }
 
+// Each node that's unnamed has a parent of its own, and two that they all share. The originals
+// below those two are numbered far apart, since half of them are also under a taller root.
+fn try_unnaming_under_shared_parents(count: Size) {
+  var edges = named(List.filled_by(6, n => (n + 1, n)))
+  edges.extend([("one", "both"), ("other", "both"), ("one's", "one"), ("other's", "other")])
+  for n in 0..count {
+    edges.extend([("a{n}", "node {n}"), ("b{n}", "node {n}"), ("c{n}", "own {n}")])
+    edges.extend([("node {n}", "own {n}"), ("node {n}", "one"), ("node {n}", "other")])
+    edges.extend([("a{n}", "branch {n}"), ("branch {n}", "0")])
+  }
+
+  nodes = List<Text>.filled_by(count, n => "node {n}")
+  try_unnaming("two shared parents", hierarchy.complete(edges), nodes)
+}
+
 // A square grid with only its border named, so that nearly all its nodes are added.
 fn hollow_grid(side: Size) -> Edges {
   var edges: Edges = []
@@ -202,6 +217,7 @@ fn main() {
   try_unnaming_a_grid(120, 120)
   try_unnaming_a_grid(3, 1_000)
   try_unnaming_diamonds(33_333)
+  try_unnaming_under_shared_parents(16_000)
   try_all("a hollow grid", hollow_grid(120))
   for seed in 0..3 {
     var rng = random.new(seed)
