@@ -7,7 +7,12 @@ pub module
 must not panic
 must terminate
 
-part revision, core/proofs/laws, core/proofs/renaming, core/proofs/smallest
+part revision
+part core/proofs/drawing
+part core/proofs/implied
+part core/proofs/laws
+part core/proofs/renaming
+part core/proofs/smallest
 
 import fnv
 import ./core/draft { Draft }

@@ -92,12 +92,14 @@ pub fn Hierarchy.revise(self, changes: [Change], max_nodes: Size? = none) -> Rev
     }
   }
 
-  // Naming changes only names. `same_shape_keeps_bounds` adds that joins and meets are kept too.
-  claim if succeeds and are_namings(changes) {
+  // Naming and unnaming change only names. `same_shape_keeps_bounds` adds that joins and meets are
+  // kept too.
+  claim if succeeds and are_of_names(changes) {
     @has_shape_of(result.hierarchy, result.counterparts)
   }
 
   var (edited, named) = @with_names(changes)
+  proof naming_draws(self, changes, edited, named)
   unnamed = @take_names_back(edit edited, changes)
   edit_in_turn(edit edited, changes)
 
@@ -109,8 +111,8 @@ pub fn Hierarchy.revise(self, changes: [Change], max_nodes: Size? = none) -> Rev
   proof saves_what_it_was_given(revised, edges, lone)
 
   counterparts = @counterparts_in(revised, edited, named, unnamed)
-  prove if are_namings(changes) { @has_shape_of(revised, counterparts) } by {
-    naming_changes_only_names(self, changes, edited, named, revised, counterparts)
+  prove if are_of_names(changes) { @has_shape_of(revised, counterparts) } by {
+    drawing_keeps_shape(self, edited, revised, counterparts)
   }
 
   Revision { hierarchy: revised, counterparts, old_fingerprint: @fingerprint }
@@ -196,23 +198,49 @@ fn Hierarchy.with_names(self, changes: [Change]) -> (Draft, Set<Size>) fails Ref
 // Makes all the unnamings, and returns the nodes that were unnamed.
 fn Hierarchy.take_names_back(self, edit edited: Draft, changes: [Change]) -> Set<Size>
     fails Refused {
-  proved require edited.size() == @size()
+  proved require @is_drawn_by(edited), edited.size() == @size()
   proved require every change in changes { change is not :unname(node) or @has(node) }
+  claim if succeeds {
+    @is_drawn_by(edited) and is_unnamed_in(changes, old edited, edited, result)
+  }
 
   var unnamed = Set<Size>()
   for position, change in changes {
+    invariant @is_drawn_by(edited)
+      and is_unnamed_in(changes[..position], old edited, edited, unnamed)
+
     :unname(node) = change else continue
-    name = copy edited.name(node.index)
-      else fail Refused { position, reason: :not_named, names: [] }
-    if @needs_name(node.index) {
-      fail Refused { position, reason: :name_needed, names: [name] }
+    spec earlier = edited
+    @unname(edit edited, node.index) catch reason {
+      names: List<Text> = if edited.name(node.index) is some(name) { [name] } else { [] }
+      fail Refused { position, reason, names }
     }
 
-    edited.remove(name) catch _ { panic("the draft has just given that name") }
+    proof unnaming_keeps_drawing(self, earlier, edited, node.index)
     unnamed.add(node.index)
   }
 
   unnamed
+}
+
+fn Hierarchy.unname(self, edit edited: Draft, index: Size) fails Reason {
+  proved require index < @size() == edited.size()
+  claim edited.size() == @size()
+  claim if (old edited).name_of(index) is none {
+    fails Reason.not_named
+  } else if not @is_implied(index) {
+    fails Reason.name_needed
+  } else {
+    succeeds
+  }
+
+  claim if succeeds {
+    (old edited).name_of(index) is some(name) and edited.is_without(name, old edited)
+  }
+
+  name = copy edited.name(index) else fail :not_named
+  if @needs_name(index) { fail :name_needed }
+  edited.remove(name)
 }
 
 // Returns true if the completion of the other originals would have no node in this one's place. A
@@ -220,7 +248,10 @@ fn Hierarchy.take_names_back(self, edit edited: Draft, changes: [Change]) -> Set
 // has just one of either. Naming or unnaming other nodes moves none, so it can't change the answer.
 fn Hierarchy.needs_name(self, index: Size) -> Bool {
   proved require index < @size()
+  claim result == not @is_implied(index)
 
+  proof parents_decide(self, index)
+  proof children_decide(self, index)
   @size() == 1 or @parents_of[index].size == 1 or @children_of[index].size == 1
 }
 
@@ -228,7 +259,7 @@ fn Hierarchy.needs_name(self, index: Size) -> Bool {
 fn edit_in_turn(edit edited: Draft, changes: [Change]) fails Refused {
   claim edited.size() >= old edited.size()
   claim if succeeds { follows_names(old edited, changes, edited) }
-  claim if are_namings(changes) { succeeds and identical(edited, old edited) }
+  claim if are_of_names(changes) { succeeds and identical(edited, old edited) }
 
   for position, change in changes {
     apply(edit edited, change) catch reason {
@@ -239,7 +270,7 @@ fn edit_in_turn(edit edited: Draft, changes: [Change]) fails Refused {
 
 fn apply(edit edited: Draft, change: Change) fails Reason {
   claim edited.size() >= old edited.size()
-  claim if change is :name(_, _) { succeeds and identical(edited, old edited) }
+  claim if change is :name(_, _) | :unname(_) { succeeds and identical(edited, old edited) }
   claim if succeeds {
     every node in 0..old edited.size() {
       edited.name_of(node) == change.effect_on((old edited).name_of(node))
@@ -274,20 +305,24 @@ fn Hierarchy.counterparts_in(
 ) -> List<Node?> {
   proved require @size() <= edited.size(),
     every name: Text { revised.names.has(name) == edited.has(name) }
-  claim @are_counterparts(revised, edited, named, result)
+  claim @are_counterparts(revised, edited, named, unnamed, result)
 
-  // An unnamed original needs the counterparts of those above it, which have higher indexes.
-  var originals = List<Node?>.filled(@names.size, none)
-  for index in reverse 0..@names.size {
-    originals[index] = if unnamed.has(index) {
-      @meet_above(index, revised, originals)
-    } else {
-      revised.find_drafted(edited, index)
-    }
-  }
-
+  originals = @counterparts_of_originals(revised, edited, unnamed)
   var found = copy originals
   for index in @names.size..@size() {
+    invariant found.size == index and found[..@names.size] == originals
+    invariant every counterpart in found {
+      if counterpart is some(node) { revised.has(node) }
+    }
+
+    invariant every other in @names.size..index {
+      if named.has(other) and not unnamed.has(other) {
+        revised.is_called(found[other], edited.name_of(other))
+      } else {
+        @is_meet_above(other, revised, originals, found[other])
+      }
+    }
+
     found.push(
       if named.has(index) and not unnamed.has(index) {
         revised.find_drafted(edited, index)
@@ -295,6 +330,57 @@ fn Hierarchy.counterparts_in(
         @meet_above(index, revised, originals)
       }
     )
+  }
+
+  found
+}
+
+fn Hierarchy.counterparts_of_originals(
+  self,
+  revised: Hierarchy,
+  edited: Draft,
+  unnamed: Set<Size>,
+) -> List<Node?> {
+  proved require @size() <= edited.size(),
+    every name: Text { revised.names.has(name) == edited.has(name) }
+  claim result.size == @names.size and every index, counterpart in result {
+    (if counterpart is some(node) { revised.has(node) })
+      and if unnamed.has(index) {
+        @is_meet_above(index, revised, result, counterpart)
+      } else {
+        revised.is_called(counterpart, edited.name_of(index))
+      }
+  }
+
+  // An unnamed original needs the counterparts of those above it, which have higher indexes.
+  var found = List<Node?>.filled(@names.size, none)
+  for index in reverse 0..@names.size {
+    invariant found.size == @names.size and every counterpart in found {
+      if counterpart is some(node) { revised.has(node) }
+    }
+
+    invariant every other in index..@names.size {
+      if unnamed.has(other) {
+        @is_meet_above(other, revised, found, found[other])
+      } else {
+        revised.is_called(found[other], edited.name_of(other))
+      }
+    }
+
+    spec earlier = found
+    found[index] = if unnamed.has(index) {
+      @meet_above(index, revised, found)
+    } else {
+      revised.find_drafted(edited, index)
+    }
+
+    prove every other in index..@names.size {
+      if @is_meet_above(other, revised, earlier, found[other]) {
+        @is_meet_above(other, revised, found, found[other])
+      }
+    } by {
+      meet_ignores_lower(self, other, revised, earlier, found, found[other])
+    }
   }
 
   found
@@ -367,8 +453,8 @@ fn Hierarchy.runs_below(self, bound: Node?) -> Size {
 
 // The claims above are written in these terms.
 
-spec fn are_namings(changes: [Change]) -> Bool {
-  every change in changes { change is :name(_, _) }
+spec fn are_of_names(changes: [Change]) -> Bool {
+  every change in changes { change is :name(_, _) | :unname(_) }
 }
 
 spec fn is_named(changes: [Change], index: Int) -> Bool {
@@ -465,6 +551,38 @@ spec fn Hierarchy.is_named_in(self, changes: [Change], edited: Draft, named: Set
     }
 }
 
+// Whether the nodes that the changes unname have lost their names, and no others have.
+spec fn is_unnamed_in(changes: [Change], before: Draft, after: Draft, unnamed: Set<Size>) -> Bool {
+  after.size() == before.size()
+    and (every index: Size { unnamed.has(index) == is_unnamed(changes, index) })
+    and every index in 0..before.size() {
+      after.name_of(index) == if unnamed.has(index) { none } else { before.name_of(index) }
+    }
+}
+
+// Whether the other nodes call for one in this place, so that it needs no name to be there.
+spec fn Hierarchy.is_implied(self, node: Int) -> Bool {
+  @size() > 1 and @is_meet_of_higher(node) and @is_join_of_lower(node)
+}
+
+spec fn Hierarchy.is_meet_of_higher(self, node: Int) -> Bool {
+  opaque
+  every other in 0..@size() {
+    @lattice.lies_below(other, node) or any higher in 0..@size() {
+      @is_strictly_below(node, higher) and not @lattice.lies_below(other, higher)
+    }
+  }
+}
+
+spec fn Hierarchy.is_join_of_lower(self, node: Int) -> Bool {
+  opaque
+  every other in 0..@size() {
+    @lattice.lies_below(node, other) or any lower in 0..@size() {
+      @is_strictly_below(lower, node) and not @lattice.lies_below(lower, other)
+    }
+  }
+}
+
 // Whether the draft's edges are the old stated ones, and those that the named nodes gain.
 spec fn Hierarchy.has_gained(self, edited: Draft, named: Set<Size>) -> Bool {
   every child: Text {
@@ -490,11 +608,12 @@ spec fn Hierarchy.are_counterparts(
   revised: Hierarchy,
   edited: Draft,
   named: Set<Size>,
+  unnamed: Set<Size>,
   counterparts: [Node?],
 ) -> Bool {
   counterparts.size == @size() and every index, counterpart in counterparts {
     (if counterpart is some(node) { revised.has(node) })
-      and if index < @names.size or named.has(index) {
+      and if (index < @names.size or named.has(index)) and not unnamed.has(index) {
         revised.is_called(counterpart, edited.name_of(index))
       } else {
         @becomes_meet(index, revised, counterparts)

@@ -251,19 +251,7 @@ pub fn Draft.rename(edit self, name: Str, new_name: Str) fails Reason {
 pub fn Draft.remove(edit self, name: Str) fails Reason {
   claim @size() == old @size()
   claim if (old self).has(name) { succeeds } else { fails Reason.unknown_name }
-  claim every other: Text {
-    @numbers.get(other) == if other == name { none } else { (old @numbers).get(other) }
-  }
-
-  claim every a: Text {
-    every b: Text {
-      @states(a, b)
-        == (a != name
-          and b != name
-          and ((old self).states(a, b)
-            or ((old self).states(a, name) and (old self).states(name, b))))
-    }
-  }
+  claim @is_without(name, old self)
 
   node = @numbers.get(name) else fail :unknown_name
   @numbers.swap_remove(name)
@@ -460,6 +448,21 @@ pub spec fn Draft.has_edges_of(self, other: Draft) -> Bool {
   every child: Text {
     every parent: Text { @states(child, parent) == other.states(child, parent) }
   }
+}
+
+// Whether this is the other draft without one original, whose children have its parents instead.
+pub spec fn Draft.is_without(self, name: Text, before: Draft) -> Bool {
+  (every other: Text {
+    @numbers.get(other) == if other == name { none } else { before.numbers.get(other) }
+  })
+    and every a: Text {
+      every b: Text {
+        @states(a, b)
+          == (a != name
+            and b != name
+            and (before.states(a, b) or (before.states(a, name) and before.states(name, b))))
+      }
+    }
 }
 
 spec fn swapped(name: Text, a: Text, b: Text) -> Text {

@@ -53,6 +53,8 @@ pub proof fn descriptions_differ(h: Hierarchy, a: Node, b: Node) {
   claim if h.describe(a).above == h.describe(b).above { a == b }
 
   if h.describe(a).above == h.describe(b).above {
+    added_is_implied(h, a.index)
+    added_is_implied(h, b.index)
     nearest_decide(h, a.index, b.index)
     nearest_decide(h, b.index, a.index)
     lattice.is_partial_order(h.lattice)
@@ -60,7 +62,7 @@ pub proof fn descriptions_differ(h: Hierarchy, a: Node, b: Node) {
 }
 
 proof fn nearest_decide(h: Hierarchy, node: Size, other: Size) {
-  require h.names.size <= node < h.size(), other < h.size()
+  require node < h.size(), h.is_meet_of_higher(node), other < h.size()
   require every n in 0..h.names.size {
     if h.is_nearest_above(node, n) { h.lattice.lies_below(other, n) }
   }
@@ -68,12 +70,17 @@ proof fn nearest_decide(h: Hierarchy, node: Size, other: Size) {
   claim h.lattice.lies_below(other, node)
 
   prove every n in 0..h.names.size {
-    if h.lattice.lies_below(node, n) { h.lattice.lies_below(other, n) }
+    if h.is_strictly_below(node, n) { h.lattice.lies_below(other, n) }
   } by {
     nearest_is_below(h, node, n)
   }
 
-  every_node_is_needed(h, node, other)
+  lattice.is_partial_order(h.lattice)
+  prove every higher in 0..h.size() {
+    if h.is_strictly_below(node, higher) { h.lattice.lies_below(other, higher) }
+  } by {
+    every_node_is_needed(h, higher, other)
+  }
 }
 
 proof fn nearest_is_below(h: Hierarchy, node: Size, upper: Size) {

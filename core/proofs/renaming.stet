@@ -1,26 +1,35 @@
-// Why naming added nodes changes only names. The named nodes and the originals keep their order,
-// and in both hierarchies every node is told apart by which of those lie below it.
+// Why naming and unnaming change only names. The nodes that end up with names keep their order, and
+// in both hierarchies every node is told apart by which of those lie below it.
 part of hierarchy
 
 // `places` has the old node that each of the revised hierarchy's originals is.
-spec data Renaming { before: Hierarchy, after: Hierarchy, named: Set<Size>, places: List<Size> }
+spec data Renaming { before: Hierarchy, after: Hierarchy, places: List<Size> }
 
 spec fn Renaming.has_places(self) -> Bool {
-  @places.size == @after.names.size and @places.all_distinct(place => place) and every node: Size {
-    @places.has(node) == (node < @before.size() and naming.has_name(@before.lattice, @named, node))
-  }
+  @places.size == @after.names.size
+    and @places.all_distinct(place => place)
+    and (every place in @places { place < @before.size() })
+    and every node in 0..@before.size() { @places.has(node) or @before.is_implied(node) }
 }
 
-// Whether the new stated edges are the old ones, and those that the named nodes gain.
+// Whether each new stated edge led upward before, and one is only missing if a place lies between.
 spec fn Renaming.has_edges(self) -> Bool {
   opaque
   every a in 0..@places.size {
     every b in 0..@places.size {
-      @after.stated_parents[a].has(b)
-        == ((@places[a] < @before.names.size and @before.stated_parents[@places[a]].has(@places[b]))
-          or naming.is_gained(@before.lattice, @named, @places[a], @places[b]))
+      if @after.stated_parents[a].has(b) {
+        @is_lower(a, b)
+      } else if @is_lower(a, b) {
+        any middle in 0..@places.size { @is_lower(a, middle) and @is_lower(middle, b) }
+      }
     }
   }
+}
+
+spec fn Renaming.is_lower(self, a: Int, b: Int) -> Bool {
+  0 <= a < @places.size
+    and 0 <= b < @places.size
+    and @before.is_strictly_below(@places[a], @places[b])
 }
 
 spec fn Renaming.keeps_order(self) -> Bool {
@@ -37,18 +46,6 @@ spec fn Renaming.matches(self, node: Int, became: Int) -> Bool {
   opaque
   0 <= node < @before.size() and 0 <= became < @after.size() and every a in 0..@places.size {
     @after.lattice.lies_below(a, became) == @before.lattice.lies_below(@places[a], node)
-  }
-}
-
-proof fn follows_stated(h: Hierarchy, a: Size, b: Size) {
-  require a < h.names.size, b < h.names.size
-  claim h.lattice.lies_below(a, b)
-    == (a == b or any parent in h.stated_parents[a] { h.lattice.lies_below(parent, b) })
-
-  prove has_order_of(h.lattice, h.stated_parents)
-  prove every parent in h.stated_parents[a] {
-    a < parent < h.names.size
-      and h.lattice.lies_below(parent, b) == order.has_path(h.stated_parents, parent, b)
   }
 }
 
@@ -70,10 +67,6 @@ proof fn naming_adds_no_order(r: Renaming, a: Size, b: Size) {
     }
   } by {
     naming_adds_no_order(r, parent, b)
-    if not naming.is_gained(r.before.lattice, r.named, r.places[a], r.places[parent]) {
-      follows_stated(r.before, r.places[a], r.places[parent])
-    }
-
     prove r.before.lattice.lies_below(r.places[a], r.places[parent])
   }
 }
@@ -101,25 +94,9 @@ proof fn naming_loses_no_order(r: Renaming, a: Size, b: Size) {
   }
 
   if not r.after.lattice.lies_below(a, b) {
-    // Nothing with a name lies between them, so their edge was either stated or gained.
-    prove naming.are_nearest(old_order, r.named, lower, upper)
-    if not r.named.has(lower) and not r.named.has(upper) {
-      nearest_are_stated(r.before, r.named, lower, upper)
-    }
-
+    // Nothing with a name lies between them, so their edge is stated.
     prove r.after.stated_parents[a].has(b)
     follows_stated(r.after, a, b)
-  }
-}
-
-proof fn nearest_are_stated(h: Hierarchy, named: Set<Size>, a: Size, b: Size) {
-  require a < h.names.size, b < h.names.size, naming.are_nearest(h.lattice, named, a, b)
-  claim h.stated_parents[a].has(b)
-
-  lattice.is_partial_order(h.lattice)
-  follows_stated(h, a, b)
-  prove every parent in h.stated_parents[a] {
-    a < parent < h.names.size and h.lattice.lies_below(a, parent)
   }
 }
 
@@ -137,15 +114,47 @@ proof fn naming_keeps_order(r: Renaming) {
   }
 }
 
+// The places below two old nodes are enough to compare them, as any other is a join of lower ones.
+proof fn places_decide(r: Renaming, a: Size, b: Size) {
+  require r.has_places(), a < r.before.size(), b < r.before.size()
+  require every place in r.places {
+    if r.before.lattice.lies_below(place, a) { r.before.lattice.lies_below(place, b) }
+  }
+
+  claim r.before.lattice.lies_below(a, b)
+  decreases r.before.names.size - r.before.lattice.depth(a)
+
+  lattice.is_partial_order(r.before.lattice)
+  prove every lower in 0..r.before.size() {
+    if r.before.is_strictly_below(lower, a) { r.before.lattice.lies_below(lower, b) }
+  } by {
+    lattice.lower_is_deeper(r.before.lattice, lower, a)
+    places_decide(r, lower, b)
+  }
+
+  if not r.places.has(a) { prove r.before.is_join_of_lower(a) }
+}
+
+proof fn some_place_is_left(r: Renaming) {
+  require r.has_places(), r.before.size() > 0
+  claim r.places.size > 0
+
+  if r.places.size == 0 {
+    prove r.before.is_implied(0)
+    places_decide(r, 0, 1)
+    places_decide(r, 1, 0)
+    lattice.is_partial_order(r.before.lattice)
+  }
+}
+
 proof fn matches_keep_order(r: Renaming, a: Size, b: Size, new_a: Size, new_b: Size) {
   require r.has_places(), r.matches(a, new_a), r.matches(b, new_b)
   claim r.after.lattice.lies_below(new_a, new_b) == r.before.lattice.lies_below(a, b)
 
   lattice.is_partial_order(r.before.lattice)
   lattice.is_partial_order(r.after.lattice)
-  lattice.originals_decide(r.before.lattice, a, b)
   lattice.originals_decide(r.after.lattice, new_a, new_b)
-  prove every n in 0..r.before.names.size { r.places.has(n) }
+  if r.after.lattice.lies_below(new_a, new_b) { places_decide(r, a, b) }
 }
 
 // A new node matches the old meet of the originals that are above it.
@@ -177,22 +186,81 @@ proof fn new_node_has_a_match(r: Renaming, became: Size) {
   }
 }
 
+// A meet only looks at the originals above, which have higher indexes.
+proof fn meet_ignores_lower(
+  h: Hierarchy,
+  node: Size,
+  revised: Hierarchy,
+  earlier: [Node?],
+  later: [Node?],
+  meet: Node?,
+) {
+  require node < h.names.size,
+    h.names.size == earlier.size == later.size,
+    every n in node + 1..later.size { later[n] == earlier[n] }
+  require h.is_meet_above(node, revised, earlier, meet)
+  claim h.is_meet_above(node, revised, later, meet)
+
+  prove every n in 0..later.size {
+    if h.is_nearest_above(node, n) { later[n] == earlier[n] }
+  } by {
+    lattice.cut_describes(h.lattice, node, n)
+    prove h.lattice.order.is_below(node, n)
+  }
+}
+
 proof fn meet_is_a_match(r: Renaming, node: Size, originals: [Node?], meet: Node?) {
-  require r.has_places(),
-    r.keeps_order(),
-    originals.size == r.before.names.size <= node < r.before.size()
+  require r.has_places(), originals.size == r.before.names.size, node < r.before.size()
   require every n, original in originals {
-    original is some(found) and found.index < r.places.size and r.places[found.index] == n
+    if r.before.is_nearest_above(node, n) { original is some(found) and r.matches(n, found.index) }
   }
 
-  require r.before.is_meet_above(node, r.after, originals, meet),
+  require r.before.is_meet_of_higher(node),
+    r.before.is_meet_above(node, r.after, originals, meet),
     if meet is some(found) { r.after.has(found) }
   claim meet is some(became) and r.matches(node, became.index)
 
+  some_place_is_left(r)
+  lattice.is_partial_order(r.before.lattice)
   prove every a in 0..r.places.size {
     r.after.is_under(a, meet) == r.before.lattice.lies_below(r.places[a], node)
   } by {
+    prove every n, original in originals {
+      if r.before.is_nearest_above(node, n) {
+        r.after.is_under(a, original) == r.before.lattice.lies_below(r.places[a], n)
+      }
+    }
+
     if r.after.is_under(a, meet) { nearest_decide(r.before, node, r.places[a]) }
+  }
+}
+
+// This is induction from the top down, since an unnamed node may be described by another.
+proof fn counterpart_matches(r: Renaming, counterparts: [Node?], node: Size) {
+  require r.has_places(), r.keeps_order(), node < counterparts.size == r.before.size()
+  require every other, counterpart in counterparts {
+    (if counterpart is some(became) { r.after.has(became) })
+      and if r.places.has(other) {
+        counterpart is some(became) and r.places.get(became.index) == other
+      } else {
+        r.before.becomes_meet(other, r.after, counterparts)
+      }
+  }
+
+  claim counterparts[node] is some(became) and r.matches(node, became.index)
+  decreases r.before.lattice.depth(node)
+
+  if not r.places.has(node) {
+    prove every n in 0..r.before.names.size {
+      if r.before.is_nearest_above(node, n) {
+        counterparts[n] is some(found) and r.matches(n, found.index)
+      }
+    } by {
+      lattice.lower_is_deeper(r.before.lattice, node, n)
+      counterpart_matches(r, counterparts, n)
+    }
+
+    meet_is_a_match(r, node, counterparts[..r.before.names.size], counterparts[node])
   }
 }
 
@@ -236,12 +304,16 @@ spec fn places_in(edited: Draft, after: Hierarchy) -> [Size] {
   after.names.keys().map(name => edited.number(name) else 0)
 }
 
-proof fn draft_gives_renaming(r: Renaming, changes: [Change], edited: Draft) {
+proof fn draft_gives_renaming(r: Renaming, edited: Draft) {
   require r.places == places_in(edited, r.after)
-  require r.before.is_named_in(changes, edited, r.named), r.before.has_gained(edited, r.named)
-  require r.after.is_completion_of(edited)
+  require r.before.is_drawn_by(edited), r.after.is_completion_of(edited)
   claim r.has_places() and r.has_edges()
   claim every a, place in r.places { edited.name_of(place) == r.after.names.key_at(a) }
+  claim every node in 0..r.before.size() {
+    if edited.name_of(node) is some(name) {
+      r.after.names.position(name) is some(a) and r.places[a] == node
+    }
+  }
 
   prove every a, place in r.places {
     edited.number(r.after.names.key_at(a)) == place
@@ -254,57 +326,54 @@ proof fn draft_gives_renaming(r: Renaming, changes: [Change], edited: Draft) {
     }
   }
 
-  prove every n in 0..r.before.names.size { edited.name_of(n) == r.before.names.key_at(n) }
-  prove every a, place in r.places {
-    r.before.names.position(r.after.names.key_at(a))
-      == if place < r.before.names.size { place } else { none }
-  }
-
   prove every a in 0..r.places.size {
     every b in 0..r.places.size {
-      r.after.stated_parents[a].has(b)
-        == edited.states(r.after.names.key_at(a), r.after.names.key_at(b))
+      if r.after.stated_parents[a].has(b) {
+        r.is_lower(a, b)
+      } else if r.is_lower(a, b) {
+        any middle in 0..r.places.size { r.is_lower(a, middle) and r.is_lower(middle, b) }
+      }
     }
+  } by {
+    (child, parent) = (r.after.names.key_at(a), r.after.names.key_at(b))
+    prove r.after.stated_parents[a].has(b) == edited.states(child, parent)
+    prove r.before.has_right_edge(edited, child, parent)
   }
 }
 
-proof fn naming_changes_only_names(
+proof fn drawing_keeps_shape(
   before: Hierarchy,
-  changes: [Change],
   edited: Draft,
-  named: Set<Size>,
   after: Hierarchy,
   counterparts: [Node?],
 ) {
-  require before.is_named_in(changes, edited, named), before.has_gained(edited, named)
-  require after.is_completion_of(edited),
-    before.are_counterparts(after, edited, named, counterparts)
-  claim before.has_shape_of(after, counterparts)
-
-  r = Renaming { before, after, named, places: places_in(edited, after) }
-  draft_gives_renaming(r, changes, edited)
-  naming_keeps_order(r)
-  prove every node, counterpart in counterparts {
-    if naming.has_name(before.lattice, named, node) {
-      counterpart is some(became)
-        and became.index < r.places.size
-        and r.places[became.index] == node
-    }
+  require before.is_drawn_by(edited), after.is_completion_of(edited)
+  require counterparts.size == before.size() and every node, counterpart in counterparts {
+    (if counterpart is some(became) { after.has(became) })
+      and if edited.name_of(node) is none {
+        before.becomes_meet(node, after, counterparts)
+      } else {
+        after.is_called(counterpart, edited.name_of(node))
+      }
   }
 
+  claim before.has_shape_of(after, counterparts)
+
+  r = Renaming { before, after, places: places_in(edited, after) }
+  draft_gives_renaming(r, edited)
+  naming_keeps_order(r)
+  prove every node in 0..before.size() { r.places.has(node) == (edited.name_of(node) is not none) }
   prove every node, counterpart in counterparts {
     counterpart is some(became) and after.has(became) and r.matches(node, became.index)
   } by {
-    if not naming.has_name(before.lattice, named, node) {
-      meet_is_a_match(r, node, counterparts[..before.names.size], counterpart)
-    }
+    counterpart_matches(r, counterparts, node)
   }
 
   matches_are_one_to_one(r, counterparts)
 }
 
-// If a revision keeps the hierarchy's shape, as one that only names nodes does, then nothing is
-// fresh, and the counterparts keep their order, joins and meets.
+// If a revision keeps the hierarchy's shape, as one that only names and unnames nodes does, then
+// nothing is fresh, and the counterparts keep their order, joins and meets.
 pub proof fn same_shape_keeps_bounds(h: Hierarchy, revision: Revision, a: Node, b: Node) {
   require h.has_shape_of(revision.hierarchy, revision.counterparts), h.has(a), h.has(b)
   require every node: Node { revision.is_old(node) == h.has(node) }
