@@ -86,9 +86,7 @@ pub fn Hierarchy.revise(self, changes: [Change], max_nodes: Size? = none) -> Rev
   // Any other node becomes the meet of what its nearest originals above became.
   claim if succeeds {
     every index in 0..@size() {
-      if is_unnamed(changes, index) or (index >= @names.size and not is_named(changes, index)) {
-        @becomes_meet(index, result.hierarchy, result.counterparts)
-      }
+      @ends_with_name(changes, index) or @becomes_meet(index, result.hierarchy, result.counterparts)
     }
   }
 
@@ -96,6 +94,15 @@ pub fn Hierarchy.revise(self, changes: [Change], max_nodes: Size? = none) -> Rev
   // kept too.
   claim if succeeds and are_of_names(changes) {
     @has_shape_of(result.hierarchy, result.counterparts)
+  }
+
+  // Then the originals are the nodes that had a name or were given one, less those that are
+  // unnamed.
+  claim if succeeds and are_of_names(changes) {
+    every index in 0..@size() {
+      result.counterparts[index] is some(node)
+        and result.hierarchy.is_original(node) == @ends_with_name(changes, index)
+    }
   }
 
   var (edited, named) = @with_names(changes)
@@ -111,7 +118,9 @@ pub fn Hierarchy.revise(self, changes: [Change], max_nodes: Size? = none) -> Rev
   proof saves_what_it_was_given(revised, edges, lone)
 
   counterparts = @counterparts_in(revised, edited, named, unnamed)
-  prove if are_of_names(changes) { @has_shape_of(revised, counterparts) } by {
+  prove if are_of_names(changes) {
+    @has_shape_of(revised, counterparts) and revised.has_originals_of(edited, counterparts)
+  } by {
     drawing_keeps_shape(self, edited, revised, counterparts)
   }
 
@@ -472,6 +481,11 @@ spec fn Hierarchy.starts_with_name(self, changes: [Change], index: Int, name: Te
   }
 }
 
+// Whether an old node has a name once the unnamings are made too.
+spec fn Hierarchy.ends_with_name(self, changes: [Change], index: Int) -> Bool {
+  (index < @names.size or is_named(changes, index)) and not is_unnamed(changes, index)
+}
+
 // What an original is called after the changes, or none if it's removed.
 spec fn name_after(name: Text?, changes: [Change]) -> Text? {
   last = changes.last() else return name
@@ -618,6 +632,13 @@ spec fn Hierarchy.are_counterparts(
       } else {
         @becomes_meet(index, revised, counterparts)
       }
+  }
+}
+
+// Whether each counterpart is an original exactly if the draft has a name for its node.
+spec fn Hierarchy.has_originals_of(self, edited: Draft, counterparts: [Node?]) -> Bool {
+  every index, counterpart in counterparts {
+    counterpart is some(node) and @is_original(node) == (edited.name_of(index) is not none)
   }
 }
 

@@ -357,7 +357,7 @@ proof fn drawing_keeps_shape(
       }
   }
 
-  claim before.has_shape_of(after, counterparts)
+  claim before.has_shape_of(after, counterparts) and after.has_originals_of(edited, counterparts)
 
   r = Renaming { before, after, places: places_in(edited, after) }
   draft_gives_renaming(r, edited)
@@ -370,6 +370,18 @@ proof fn drawing_keeps_shape(
   }
 
   matches_are_one_to_one(r, counterparts)
+  prove every node, counterpart in counterparts {
+    if counterpart is some(became) and after.is_original(became) { r.places.has(node) }
+  } by {
+    if counterpart is some(became) {
+      lattice.is_partial_order(before.lattice)
+      lattice.is_partial_order(after.lattice)
+      place = r.places[became.index]
+      prove r.places.has(place) and r.matches(place, became.index)
+      matches_keep_order(r, node, place, became.index, became.index)
+      matches_keep_order(r, place, node, became.index, became.index)
+    }
+  }
 }
 
 // If a revision keeps the hierarchy's shape, as one that only names and unnames nodes does, then
