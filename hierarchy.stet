@@ -12,6 +12,7 @@ part core/proofs/drawing
 part core/proofs/implied
 part core/proofs/laws
 part core/proofs/renaming
+part core/proofs/round_trip
 part core/proofs/smallest
 
 import fnv
