@@ -90,23 +90,34 @@ fn main() {
 }
 ```
 
-Changes edit the stated edges. Namings take effect first, all together, and the others follow in the
-order given. That's why the hamster above isn't a companion.
+Changes edit the stated edges. Namings take effect first, all together. That's why the hamster above
+isn't a companion. Unnamings come next, and then the others, each in the order given. So a name that's
+taken back is free for those others, but not for a naming.
 
 | A `Change` | What it does |
 |-|-|
 | `:name(node, name)` | Makes an added node an original, in just that place. It gains stated edges to and from its nearest originals, counting the others being named |
+| `:unname(node)` | Makes an original an added node, in just that place. Its stated edges change as they do for `:remove` |
 | `:add(name)` | Adds an original, unless it's there |
 | `:link(child, parent)` | States an edge, unless it's stated, and adds either end if it's new |
 | `:unlink(child, parent)` | Takes away one stated edge. What the others imply still holds |
 | `:rename(name, new_name)` | Renames an original, and keeps its edges |
 | `:remove(name)` | Removes an original, and links each of its stated children to each of its stated parents |
 
+To take a name back, unname its node. Unlike a removal, that keeps the counterparts of the node and of
+those that it described, so none comes back as fresh. The name needn't have come from a revision.
+
+An unnaming is refused if the node wouldn't be there without its name. That's so if `parents` or
+`children` gives just one node for it, or it's the only node. Nothing would be added in place of cat,
+for example, so cat can be removed but not unnamed. A name that you've just given can always be taken
+back, but other changes may make it needed: with the hamster above, companion has only one parent.
+
 `revise(changes, max_nodes: none)` returns a `Revision`. The limit is the old hierarchy's `max_nodes`
 unless you give another, which the new one then keeps. It returns nothing, and fails, with:
 - `Refused { position, reason, names }` for the first change that can't be made at its turn. Positions
-  count from 0. The reason is `:already_named`, `:name_taken`, `:not_stated` or `:unknown_name`.
-  `names` has the change's names, and before them, if it's `:already_named`, the one that the node has.
+  count from 0. The reason is `:already_named`, `:name_taken`, `:not_stated` or `:unknown_name`, or for
+  an unnaming, `:not_named` or `:name_needed`. `names` has the change's names, and before them, if it's
+  `:already_named` or `:name_needed`, the one that the node has. So for `:not_named` it's empty.
 - Otherwise `Cycle` or `TooLarge`, just as `complete` would for the end result.
 
 | A Revision's | What it is |
@@ -117,11 +128,11 @@ unless you give another, which the new one then keeps. It returns nothing, and f
 | `is_old(node)` | Whether the node is one of the old hierarchy's |
 
 An original, or a node just named, stays the same original through any renames. Once removed it has
-no counterpart, even if its name is used again. Any other added node becomes the meet of the
-counterparts of the originals that `describe` gave as above it, or the new top if it gave none. It has
-no counterpart if one of those was removed, or the new hierarchy is empty.
+no counterpart, even if its name is used again. Any other added node, or a node that's unnamed,
+becomes the meet of the counterparts of the originals that `describe` gave as above it, or the new top
+if it gave none. It has no counterpart if one of those has none, or the new hierarchy is empty.
 
-`:name` and `counterpart` take the old hierarchy's nodes, and panic if they're given another's.
+`:name`, `:unname` and `counterpart` take the old hierarchy's nodes, and panic if they're given another's.
 
 ## What's proved
 For any edges, nodes and limit, `complete` comes to an end without a panic, in one of three ways:
@@ -150,21 +161,27 @@ For that hierarchy:
 - Every node that a method returns is one that the hierarchy `has`. Every method comes to an end
   without a panic, if it's given such nodes.
 
-For any changes that name only its own nodes, `revise` comes to an end without a panic. If it returns
-a revision:
+For any changes that name and unname only its own nodes, `revise` comes to an end without a panic. If
+it returns a revision:
 - The new hierarchy is the very one that `complete` gives for its two saved lists and the limit. So
   all of the above holds for it.
 - Each old node's counterpart is the one described under Revising, and `fresh` lists just the added
   nodes that are no node's counterpart, in order.
-- If the changes were all namings, the counterparts pair off the old nodes with the new ones, and keep
-  their order, joins and meets. Nothing is fresh.
+- If the changes were all namings and unnamings, the counterparts pair off the old nodes with the new
+  ones, and keep their order, joins and meets. Nothing is fresh. A counterpart is an original exactly
+  if its node had a name or was given one, and wasn't unnamed.
+- If it only named nodes, and a second revision only unnames just those, then the nodes, their names
+  and their order are as they were at first. Those are all that a description depends on.
 
 Each kind of change, taken by itself, edits the originals and stated edges just as its row of the
-table says, and is refused just when it should be. Taking the changes in turn is only tested.
+table says, and is refused just when it should be. A name is needed exactly if its node is the only
+one, or isn't both the meet of the nodes above it and the join of those below. Taking the changes in
+turn is only tested.
 
-The claims are in hierarchy.stet, revision.stet and core/proofs/laws.stet. Those about one change are
-in core/draft.stet and core/naming.stet, and the one about naming's joins and meets is in
-core/proofs/renaming.stet. core/given.stet and core/poset.stet define a path, a cycle and a
+The claims are in hierarchy.stet, revision.stet and core/proofs/laws.stet. Most of those about one
+change are in core/draft.stet and core/naming.stet. The one about keeping joins and meets is in
+core/proofs/renaming.stet, and the one about naming and then unnaming is in
+core/proofs/round_trip.stet. core/given.stet and core/poset.stet define a path, a cycle and a
 completion, without using any of the package's code.
 
 The proofs assume that Stet's standard library works as it says, and that memory doesn't run out.
@@ -175,9 +192,12 @@ that imports it also proves the claims that rule out its panics.
 - An added node's `label`, and the errors' messages.
 - That the default limit is 100,000.
 - That `revise` makes the changes in turn, and so which edges a whole list leaves, when it fails and
-  what the error holds. That includes that namings alone never give a cycle or go over the old limit.
-- That a revision takes about as long as completing its result. test/revising.stet compares the two,
-  for thousands of changes to large hierarchies.
+  what the error holds. That includes that namings and unnamings alone never give a cycle or go over
+  the old limit.
+- That the names from one revision can always be taken back in the next, and that the added nodes then
+  have the labels that they had.
+- That a revision takes about as long as completing its result, and unnamings about as long as removals.
+  test/revising.stet compares them, for thousands of changes to large hierarchies.
 - That everyday hierarchies are quick. test/speed.stet limits the time and memory for completing
   and querying class trees, with any mix of interfaces, nullable types and a bottom.
 
@@ -216,6 +236,9 @@ thousands of changes. It can be slower in two ways:
 - **It reads the old hierarchy's description of every added node,** to find its counterpart. That only
   matters if the result is far smaller, or thousands of added nodes each have thousands of nearest
   originals above. With 19,000 of each, completing took 0.4 s and revising took 37 s.
+
+Unnaming usually takes one to two times as long as removing the same nodes. For the 98,596 inner nodes of the
+square grid, it took 13 s against 8 s.
 
 For a graph or changes that you don't trust, set a lower limit, and call `complete` or `revise` inside
 `tasks.isolated` with limits on its CPU time and memory.
