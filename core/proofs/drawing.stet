@@ -100,18 +100,14 @@ proof fn unnaming_keeps_drawing(h: Hierarchy, before: Draft, after: Draft, node:
 
   claim h.is_drawn_by(after)
 
-  prove every other in 0..before.size() {
-    after.name_of(other) == if other == node { none } else { before.name_of(other) }
-  }
-
   if before.name_of(node) is some(name) {
     prove every child: Text {
       every parent: Text { h.has_right_edge(after, child, parent) }
     } by {
       if after.number(child) is some(a) and after.number(parent) is some(b) {
+        // An edge is either an old one, or bridges two that met at the unnamed node.
         prove h.has_right_edge(before, child, parent)
         prove h.has_right_edge(before, child, name) and h.has_right_edge(before, name, parent)
-        prove before.number(name) == node
         lattice.is_partial_order(h.lattice)
         if h.are_next(after, a, b) { next_or_bridged(h, before, after, node, a, b) }
       }
@@ -130,10 +126,4 @@ proof fn next_or_bridged(h: Hierarchy, before: Draft, after: Draft, node: Size, 
   claim h.are_next(before, a, b) or (h.are_next(before, a, node) and h.are_next(before, node, b))
 
   lattice.is_partial_order(h.lattice)
-  if h.is_strictly_below(a, node) and h.is_strictly_below(node, b) {
-    prove h.are_next(before, a, node)
-    prove h.are_next(before, node, b)
-  } else {
-    prove h.are_next(before, a, b)
-  }
 }

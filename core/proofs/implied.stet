@@ -69,7 +69,6 @@ proof fn below_all_parents(h: Hierarchy, node: Size, other: Size, join: Size) {
   claim h.lattice.lies_below(other, node)
 
   parents = h.parents_of[node]
-  lattice.is_partial_order(h.lattice)
   if join != node {
     direct.direct_steps_exist(h.lattice, node, join)
     prove parents.size > 1
@@ -84,9 +83,6 @@ proof fn children_decide(h: Hierarchy, node: Size) {
 
   children = h.children_of[node]
   lattice.is_partial_order(h.lattice)
-  prove every child: Size {
-    children.has(child) == direct.is_direct(h.lattice, child, node)
-  }
 
   prove every lower in 0..h.size() {
     if h.is_strictly_below(lower, node) {
@@ -123,10 +119,8 @@ proof fn above_all_children(h: Hierarchy, node: Size, other: Size, meet: Size) {
   claim h.lattice.lies_below(node, other)
 
   children = h.children_of[node]
-  lattice.is_partial_order(h.lattice)
   if meet != node {
     direct.direct_steps_exist(h.lattice, meet, node)
-    prove children.size > 1
     prove every child in children { direct.is_direct(h.lattice, child, node) and child == meet }
     prove children[0] == children[1]
   }

@@ -60,14 +60,12 @@ proof fn naming_adds_no_order(r: Renaming, a: Size, b: Size) {
 
   lattice.is_partial_order(r.before.lattice)
   follows_stated(r.after, a, b)
-  prove r.places.has(r.places[a])
   prove every parent in r.after.stated_parents[a] {
     if r.after.lattice.lies_below(parent, b) {
       r.before.lattice.lies_below(r.places[a], r.places[b])
     }
   } by {
     naming_adds_no_order(r, parent, b)
-    prove r.before.lattice.lies_below(r.places[a], r.places[parent])
   }
 }
 
@@ -124,7 +122,6 @@ proof fn places_decide(r: Renaming, a: Size, b: Size) {
   claim r.before.lattice.lies_below(a, b)
   decreases r.before.names.size - r.before.lattice.depth(a)
 
-  lattice.is_partial_order(r.before.lattice)
   prove every lower in 0..r.before.size() {
     if r.before.is_strictly_below(lower, a) { r.before.lattice.lies_below(lower, b) }
   } by {
@@ -132,6 +129,7 @@ proof fn places_decide(r: Renaming, a: Size, b: Size) {
     places_decide(r, lower, b)
   }
 
+  // So b is above a, which is either a place itself or the join of those lower nodes.
   if not r.places.has(a) { prove r.before.is_join_of_lower(a) }
 }
 
@@ -140,7 +138,6 @@ proof fn some_place_is_left(r: Renaming) {
   claim r.places.size > 0
 
   if r.places.size == 0 {
-    prove r.before.is_implied(0)
     places_decide(r, 0, 1)
     places_decide(r, 1, 0)
     lattice.is_partial_order(r.before.lattice)
@@ -152,7 +149,6 @@ proof fn matches_keep_order(r: Renaming, a: Size, b: Size, new_a: Size, new_b: S
   claim r.after.lattice.lies_below(new_a, new_b) == r.before.lattice.lies_below(a, b)
 
   lattice.is_partial_order(r.before.lattice)
-  lattice.is_partial_order(r.after.lattice)
   lattice.originals_decide(r.after.lattice, new_a, new_b)
   if r.after.lattice.lies_below(new_a, new_b) { places_decide(r, a, b) }
 }
@@ -203,9 +199,6 @@ proof fn meet_ignores_lower(
 
   prove every n in 0..later.size {
     if h.is_nearest_above(node, n) { later[n] == earlier[n] }
-  } by {
-    lattice.cut_describes(h.lattice, node, n)
-    prove h.lattice.order.is_below(node, n)
   }
 }
 
@@ -221,7 +214,6 @@ proof fn meet_is_a_match(r: Renaming, node: Size, originals: [Node?], meet: Node
   claim meet is some(became) and r.matches(node, became.index)
 
   some_place_is_left(r)
-  lattice.is_partial_order(r.before.lattice)
   prove every a in 0..r.places.size {
     r.after.is_under(a, meet) == r.before.lattice.lies_below(r.places[a], node)
   } by {
@@ -362,7 +354,6 @@ proof fn drawing_keeps_shape(
   r = Renaming { before, after, places: places_in(edited, after) }
   draft_gives_renaming(r, edited)
   naming_keeps_order(r)
-  prove every node in 0..before.size() { r.places.has(node) == (edited.name_of(node) is not none) }
   prove every node, counterpart in counterparts {
     counterpart is some(became) and after.has(became) and r.matches(node, became.index)
   } by {
@@ -375,9 +366,10 @@ proof fn drawing_keeps_shape(
   } by {
     if counterpart is some(became) {
       lattice.is_partial_order(before.lattice)
-      lattice.is_partial_order(after.lattice)
       place = r.places[became.index]
       prove r.places.has(place) and r.matches(place, became.index)
+
+      // The node and the place match the same original, so each is below the other.
       matches_keep_order(r, node, place, became.index, became.index)
       matches_keep_order(r, place, node, became.index, became.index)
     }
@@ -473,7 +465,6 @@ proof fn same_join(
   claim counterparts[join.index] == new_join
 
   lattice.is_partial_order(h.lattice)
-  lattice.is_partial_order(revised.lattice)
   if counterparts.find(new_join) is some(index) {
     same_order(h, revised, counterparts, a, h.node_at(index))
   }
@@ -508,7 +499,6 @@ proof fn same_meet(
 
   claim counterparts[meet.index] == new_meet
 
-  is_a_counterpart(h, revised, counterparts, new_meet)
   lattice.is_partial_order(h.lattice)
   if counterparts.find(new_meet) is some(index) {
     same_order(h, revised, counterparts, h.node_at(index), a)

@@ -43,7 +43,6 @@ pub proof fn unnaming_undoes_naming(
     prove first.hierarchy.is_called(first.counterparts[index], name)
     if first.counterparts[index] is some(node) {
       prove first.hierarchy.starts_with_name(unnamings, node.index, name)
-      prove not is_unnamed(unnamings, node.index)
     }
   }
 }
