@@ -9,12 +9,13 @@ pub proof fn unnaming_undoes_naming(
   first: Revision,
   unnamings: [Change],
   second: Revision,
+  limits: (Size?, Size?),
 ) {
   require every change in namings {
     change is :name(node, _) and h.has(node) and not h.is_original(node)
   }
 
-  require h.revise(namings) returns revision and identical(revision, first)
+  require h.revise(namings, limits.0) returns revision and identical(revision, first)
   require every change in unnamings { change is :unname(node) and first.hierarchy.has(node) }
   require every index, counterpart in first.counterparts {
     if counterpart is some(node) {
@@ -22,7 +23,8 @@ pub proof fn unnaming_undoes_naming(
     }
   }
 
-  require first.hierarchy.revise(unnamings) returns revision and identical(revision, second)
+  require first.hierarchy.revise(unnamings, limits.1) returns revision
+    and identical(revision, second)
   claim h.has_shape_of(second.hierarchy, counterparts_through(first, second))
   claim every index, counterpart in counterparts_through(first, second) {
     if index < h.names.size {
