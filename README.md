@@ -197,7 +197,7 @@ that imports it also proves the claims that rule out its panics.
 - That the names from one revision can always be taken back in the next, and that the added nodes then
   have the labels that they had.
 - That a revision takes about as long as completing its result, and unnamings about as long as removals.
-  test/revising.stet compares them, for thousands of changes to large hierarchies.
+  test/revising.stet and test/unnaming.stet compare them, for thousands of changes to large hierarchies.
 - That everyday hierarchies are quick. test/speed.stet limits the time and memory for completing
   and querying class trees, with any mix of interfaces, nullable types and a bottom.
 

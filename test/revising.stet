@@ -1,26 +1,12 @@
 // Makes thousands of changes to large hierarchies, and compares the time that each revision takes
-// with the time to complete its result, or for unnamings, with that of removals. Name any of
-// tests/shapes.stet's shapes as arguments to run those instead. The grid and the crown take
-// minutes.
+// with the time to complete its result. Name any of tests/shapes.stet's shapes as arguments to run
+// those instead. The grid and the crown take minutes.
 import hierarchy { Change, Hierarchy, Revision }
-import random
-import /tests/designs { Design }
+import /tests/large_revisions { Edges, check_only_names_changed, large_graphs, named, sample }
 import /tests/shapes { Shape, edges_of }
-
-type Edges = List<(Text, Text)>
 
 // Some changes add nodes to a shape that's already at the default limit.
 const max_nodes = 200_000
-
-fn named(edges: [(Int, Int)]) -> Edges { edges.map(((child, parent)) => ("{child}", "{parent}")) }
-
-// Returns up to 5,000 of the items, in a random order.
-fn sample<T: Copy>(items: [T]) -> List<T> {
-  var rng = random.new(4), shuffled = copy items
-  rng.shuffle(edit shuffled)
-  shuffled.truncate(5_000)
-  shuffled
-}
 
 fn revise_quickly(title: Str, before: Hierarchy, changes: [Change]) -> Revision {
   start = Clock.monotonic()
@@ -43,44 +29,10 @@ fn revise_quickly(title: Str, before: Hierarchy, changes: [Change]) -> Revision 
   revision
 }
 
-fn check_only_names_changed(before: Hierarchy, revision: Revision) {
-  after = before.nodes().map(node => revision.counterpart(node) else panic("a node vanished"))
-  h = revision.hierarchy
-  if Set.of(after).size != before.size() or h.size() != before.size() { panic("the nodes changed") }
-
-  edges = before.edges().map(edge => (after[edge.child.index], after[edge.parent.index]))
-  if Set.of(edges) != Set.of(h.edges().map(edge => (edge.child, edge.parent))) {
-    panic("the order changed")
-  }
-}
-
-// Names some of the added nodes, and then takes those names back.
 fn try_naming(title: Str, before: Hierarchy) {
-  nodes = sample(before.added())
-  changes = nodes.map(node => Change.name(node, "named {node.index}"))
+  changes = sample(before.added()).map(node => Change.name(node, "named {node.index}"))
   revision = revise_quickly("{title}, naming", before, changes)
   check_only_names_changed(before, revision)
-  try_unnaming(title, revision.hierarchy, nodes.map(node => "named {node.index}"))
-}
-
-// Compares unnaming these originals with removing them.
-fn try_unnaming(title: Str, before: Hierarchy, names: [Text]) {
-  unnamings = names.map(name => Change.unname(before.find(name) else panic("{name} is missing")))
-  removals = names.map(name => Change.remove(name))
-  start = Clock.monotonic()
-  revision = before.revise(unnamings)
-  unnaming = Clock.monotonic() - start
-
-  restart = Clock.monotonic()
-  removed = before.revise(removals).hierarchy
-  removing = Clock.monotonic() - restart
-
-  Console.print(
-    "{title}, unnaming: {names.size} changes in {unnaming}, against {removing} to remove"
-  )
-  check_only_names_changed(before, revision)
-  if revision.hierarchy.stated_edges() != removed.stated_edges() { panic("the edges differ") }
-  if unnaming > removing * 4 + 2s { panic("that was too slow") }
 }
 
 // Makes every other kind of change in turn. The edges that are unlinked are linked again.
@@ -142,63 +94,6 @@ fn try_losing_parents(width: Size) {
   _ = revise_quickly("a node with many parents, losing them", hierarchy.complete(edges), changes)
 }
 
-// Unnames all but the border of a grid, so that each counterpart depends on a long line of others.
-fn try_unnaming_a_grid(width: Size, height: Size) {
-  var edges = List<(Int, Int)>(), inside = List<Text>()
-  for cell in 0..width * height {
-    (x, y) = (cell % width, cell / width)
-    if x > 0 { edges.push((cell, cell - 1)) }
-    if y > 0 { edges.push((cell, cell - width)) }
-    if 0 < x < width - 1 and 0 < y < height - 1 { inside.push("{cell}") }
-  }
-
-  try_unnaming("a grid of {width} by {height}", hierarchy.complete(named(edges)), inside)
-}
-
-// The diamonds stand on each other, and every hub where two of them touch is unnamed.
-fn try_unnaming_diamonds(count: Size) {
-  var edges: Edges = []
-  for n in 0..count {
-    for side in ["left", "right"] {
-      edges.extend([("hub {n}", "{side} {n}"), ("{side} {n}", "hub {n + 1}")])
-    }
-  }
-
-  hubs = List<Text>.filled_by(count + 1, n => "hub {n}")
-  try_unnaming("a line of diamonds", hierarchy.complete(edges), hubs)
-}
-
-// Each node that's unnamed has a parent of its own, and two that they all share. The originals
-// below those two are numbered far apart, since half of them are also under a taller root.
-fn try_unnaming_under_shared_parents(count: Size) {
-  var edges = named(List.filled_by(6, n => (n + 1, n)))
-  edges.extend([("one", "both"), ("other", "both"), ("one's", "one"), ("other's", "other")])
-  for n in 0..count {
-    edges.extend([("a{n}", "node {n}"), ("b{n}", "node {n}"), ("c{n}", "own {n}")])
-    edges.extend([("node {n}", "own {n}"), ("node {n}", "one"), ("node {n}", "other")])
-    edges.extend([("a{n}", "branch {n}"), ("branch {n}", "0")])
-  }
-
-  nodes = List<Text>.filled_by(count, n => "node {n}")
-  try_unnaming("two shared parents", hierarchy.complete(edges), nodes)
-}
-
-// A square grid with only its border named, so that nearly all its nodes are added.
-fn hollow_grid(side: Size) -> Edges {
-  var edges: Edges = []
-  for n in 0..side {
-    for (low, high) in [("a", "A"), ("b", "B")] {
-      edges.extend([
-        ("{low}{n}", "{low}{n + 1}"),
-        ("{high}{n}", "{high}{n + 1}"),
-        ("{low}{n}", "{high}{n}"),
-      ])
-    }
-  }
-
-  edges + [("a{side}", "B0"), ("b{side}", "A0")]
-}
-
 fn try_shape(shape: Shape) { try_all(shape.name, named(edges_of(shape))) }
 
 fn main() {
@@ -214,17 +109,5 @@ fn main() {
   try_removing_a_line(40_000)
   try_removing_a_hub(20_000)
   try_losing_parents(90_000)
-  try_unnaming_a_grid(120, 120)
-  try_unnaming_a_grid(3, 1_000)
-  try_unnaming_diamonds(33_333)
-  try_unnaming_under_shared_parents(16_000)
-  try_all("a hollow grid", hollow_grid(120))
-  for seed in 0..3 {
-    var rng = random.new(seed)
-    design = Design.draw(edit rng)
-    classes = if design.is_tangled { 1_000 } else if design.is_nullable { 15_000 } else { 40_000 }
-    try_all("{design}", named(design.graph(classes, edit rng).edges))
-  }
-
-  for shape in [Shape.chain, :nulls, :taxonomy, :classes] { try_shape(shape) }
+  for (title, edges) in large_graphs() { try_all(title, edges) }
 }

@@ -1,0 +1,63 @@
+// What the scripts that time revisions have in common.
+import hierarchy { Hierarchy, Revision }
+import random
+import ./designs { Design }
+import ./shapes { Shape, edges_of }
+
+pub type Edges = List<(Text, Text)>
+
+pub fn named(edges: [(Int, Int)]) -> Edges {
+  edges.map(((child, parent)) => ("{child}", "{parent}"))
+}
+
+// Returns up to 5,000 of the items, in a random order.
+pub fn sample<T: Copy>(items: [T]) -> List<T> {
+  var rng = random.new(4), shuffled = copy items
+  rng.shuffle(edit shuffled)
+  shuffled.truncate(5_000)
+  shuffled
+}
+
+pub fn check_only_names_changed(before: Hierarchy, revision: Revision) {
+  after = before.nodes().map(node => revision.counterpart(node) else panic("a node vanished"))
+  h = revision.hierarchy
+  if Set.of(after).size != before.size() or h.size() != before.size() { panic("the nodes changed") }
+
+  edges = before.edges().map(edge => (after[edge.child.index], after[edge.parent.index]))
+  if Set.of(edges) != Set.of(h.edges().map(edge => (edge.child, edge.parent))) {
+    panic("the order changed")
+  }
+}
+
+// Returns graphs of many kinds, each with a title.
+pub fn large_graphs() -> List<(Text, Edges)> {
+  var graphs: List<(Text, Edges)> = [("a hollow grid", hollow_grid(120))]
+  for seed in 0..3 {
+    var rng = random.new(seed)
+    design = Design.draw(edit rng)
+    classes = if design.is_tangled { 1_000 } else if design.is_nullable { 15_000 } else { 40_000 }
+    graphs.push(("{design}", named(design.graph(classes, edit rng).edges)))
+  }
+
+  for shape in [Shape.chain, :nulls, :taxonomy, :classes] {
+    graphs.push((shape.name, named(edges_of(shape))))
+  }
+
+  graphs
+}
+
+// A square grid with only its border named, so that nearly all its nodes are added.
+fn hollow_grid(side: Size) -> Edges {
+  var edges: Edges = []
+  for n in 0..side {
+    for (low, high) in [("a", "A"), ("b", "B")] {
+      edges.extend([
+        ("{low}{n}", "{low}{n + 1}"),
+        ("{high}{n}", "{high}{n + 1}"),
+        ("{low}{n}", "{high}{n}"),
+      ])
+    }
+  }
+
+  edges + [("a{side}", "B0"), ("b{side}", "A0")]
+}
