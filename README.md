@@ -167,19 +167,22 @@ it returns a revision:
   all of the above holds for it.
 - Each old node's counterpart is the one described under Revising, and `fresh` lists just the added
   nodes that are no node's counterpart, in order.
-- If the changes were all namings and unnamings, the counterparts pair off the old nodes with the new
-  ones, and keep their order, joins and meets. Nothing is fresh. A counterpart is an original exactly
-  if its node had a name or was given one, and wasn't unnamed.
-- If it only named nodes, and a second revision only unnames just those, then the nodes, their names
-  and their order are as they were at first. Those are all that a description depends on.
+- If the changes were all namings and unnamings, only names change. The old and new nodes match one
+  to one, with the same order, joins and meets, and nothing is fresh. A node ends up with a name
+  exactly if it had one or was given one, and wasn't unnamed.
+- If you name some nodes, and a second revision succeeds in unnaming just those, you have the nodes,
+  names and order that you began with, and so the same descriptions.
 
-Each kind of change, taken by itself, edits the originals and stated edges just as its row of the
-table says, and is refused just when it should be. A name is needed exactly if its node is the only
-one, or isn't both the meet of the nodes above it and the join of those below. Taking the changes in
-turn is only tested.
+Each change should edit the originals and stated edges as its row of the table says, and be refused
+just when it has to be. That's proved of the helper that makes each kind of change. That `revise` hands
+each change to the right helper, the right way round and in its turn, is only tested. So for `revise`
+itself, even with a single change, the proofs don't say which stated edges you get or when it fails.
 
-The claims are in hierarchy.stet, revision.stet and core/proofs/laws.stet. Most of those about one
-change are in core/draft.stet and core/naming.stet. The one about keeping joins and meets is in
+The unnaming helper is proved to refuse with `:name_needed` exactly if the original is the only node,
+or isn't both the meet of the nodes above it and the join of those below.
+
+The claims are in hierarchy.stet, revision.stet and core/proofs/laws.stet. Most of those about the
+helpers are in core/draft.stet and core/naming.stet. The one about keeping joins and meets is in
 core/proofs/renaming.stet, and the one about naming and then unnaming is in
 core/proofs/round_trip.stet. core/given.stet and core/poset.stet define a path, a cycle and a
 completion, without using any of the package's code.
@@ -191,9 +194,8 @@ that imports it also proves the claims that rule out its panics.
 ## What's only tested
 - An added node's `label`, and the errors' messages.
 - That the default limit is 100,000.
-- That `revise` makes the changes in turn, and so which edges a whole list leaves, when it fails and
-  what the error holds. That includes that namings and unnamings alone never give a cycle or go over
-  the old limit.
+- Which stated edges and new originals `revise` leaves, when it fails, and what the error holds. That
+  includes that namings and unnamings alone never give a cycle or go over the old limit.
 - That the names from one revision can always be taken back in the next, and that the added nodes then
   have the labels that they had.
 - That a revision takes about as long as completing its result, and unnamings about as long as removals.
