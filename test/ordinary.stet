@@ -1,0 +1,75 @@
+// Completes and revises ordinary hierarchies, with their edges in order and shuffled. Each has to
+// give exactly the right answer within a limit. Name some cases as arguments to run only those.
+import hierarchy { Change, Hierarchy, Node }
+import random
+import tasks
+import /tests/families { copies, line, to_root }
+import /tests/large_revisions { Edges }
+
+const limits = tasks.Limits { cpu: :total(10s), memory: 1_000_000_000 }
+
+type Case = implied_edges | linked_implied_edges | many_lines
+
+fn run(case: Case, is_shuffled: Bool) {
+  match case {
+    :implied_edges => check_rooted_line(completed(line(2_000) + to_root("v", 2_000), is_shuffled))
+    :linked_implied_edges => {
+      before = completed(line(2_000) + to_root("v", 1), is_shuffled)
+      revision = before.revise(List.filled_by(1_999, i => Change.link("v{i + 1}", "root")))
+      check_rooted_line(revision.hierarchy)
+      check(revision.fresh().is_empty(), "what's fresh")
+    }
+    :many_lines => {
+      h = completed(copies(150, line(300) + to_root("v", 300)), is_shuffled)
+      check_counts(h, 90_002, 135_000, ["(bottom)"])
+    }
+  }
+}
+
+fn check_rooted_line(h: Hierarchy) {
+  check_counts(h, 4_002, 6_000, ["(bottom)"])
+  check(h.stated_edges().size == 5_999, "the number of stated edges")
+  check(h.children(node(h, "root")) == [node(h, "v0")], "the root's child")
+  check(join(h, "app500", "app1500") == node(h, "v500"), "the apps' join")
+}
+
+fn completed(take edges: Edges, is_shuffled: Bool) -> Hierarchy {
+  var rng = random.new(5)
+  if is_shuffled { rng.shuffle(edit edges) }
+  hierarchy.complete(edges)
+}
+
+fn node(h: Hierarchy, name: Str) -> Node { h.find(name) else panic("{name} is missing") }
+
+fn join(h: Hierarchy, a: Str, b: Str) -> Node { h.join(node(h, a), node(h, b)) }
+
+fn check(is_right: Bool, what: Str) {
+  if not is_right { panic("{what} is wrong") }
+}
+
+fn check_counts(h: Hierarchy, nodes: Size, direct_edges: Size, added_labels: [Text]) {
+  check(h.size() == nodes, "the number of nodes")
+  check(h.edges().size == direct_edges, "the number of direct edges")
+  check(h.added().map(added => h.label(added)).sorted() == added_labels.sorted(), "what's added")
+}
+
+fn main() -> u8 {
+  wanted = Env.args()
+  var status: u8 = 0
+  for case in Case.all {
+    if not wanted.is_empty() and not wanted.any(name => name == case.name) { continue }
+    for is_shuffled in [false, true] {
+      title = if is_shuffled { "{case.name}, shuffled" } else { "{case.name}" }
+      start = Clock.monotonic()
+      tasks.isolated(limits, () => run(case, is_shuffled)) catch e {
+        Console.print("{title}: FAILED: {e}")
+        status = 1
+        continue
+      }
+
+      Console.print("{title}: {Clock.monotonic() - start}")
+    }
+  }
+
+  status
+}

@@ -1,0 +1,28 @@
+// Ordinary hierarchies that can be made in any size. In each, i runs from 0 to n - 1.
+import ./large_revisions { Edges }
+
+// Each version extends the last, and has one app.
+pub fn line(n: Size) -> Edges {
+  var edges: Edges = []
+  for i in 0..n {
+    if i > 0 { edges.push(("v{i}", "v{i - 1}")) }
+    edges.push(("app{i}", "v{i}"))
+  }
+
+  edges
+}
+
+// Returns an edge to "root" from each of n names, such as v0, v1 and so on.
+pub fn to_root(prefix: Str, n: Size) -> Edges { List.filled_by(n, i => ("{prefix}{i}", "root")) }
+
+// The copies share no name but "root".
+pub fn copies(count: Size, edges: Edges) -> Edges {
+  var all: Edges = []
+  for at in 0..count {
+    for (child, parent) in edges {
+      all.push(("{at}/{child}", if parent == "root" { parent } else { "{at}/{parent}" }))
+    }
+  }
+
+  all
+}
