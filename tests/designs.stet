@@ -1,5 +1,5 @@
 // Random hierarchies of the kinds that people design: a tree of classes, with any mix of the
-// features that type systems and catalogs add to one.
+// features that type systems and catalogs add to one, or a history of versions.
 import random { Rng }
 
 pub data Design {
@@ -78,4 +78,51 @@ fn Graph.add_nullable_types(edit self) {
 fn Graph.add_bottom(edit self) {
   bottom = @add_node()
   for node in 0..bottom { @edges.push((bottom, node)) }
+}
+
+// Lines of versions, in which each version extends the last.
+pub data History {
+  lines: Int,
+  // Each version has this many parents of its own, and this many children.
+  features: Int,
+  apps: Int,
+  // Each feature is a chain of this many nodes.
+  feature_height: Int,
+  is_upside_down: Bool,
+  is_shuffled: Bool,
+}
+
+pub fn History.draw(edit rng: Rng) -> History {
+  History {
+    lines: [1, 2, 30][rng.below(3)],
+    features: rng.below(3),
+    apps: 1 + rng.below(2),
+    feature_height: 1 + rng.below(2),
+    is_upside_down: rng.chance(0.25),
+    is_shuffled: rng.chance(0.5),
+  }
+}
+
+// The versions are dealt out to the lines in turn.
+pub fn History.graph(self, versions: Size, edit rng: Rng) -> Graph {
+  var graph = Graph { size: versions, edges: [] }
+  for version in 0..versions {
+    if version >= @lines { graph.edges.push((version, version - @lines)) }
+    for _ in 0..@apps { graph.edges.push((graph.add_node(), version)) }
+    for _ in 0..@features {
+      var child = version
+      for _ in 0..@feature_height {
+        parent = graph.add_node()
+        graph.edges.push((child, parent))
+        child = parent
+      }
+    }
+  }
+
+  if @is_upside_down {
+    graph.edges = graph.edges.map(((child, parent)) => (parent, child))
+  }
+
+  if @is_shuffled { rng.shuffle(edit graph.edges) }
+  graph
 }

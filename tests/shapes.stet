@@ -29,7 +29,7 @@ pub table expected_size(shape: Shape) -> Int {
   :classes  => 31_290
 }
 
-fn grid(side: Int) -> List<(Int, Int)> {
+pub fn grid(side: Int) -> List<(Int, Int)> {
   var edges = List<(Int, Int)>()
   for cell in 0..side * side {
     if cell % side > 0 { edges.push((cell, cell - 1)) }

@@ -1,0 +1,87 @@
+// Draws large hierarchies, and checks that a small edit doesn't make one take much longer.
+import hierarchy { Hierarchy }
+import random { Rng }
+import tasks
+import /tests/designs { Design, History }
+import /tests/large_revisions { Edges, named }
+import /tests/shapes
+
+// A hierarchy before it's edited, and how long it took to complete.
+data Plain { title: Text, edges: Edges, hierarchy: Hierarchy, time: Duration }
+
+fn Plain.new(take title: Text, take edges: Edges) -> Plain {
+  start = Clock.monotonic()
+  completed = hierarchy.complete(edges)
+  Plain { title, edges, hierarchy: completed, time: Clock.monotonic() - start }
+}
+
+// Returns false if the work takes much longer than completing the plain hierarchy did.
+fn Plain.is_about_as_quick(self, edit_title: Str, work: concurrent fn() -> Size) -> Bool {
+  // This allows for a busy machine, and for reading more edges.
+  limits = tasks.Limits { cpu: :total(@time * 2 + 2s), memory: 500 << 20 }
+  start = Clock.monotonic()
+  size = tasks.isolated(limits, work) catch e {
+    Console.print("{@title}, {edit_title}: FAILED: {e}")
+    return false
+  }
+
+  Console.print(
+    "{@title}, {edit_title}: {size} nodes in {Clock.monotonic() - start}, against {@time}"
+  )
+  true
+}
+
+fn size_of(edges: Edges) -> Size {
+  hierarchy.complete(edges).size() catch e { panic("{e}") }
+}
+
+// Returns implied edges from about half of the originals. Each leads up a random path, and
+// `stop_chance` is how likely it is to end at each step.
+fn implied_edges(plain: Plain, stop_chance: F64, edit rng: Rng) -> Edges {
+  var parents = Map<Text, List<Text>>(), ends = Map<Text, Text>(), implied: Edges = []
+  for (child, parent) in plain.edges { parents.get_or_insert(child, []).push(parent) }
+  for node in reverse plain.hierarchy.nodes() {
+    name = plain.hierarchy.name(node) else continue
+    parent = rng.choice(parents.get(name) else continue) else continue
+    end = copy (ends.get(parent) else parent)
+    if rng.chance(0.5) { implied.push((name, end)) }
+    ends[name] = if rng.chance(stop_chance) { parent } else { end }
+  }
+
+  implied
+}
+
+fn try_implied_edges(plain: Plain, stop_chances: [F64], edit rng: Rng) -> Bool {
+  var edges: Edges = []
+  for chance in stop_chances { edges.extend(implied_edges(plain, chance, edit rng)) }
+  edges = if rng.chance(0.5) { edges + plain.edges } else { plain.edges + edges }
+  plain.is_about_as_quick("with implied edges", () => size_of(edges))
+}
+
+fn try_all(plain: Plain, edit rng: Rng) -> List<Bool> {
+  [try_implied_edges(plain, [0.0], edit rng), try_implied_edges(plain, [0.5, 0.1, 0.001], edit rng)]
+}
+
+fn main() -> u8 {
+  var results = List<Bool>()
+  for seed in 0..12 {
+    var rng = random.new(seed)
+    history = History.draw(edit rng)
+    plain = Plain("{history}", named(history.graph(6_000, edit rng).edges))
+    results.extend(try_all(plain, edit rng))
+  }
+
+  for seed in 0..6 {
+    var rng = random.new(seed)
+    design = Design.draw(edit rng)
+    classes = if design.is_tangled { 1_000 } else { 10_000 }
+    plain = Plain("{design}", named(design.graph(classes, edit rng).edges))
+    results.extend(try_all(plain, edit rng))
+  }
+
+  // What's above or below a node here is a hundred runs, however the nodes are numbered.
+  var rng = random.new(0)
+  grid = Plain("a grid", named(shapes.grid(200)))
+  results.push(try_implied_edges(grid, List.filled(50, 0.05), edit rng))
+  if results.has(false) { 1 } else { 0 }
+}
