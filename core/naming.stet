@@ -55,7 +55,7 @@ pub fn gained_edges(
   }
 
   if named.is_empty() { return [] }
-  upward = numbering.depth_first(children_of) catch circle {
+  upward = numbering.bottom_up(children_of) catch circle {
     proof has_no_circle(lattice, children_of, circle.nodes)
     panic("a lattice has no cycle")
   }

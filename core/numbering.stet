@@ -2,6 +2,7 @@
 part proofs/walks
 
 import ./given { Walk, has_edge, is_cycle, is_given, is_walk, is_walk_between, leads_up }
+import ./layout
 import ./order { has_no_repeats, has_path, is_numbered }
 import ./search { Circle }
 
@@ -43,7 +44,7 @@ pub fn Numbering.new(edges: [(Text, Text)], nodes: [Text]) -> Numbering fails Cy
   // At first, a name is known by when it was first seen.
   seen = all_names(edges, nodes)
   children = children_of(seen, edges)
-  sorted = depth_first(children) catch circle {
+  sorted = bottom_up(children) catch circle {
     prove every parent, listed in children {
       every child in listed { has_edge(edges, seen.key_at(child), seen.key_at(parent)) }
     }
@@ -175,9 +176,9 @@ fn number_in(names: Set<Text>, name: Str) -> Size {
 }
 
 // Lists the nodes with children first. Any such order would give the right answers, but this one
-// keeps a NumberSet's runs few. A subtree is one run, and so is a long line of ancestors, because
-// the tallest child comes last, next to its parent.
-pub fn depth_first(children: [List<Size>]) -> List<Size> fails Circle {
+// keeps a NumberSet's runs few. In a tree, a subtree is one run, and so is a long line of
+// ancestors, because the tallest child comes last, next to its parent.
+pub fn bottom_up(children: [List<Size>]) -> List<Size> fails Circle {
   proved require search.is_graph(children)
   claim never panics
   claim if fails Circle(circle) { search.is_circle(children, circle.nodes) }
@@ -192,7 +193,10 @@ pub fn depth_first(children: [List<Size>]) -> List<Size> fails Circle {
   // Starting from the tallest means that each search starts at a node with no parent.
   starts = nodes.sorted_by(node => -heights[node])
   shortest_first = children.map(listed => listed.sorted_by(child => heights[child]))
-  search.postorder(shortest_first, starts)
+  proposed = layout.improved(shortest_first, starts, search.postorder(shortest_first, starts))
+
+  // This keeps a list that has every node and children first, so the layout needn't prove either.
+  search.postorder(children, proposed + nodes)
 }
 
 // Returns how many edges are in the longest path down from each node.

@@ -1,8 +1,11 @@
 // The partial order that the caller's edges describe, on the original nodes alone.
 part proofs/paths
 
-import ./extremes
+import ./extremes { Direction }
 import ./number_set { NumberSet }
+
+// Copying this many runs costs about as much as finding out whether they're needed.
+const few_runs = 8
 
 // A node counts as being above and below itself.
 pub type Order {
@@ -139,7 +142,7 @@ fn ancestors(parents: [List<Size>]) -> List<NumberSet> {
   }
 
   var above = List.filled(parents.size, NumberSet.range(0, 0))
-  for node in reverse 0..parents.size { above[node] = gathered(above, node, parents[node]) }
+  for node in reverse 0..parents.size { above[node] = gathered(above, node, parents[node], :up) }
 
   above
 }
@@ -158,20 +161,27 @@ fn descendants(parents: [List<Size>]) -> List<NumberSet> {
   for node in 0..parents.size {
     proof paths_into(parents, children, node)
     prove every child in children[node] { child < node }
-    below[node] = gathered(below, node, children[node])
+    below[node] = gathered(below, node, children[node], :down)
   }
 
   below
 }
 
 // Returns a node, together with all that's in its neighbors' sets.
-fn gathered(sets: [NumberSet], node: Size, neighbors: [Size]) -> NumberSet {
+fn gathered(sets: [NumberSet], node: Size, neighbors: [Size], direction: Direction) -> NumberSet {
   proved require node < number_set.capacity, every neighbor in neighbors { neighbor < sets.size }
   claim every n: Int {
     result.has(n) == (n == node or any neighbor in neighbors { sets[neighbor].has(n) })
   }
 
-  parts = neighbors.map(neighbor => sets[neighbor]) + [NumberSet.only(node)]
+  // A neighbor that's in another's set is there by an implied edge, and adds nothing.
+  needed: List<Size> = if neighbors.all(neighbor => sets[neighbor].run_count() <= few_runs) {
+    copy neighbors
+  } else {
+    extremes.find(NumberSet.of(neighbors), sets, direction)
+  }
+
+  parts = needed.map(neighbor => sets[neighbor]) + [NumberSet.only(node)]
   NumberSet.union(parts)
 }
 
