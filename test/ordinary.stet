@@ -1,14 +1,14 @@
 // Completes and revises ordinary hierarchies, with their edges in order and shuffled. Each has to
 // give exactly the right answer within a limit. Name some cases as arguments to run only those.
-import hierarchy { Change, Hierarchy, Node }
+import hierarchy { Change, Description, Hierarchy, Node }
 import random
 import tasks
-import /tests/families { copies, line, to_root }
+import /tests/families { copies, line, nullable, roles, to_root }
 import /tests/large_revisions { Edges }
 
 const limits = tasks.Limits { cpu: :total(10s), memory: 1_000_000_000 }
 
-type Case = implied_edges | linked_implied_edges | many_lines
+type Case = implied_edges | linked_implied_edges | many_lines | two_admins | more_admins | two_nulls
 
 fn run(case: Case, is_shuffled: Bool) {
   match case {
@@ -23,6 +23,15 @@ fn run(case: Case, is_shuffled: Bool) {
       h = completed(copies(150, line(300) + to_root("v", 300)), is_shuffled)
       check_counts(h, 90_002, 135_000, ["(bottom)"])
     }
+    :two_admins => check_roles(8_000, ["admin", "auditor"], is_shuffled)
+    :more_admins => {
+      check_roles(49_000, ["admin", "auditor", "owner"], is_shuffled)
+      check_roles(8_000, List.filled_by(30, n => "admin {n}"), is_shuffled)
+    }
+    :two_nulls => {
+      check_nullable(10_000, is_shuffled)
+      check_nullable(49_000, is_shuffled)
+    }
   }
 }
 
@@ -31,6 +40,30 @@ fn check_rooted_line(h: Hierarchy) {
   check(h.stated_edges().size == 5_999, "the number of stated edges")
   check(h.children(node(h, "root")) == [node(h, "v0")], "the root's child")
   check(join(h, "app500", "app1500") == node(h, "v500"), "the apps' join")
+}
+
+fn check_roles(n: Size, admins: [Text], is_shuffled: Bool) {
+  h = completed(roles(n, admins), is_shuffled)
+  shared = join(h, admins[0], admins[1])
+  check_counts(h, 2 * n + admins.size + 3, 4 * n + 2 * admins.size, [
+    "(top)",
+    "(bottom)",
+    h.label(shared),
+  ])
+  check(shared == meet(h, "p1", "p2"), "the admins' join")
+  check(join(h, "u1", admins[0]) == node(h, "p1"), "a user's join with an admin")
+}
+
+fn check_nullable(n: Size, is_shuffled: Bool) {
+  h = completed(nullable(n, ["null", "undefined"]), is_shuffled)
+  shared = join(h, "null", "undefined")
+  check_counts(h, 2 * n + 4, 5 * n, ["(bottom)", h.label(shared)])
+  above = List<Text>.filled_by(n - 1, i => "C{i + 1}?").sorted()
+  check(
+    h.describe(shared) == Description { above, below: ["null", "undefined"] },
+    "the nulls' join",
+  )
+  check(join(h, "C1", "null") == node(h, "C1?"), "a class's join with null")
 }
 
 fn completed(take edges: Edges, is_shuffled: Bool) -> Hierarchy {
@@ -42,6 +75,8 @@ fn completed(take edges: Edges, is_shuffled: Bool) -> Hierarchy {
 fn node(h: Hierarchy, name: Str) -> Node { h.find(name) else panic("{name} is missing") }
 
 fn join(h: Hierarchy, a: Str, b: Str) -> Node { h.join(node(h, a), node(h, b)) }
+
+fn meet(h: Hierarchy, a: Str, b: Str) -> Node { h.meet(node(h, a), node(h, b)) }
 
 fn check(is_right: Bool, what: Str) {
   if not is_right { panic("{what} is wrong") }

@@ -26,3 +26,26 @@ pub fn copies(count: Size, edges: Edges) -> Edges {
 
   all
 }
+
+// Each of n permissions has a user of its own, and all the admins.
+pub fn roles(n: Size, admins: [Text]) -> Edges {
+  var edges: Edges = []
+  for i in 0..n {
+    edges.push(("u{i}", "p{i}"))
+    for admin in admins { edges.push((admin, "p{i}")) }
+  }
+
+  edges
+}
+
+// Each of n classes has a nullable version, which is above both it and all the nulls.
+pub fn nullable(n: Size, nulls: [Text]) -> Edges {
+  var edges: Edges = []
+  for i in 0..n {
+    edges.push(("C{i}", "C{i}?"))
+    for null in nulls { edges.push((null, "C{i}?")) }
+    if i > 0 { edges.extend([("C{i}", "C0"), ("C{i}?", "C0?")]) }
+  }
+
+  edges
+}
