@@ -11,7 +11,7 @@ data Plain { title: Text, edges: Edges, hierarchy: Hierarchy, time: Duration }
 
 fn Plain.new(take title: Text, take edges: Edges) -> Plain {
   start = Clock.monotonic()
-  completed = hierarchy.complete(edges)
+  completed = tasks.isolated(tasks.Limits { cpu: :total(20s) }, () => hierarchy.complete(edges))
   Plain { title, edges, hierarchy: completed, time: Clock.monotonic() - start }
 }
 
@@ -58,6 +58,34 @@ fn try_implied_edges(plain: Plain, stop_chances: [F64], edit rng: Rng) -> Bool {
   plain.is_about_as_quick("with implied edges", () => size_of(edges))
 }
 
+// Adds nodes that have the same parents as a given one. The first few may lack some of them.
+fn try_lookalikes(plain: Plain, name: Str, edit rng: Rng) -> Bool {
+  parents = plain.edges.filter(edge => edge.0 == name).map(edge => edge.1)
+  (count, share) = ([1, 2, 29][rng.below(3)], [1.0, 0.9, 0.5][rng.below(3)])
+  var edges = copy plain.edges
+  for n in 0..count {
+    for parent in parents {
+      if n >= 2 or rng.chance(share) { edges.push(("lookalike {n}", parent)) }
+    }
+  }
+
+  plain.is_about_as_quick("with {count} more like {name}", () => size_of(edges))
+}
+
+// Permissions in groups, each with up to two users of its own. An admin has most or all of them.
+fn permissions(count: Size, edit rng: Rng) -> Plain {
+  (groups, share) = ([1, 10, count][rng.below(3)], [1.0, 0.7][rng.below(2)])
+  var edges: Edges = []
+  for n in 0..count {
+    edges.push(("p{n}", "group {n % groups}"))
+    for user in 0..rng.below(3) { edges.push(("user {user} of {n}", "p{n}")) }
+    if rng.chance(share) { edges.push(("admin", "p{n}")) }
+  }
+
+  if rng.chance(0.5) { rng.shuffle(edit edges) }
+  Plain("permissions in {groups} groups", edges)
+}
+
 fn try_all(plain: Plain, edit rng: Rng) -> List<Bool> {
   [try_implied_edges(plain, [0.0], edit rng), try_implied_edges(plain, [0.5, 0.1, 0.001], edit rng)]
 }
@@ -77,6 +105,19 @@ fn main() -> u8 {
     classes = if design.is_tangled { 1_000 } else { 10_000 }
     plain = Plain("{design}", named(design.graph(classes, edit rng).edges))
     results.extend(try_all(plain, edit rng))
+  }
+
+  for seed in 0..10 {
+    var rng = random.new(seed)
+    results.push(try_lookalikes(permissions(20_000, edit rng), "admin", edit rng))
+  }
+
+  for seed in 0..6 {
+    var rng = random.new(seed)
+    design = Design { ..Design.draw(edit rng), is_tangled: false, is_nullable: true }
+    graph = design.graph(8_000, edit rng)
+    null = graph.size - if design.has_bottom { 2 } else { 1 }
+    results.push(try_lookalikes(Plain("{design}", named(graph.edges)), "{null}", edit rng))
   }
 
   // What's above or below a node here is a hundred runs, however the nodes are numbered.
