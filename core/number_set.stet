@@ -123,6 +123,38 @@ pub fn NumberSet.greatest(self) -> Size? {
   Int((try @runs.last()).end) - 1
 }
 
+pub fn NumberSet.greatest_up_to(self, limit: Size) -> Size? {
+  claim if result is some(greatest) { @has(greatest) and greatest <= limit }
+
+  run = try @runs[..@runs.partition_point(run => run.start <= limit)].last()
+  min(limit, Int(run.end) - 1)
+}
+
+// Returns the greatest number that's in all the sets. It leaps over whatever any of them lacks, and
+// stops at the first that it finds, so it seldom reads much of a large set.
+pub fn NumberSet.greatest_in_all(sets: [NumberSet]) -> Size? {
+  claim if result is some(greatest) {
+    every set in sets { set.has(greatest) }
+  }
+
+  var limit: Size = capacity
+  loop {
+    decreases limit
+
+    tried = limit
+    for at, set in sets {
+      invariant limit <= tried
+        and if limit == tried {
+          every earlier in sets[..at] { earlier.has(tried) }
+        }
+
+      limit = try set.greatest_up_to(limit)
+    }
+
+    if limit == tried { return limit }
+  }
+}
+
 // Returns the numbers in ascending order.
 pub fn NumberSet.list(self) -> List<Size> {
   claim every n in result { @has(n) }

@@ -15,6 +15,7 @@ fn check_pair(a: u32, b: u32) {
   expect NumberSet.union([set_of(a), set_of(b)]) == set_of(a | b)
   expect set_of(a).intersection(set_of(b)) == set_of(a & b)
   expect set_of(a).without(set_of(b)) == set_of(a & ~b)
+  expect NumberSet.greatest_in_all([set_of(a), set_of(b)]) == members(a & b).max()
 }
 
 test "a set has the numbers that it was made of" (word: u32) {
@@ -22,6 +23,9 @@ test "a set has the numbers that it was made of" (word: u32) {
   numbers = members(word)
   expect set.list() == numbers and set.count() == numbers.size
   expect set.least() == numbers.min() and set.greatest() == numbers.max()
+  for limit in 0..=32 {
+    expect set.greatest_up_to(limit) == numbers.filter(number => number <= limit).max()
+  }
 }
 
 test "sets combine as words of bits do" (a: u32, b: u32) { check_pair(a, b) }

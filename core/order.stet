@@ -14,9 +14,10 @@ pub type Order {
   pub readonly below: List<NumberSet>,
   // These only guide the choice of rivals, so no claim needs their values.
   ancestor_counts: List<Size>,
+  descendant_counts: List<Size>,
 }
   claim @above.size == @size and @below.size == @size and @size <= number_set.capacity
-  claim @ancestor_counts.size == @size
+  claim @ancestor_counts.size == @size and @descendant_counts.size == @size
   claim every a in 0..@size { @above[a].has(a) }
   claim every a in 0..@size {
     every b: Int {
@@ -130,8 +131,10 @@ pub fn Order.new(parents: [List<Size>]) -> Order {
   }
 
   above = ancestors(parents)
+  below = descendants(parents)
   ancestor_counts = above.map(set => set.count())
-  Order { size: parents.size, above, below: descendants(parents), ancestor_counts }
+  descendant_counts = below.map(set => set.count())
+  Order { size: parents.size, above, below, ancestor_counts, descendant_counts }
 }
 
 fn ancestors(parents: [List<Size>]) -> List<NumberSet> {
@@ -302,8 +305,7 @@ pub spec fn Order.accounts_for(self, upper: Int, other: Int, nodes: NumberSet) -
 //
 // The highest nodes outside `upper` would do, but those are all the siblings of all the ancestors,
 // which makes a wide hierarchy take quadratic time. So one node is chosen to account for much of
-// `lower`: one that's above all of it if possible, or else usually the tallest child. Only the
-// ancestors of what it misses are then considered.
+// `lower`, and only the ancestors of what it misses are then considered.
 pub fn Order.rivals(self, lower: NumberSet, upper: NumberSet) -> List<Size> {
   proved require @has_all(lower)
   claim every rival in result { rival < @size and not upper.has(rival) }
@@ -312,15 +314,15 @@ pub fn Order.rivals(self, lower: NumberSet, upper: NumberSet) -> List<Size> {
   }
 
   beneath = lower.without(upper)
-  first = @upper_bounds(beneath).without(upper).greatest() else beneath.greatest() else return []
-  var chosen: List<Size> = [first], others = @everything().without(upper)
-  var missed = @missed_by(first, lower)
+  var others = @everything().without(upper)
+  first = @above_costliest(@highest(beneath), others) else others.greatest() else return []
+  var chosen: List<Size> = [first], missed = @missed_by(first, lower)
 
   // What it misses may have far more ancestors than `lower` has members, as null has in a hierarchy
   // of nullable types. Then it pays to choose a second node, and to consider only the ancestors of
   // both what that misses and what the first does, starting with whichever are fewer.
   if @most_ancestors(missed) > upper.count() + beneath.count()
-      and beneath.without(@below[first]).greatest() is some(second) {
+      and @above_costliest(missed + [first], others) is some(second) {
     chosen.push(second)
     var fewer = @missed_by(second, lower)
     if @most_ancestors(missed) < @most_ancestors(fewer) { swap(edit missed, edit fewer) }
@@ -339,6 +341,22 @@ pub fn Order.rivals(self, lower: NumberSet, upper: NumberSet) -> List<Size> {
     if others.has(other) {
       any rival in found { @is_below(other, rival) }
     }
+  }
+
+  found
+}
+
+// Returns a member of `within` that's above as many of `nodes` as it can be, taking first those
+// that would cost the most to miss. Those are the ones with the most ancestors and descendants.
+fn Order.above_costliest(self, nodes: [Size], within: NumberSet) -> Size? {
+  proved require every node in nodes { node < @size }
+  claim if result is some(found) { within.has(found) }
+
+  var found: Size? = none, sets: List<NumberSet> = [within]
+  for node in nodes.sorted_by(node => -@ancestor_counts[node] - @descendant_counts[node]) {
+    if found is some(bound) and @above[node].greatest_up_to(bound) == bound { continue }
+    sets.push(@above[node])
+    found = NumberSet.greatest_in_all(sets) else break
   }
 
   found
