@@ -3,12 +3,22 @@
 import hierarchy { Change, Description, Hierarchy, Node }
 import random
 import tasks
-import /tests/families { copies, line, nullable, roles, to_root }
+import /tests/families { copies, line, nullable, roles, to_root, versions }
 import /tests/large_revisions { Edges }
 
 const limits = tasks.Limits { cpu: :total(10s), memory: 1_000_000_000 }
 
-type Case = implied_edges | linked_implied_edges | many_lines | two_admins | more_admins | two_nulls
+type Case =
+  | implied_edges
+  | linked_implied_edges
+  | many_lines
+  | two_admins
+  | more_admins
+  | two_nulls
+  | rooted_features
+  | named_top
+  | many_rooted_features
+  | named_bottom
 
 fn run(case: Case, is_shuffled: Bool) {
   match case {
@@ -32,6 +42,24 @@ fn run(case: Case, is_shuffled: Bool) {
       check_nullable(10_000, is_shuffled)
       check_nullable(49_000, is_shuffled)
     }
+    :rooted_features => {
+      for n in [1_000, 33_000] {
+        check_rooted_features(n, completed(versions(n) + to_root("feat", n), is_shuffled))
+      }
+    }
+    :named_top => {
+      before = completed(versions(1_000), is_shuffled)
+      revision = before.revise([:name(before.top() else panic("it isn't empty"), "root")])
+      check_rooted_features(1_000, revision.hierarchy)
+      check(revision.fresh().is_empty(), "what's fresh")
+    }
+    :many_rooted_features => {
+      h = completed(copies(100, versions(300) + to_root("feat", 300)), is_shuffled)
+      check_counts(h, 90_002, 149_900, ["(bottom)"])
+      two = completed(copies(2, versions(15_000) + to_root("feat", 15_000)), is_shuffled)
+      check_counts(two, 90_002, 149_998, ["(bottom)"])
+    }
+    :named_bottom => check_naming_the_bottom(20_000, is_shuffled)
   }
 }
 
@@ -64,6 +92,22 @@ fn check_nullable(n: Size, is_shuffled: Bool) {
     "the nulls' join",
   )
   check(join(h, "C1", "null") == node(h, "C1?"), "a class's join with null")
+}
+
+fn check_rooted_features(n: Size, h: Hierarchy) {
+  check_counts(h, 3 * n + 2, 5 * n - 1, ["(bottom)"])
+  check(h.stated_edges() == (versions(n) + to_root("feat", n)).sorted(), "what's stated")
+  check(meet(h, "feat10", "feat20") == node(h, "v20"), "the features' meet")
+  check(join(h, "feat10", "feat20") == node(h, "root"), "the features' join")
+}
+
+fn check_naming_the_bottom(n: Size, is_shuffled: Bool) {
+  before = completed(versions(n), is_shuffled)
+  revision = before.revise([:name(before.bottom() else panic("it isn't empty"), "nothing")])
+  check_counts(revision.hierarchy, 3 * n + 2, 5 * n - 1, ["(top)"])
+  check(revision.fresh().is_empty(), "what's fresh")
+  gained: Edges = List.filled_by(n, i => ("nothing", "app{i}"))
+  check(revision.hierarchy.stated_edges() == (versions(n) + gained).sorted(), "what's stated")
 }
 
 fn completed(take edges: Edges, is_shuffled: Bool) -> Hierarchy {

@@ -12,6 +12,9 @@ pub fn line(n: Size) -> Edges {
   edges
 }
 
+// A line in which each version also has a feature of its own.
+pub fn versions(n: Size) -> Edges { line(n) + List.filled_by(n, i => ("v{i}", "feat{i}")) }
+
 // Returns an edge to "root" from each of n names, such as v0, v1 and so on.
 pub fn to_root(prefix: Str, n: Size) -> Edges { List.filled_by(n, i => ("{prefix}{i}", "root")) }
 
