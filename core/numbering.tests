@@ -1,3 +1,7 @@
+import random
+import ./order { Order }
+import /tests/designs { History }
+
 test "children come before their parents, and a lone node is kept" {
   numbering = Numbering([("pet", "animal"), ("cat", "pet")], ["rock", "cat"])
   expect numbering.names.keys() == ["cat", "pet", "animal", "rock"]
@@ -41,4 +45,23 @@ test "any edges give either a real cycle or an order that keeps them all" (
   }
 
   expect kept.sorted() == Set.of(edges).keys().sorted()
+}
+
+// The time and memory follow the number of runs. It would be dozens for each node if it grew with
+// the length of a line.
+test "a history's nodes have few runs above and below them, with or without a root or a bottom" (
+  seed: u32,
+  has_root: Bool,
+  has_bottom: Bool,
+) {
+  var rng = random.new(seed)
+  graph = History.draw(edit rng).graph(300, edit rng)
+  var edges: List<(Text, Text)> = graph.edges.map(((child, parent)) => ("{child}", "{parent}"))
+  for node in 0..graph.size {
+    if has_root { edges.push(("{node}", "root")) }
+    if has_bottom { edges.push(("nothing", "{node}")) }
+  }
+
+  sets = Order(Numbering(edges, []).parents)
+  expect (sets.above + sets.below).sum(set => set.run_count()) <= 12 * sets.size
 }

@@ -86,8 +86,33 @@ fn permissions(count: Size, edit rng: Rng) -> Plain {
   Plain("permissions in {groups} groups", edges)
 }
 
+// Adds a root above all the originals that have no parent, and perhaps a node below the leaves.
+fn try_a_root(plain: Plain, has_bottom: Bool) -> Bool {
+  children = Set.of(plain.edges.map(edge => edge.0))
+  parents = Set.of(plain.edges.map(edge => edge.1))
+  var edges = copy plain.edges
+  for highest in parents.difference(children) { edges.push((highest, "root")) }
+  if has_bottom {
+    for leaf in children.difference(parents) { edges.push(("nothing", leaf)) }
+  }
+
+  plain.is_about_as_quick("with a root", () => size_of(edges))
+}
+
+fn try_naming_one(plain: Plain, edit rng: Rng) -> Bool {
+  node = copy (rng.choice(plain.hierarchy.added()) else return true)
+  plain.is_about_as_quick("naming one node", () => {
+    plain.hierarchy.revise([:name(node, "named")]).hierarchy.size() catch e { panic("{e}") }
+  })
+}
+
 fn try_all(plain: Plain, edit rng: Rng) -> List<Bool> {
-  [try_implied_edges(plain, [0.0], edit rng), try_implied_edges(plain, [0.5, 0.1, 0.001], edit rng)]
+  [
+    try_implied_edges(plain, [0.0], edit rng),
+    try_implied_edges(plain, [0.5, 0.1, 0.001], edit rng),
+    try_a_root(plain, has_bottom: rng.chance(0.5)),
+    try_naming_one(plain, edit rng),
+  ]
 }
 
 fn main() -> u8 {
