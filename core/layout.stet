@@ -9,10 +9,17 @@ const sample_size = 64
 // A list is good enough if the nodes above and below a node make this many runs, on average.
 const few_runs = 8
 
-// Returns `searched`, or another list of the same nodes that makes fewer runs. `searched` came from
-// a depth-first search that took `starts`, and each node's children, in the order given.
-pub fn improved(children: [List<Size>], starts: [Size], searched: [Size]) -> List<Size> {
-  proved require is_graph(children), are_nodes(children, starts), are_nodes(children, searched)
+// Returns `searched`, or another list of the same nodes that makes fewer runs. `starts` has the
+// tallest nodes first, each node's children have the tallest last, and `searched` came from a
+// depth-first search of them in that order. No one way suits every graph, so they're compared.
+pub fn improved(
+  children: [List<Size>],
+  heights: [Size],
+  starts: [Size],
+  searched: [Size],
+) -> List<Size> {
+  proved require is_graph(children), heights.size == children.size
+  proved require are_nodes(children, starts), are_nodes(children, searched)
   claim never panics
   claim terminates
   claim are_nodes(children, result)
@@ -20,29 +27,100 @@ pub fn improved(children: [List<Size>], starts: [Size], searched: [Size]) -> Lis
   sample = Sample(children, searched)
   if sample.runs_in(searched) <= few_runs * sample_size { return searched }
 
-  candidates: List<List<Size>> = [searched, from_the_top(children, starts)]
+  candidates: List<List<Size>> = [
+    searched,
+    from_the_top(children, starts, (_, _) => false),
+    along_lines(children, heights, starts),
+  ]
   candidates.min_by(candidate => sample.runs_in(candidate)) else searched
 }
 
-// Lists the nodes from the last to the first, and puts each next to whichever parent is the last to
-// be placed. That's where a depth-first search puts it too, unless the search gets there early by
-// an implied edge. Those make no difference here, since a direct parent is always placed after
-// them.
-fn from_the_top(children: [List<Size>], starts: [Size]) -> List<Size> {
+// Places the nodes from the last to the first. Each goes next to whichever parent is placed last,
+// unless `waits(parent, child)`, which puts it off until all else that can be is placed.
+//
+// If none waits, it's what a depth-first search would give if there were no implied edges to take
+// as shortcuts. They make no difference here, since a direct parent is always placed later.
+fn from_the_top(
+  children: [List<Size>],
+  starts: [Size],
+  waits: pure fn(Size, Size) -> Bool,
+) -> List<Size> {
   proved require is_graph(children), are_nodes(children, starts)
   claim are_nodes(children, result)
 
   var parents_left = order.turned_around(children).map(parents => parents.size)
-  var ready = starts.filter(node => parents_left[node] == 0), placed = List<Size>()
+  var ready = Deque.of(starts.filter(node => parents_left[node] == 0)), placed = List<Size>()
   for _ in 0..children.size {
-    node = ready.pop() else break
+    node = ready.pop_back() else break
     placed.push(node)
     for child in children[node] {
-      if parents_left[child] > 1 { parents_left[child] -= 1 } else { ready.push(child) }
+      if parents_left[child] > 1 {
+        parents_left[child] -= 1
+      } else if waits(node, child) {
+        ready.push_front(child)
+      } else {
+        ready.push_back(child)
+      }
     }
   }
 
   placed.reversed()
+}
+
+// Keeps each long line together, such as one of versions that each have a feature above them. A
+// line that has to stop for another parent waits until it can go as far as possible, and the
+// siblings that lead into one line are kept together too.
+fn along_lines(children: [List<Size>], heights: [Size], starts: [Size]) -> List<Size> {
+  proved require is_graph(children), heights.size == children.size, are_nodes(children, starts)
+  claim are_nodes(children, result)
+
+  places = places_in_lines(children, heights, starts)
+  grouped = List.filled_by(children.size, node => {
+    children[node].sorted_by(child => (places[child].follows == node, -places[child].leads_into))
+  })
+
+  from_the_top(
+    grouped,
+    starts.sorted_by(node => places[node].leads_into),
+    (parent, child) => places[child].follows is some(other) and other != parent,
+  )
+}
+
+// Where a node is. The lines are numbered from 1, and a node that's in none yet has 0.
+data Place {
+  line: Size = 0,
+  // The parent that's just above it in its line.
+  follows: Size? = none,
+  // The line that has the tallest child of this line's lowest node, or else this line.
+  leads_into: Size = 0,
+}
+
+// Splits the nodes into lines, the tallest first. Each goes down a longest path, until only earlier
+// lines' nodes could continue it. A longest path has no implied edge.
+fn places_in_lines(children: [List<Size>], heights: [Size], starts: [Size]) -> List<Place> {
+  proved require is_graph(children), heights.size == children.size, are_nodes(children, starts)
+  claim result.size == children.size
+
+  var places = List.filled(children.size, Place {})
+  for at, start in starts {
+    if places[start].line > 0 { continue }
+    var nodes: List<Size> = [start], lowest = start
+    for height in reverse 0..heights[start] {
+      next = children[lowest].last_where(child => {
+        heights[child] == height and places[child].line == 0
+      }) else break
+
+      places[next].follows = lowest
+      nodes.push(next)
+      lowest = next
+    }
+
+    line = at + 1
+    leads_into = if children[lowest].last() is some(tallest) { places[tallest].line } else { line }
+    for node in nodes { places[node] = Place { ..places[node], line, leads_into } }
+  }
+
+  places
 }
 
 // For each node, the sampled nodes that are at or above it, and those at or below it.

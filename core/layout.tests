@@ -13,11 +13,27 @@ fn drawn(size: Size, edit rng: Rng) -> List<List<Size>> {
 
 fn counting(size: Size) -> List<Size> { List.filled_by(size, node => Size(node)) }
 
+// Returns both lists that are placed from the top.
+fn placings(children: [List<Size>]) -> List<List<Size>> {
+  var heights = List<Size>()
+  for listed in children {
+    heights.push(listed.map(child => heights[child] + 1).max() else 0)
+  }
+
+  starts = counting(children.size).sorted_by(node => -heights[node])
+  shortest_first = children.map(listed => listed.sorted_by(child => heights[child]))
+  [
+    from_the_top(shortest_first, starts, (_, _) => false),
+    along_lines(shortest_first, heights, starts),
+  ]
+}
+
 test "placing from the top lists each node once, with children first" (seed: u32) {
   var rng = random.new(seed)
   children = drawn(30, edit rng)
-  placed = from_the_top(children, counting(30))
-  expect search.postorder(children, placed + counting(30)) == placed
+  for placed in placings(children) {
+    expect search.postorder(children, placed + counting(30)) == placed
+  }
 }
 
 test "implied edges don't move any node that's placed from the top" (seed: u32) {
@@ -31,7 +47,7 @@ test "implied edges don't move any node that's placed from the top" (seed: u32) 
     }
   }
 
-  expect from_the_top(with_implied, counting(30)) == from_the_top(children, counting(30))
+  expect placings(with_implied) == placings(children)
 }
 
 test "a sample of every node counts the runs exactly" (seed: u32) {

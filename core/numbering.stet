@@ -193,7 +193,8 @@ pub fn bottom_up(children: [List<Size>]) -> List<Size> fails Circle {
   // Starting from the tallest means that each search starts at a node with no parent.
   starts = nodes.sorted_by(node => -heights[node])
   shortest_first = children.map(listed => listed.sorted_by(child => heights[child]))
-  proposed = layout.improved(shortest_first, starts, search.postorder(shortest_first, starts))
+  searched = search.postorder(shortest_first, starts)
+  proposed = layout.improved(shortest_first, heights, starts, searched)
 
   // This keeps a list that has every node and children first, so the layout needn't prove either.
   search.postorder(children, proposed + nodes)
