@@ -130,6 +130,8 @@ pub fn NumberSet.greatest_up_to(self, limit: Size) -> Size? {
   min(limit, Int(run.end) - 1)
 }
 
+pub fn NumberSet.contains(self, number: Size) -> Bool { @greatest_up_to(number) == number }
+
 // Returns the greatest number that's in all the sets. It leaps over whatever any of them lacks, and
 // stops at the first that it finds, so it seldom reads much of a large set.
 pub fn NumberSet.greatest_in_all(sets: [NumberSet]) -> Size? {

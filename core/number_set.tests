@@ -25,6 +25,7 @@ test "a set has the numbers that it was made of" (word: u32) {
   expect set.least() == numbers.min() and set.greatest() == numbers.max()
   for limit in 0..=32 {
     expect set.greatest_up_to(limit) == numbers.filter(number => number <= limit).max()
+    expect set.contains(limit) == numbers.has(limit)
   }
 }
 

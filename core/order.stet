@@ -314,15 +314,16 @@ pub fn Order.rivals(self, lower: NumberSet, upper: NumberSet) -> List<Size> {
   }
 
   beneath = lower.without(upper)
+  tops = @highest(beneath).sorted_by(top => (-@descendant_counts[top], -@ancestor_counts[top]))
   var others = @everything().without(upper)
-  first = @above_costliest(@highest(beneath), others) else others.greatest() else return []
+  first = @above_most(tops, others) else others.greatest() else return []
   var chosen: List<Size> = [first], missed = @missed_by(first, lower)
 
   // What it misses may have far more ancestors than `lower` has members, as null has in a hierarchy
   // of nullable types. Then it pays to choose a second node, and to consider only the ancestors of
   // both what that misses and what the first does, starting with whichever are fewer.
   if @most_ancestors(missed) > upper.count() + beneath.count()
-      and @above_costliest(missed + [first], others) is some(second) {
+      and @above_widest(tops, missed, beneath, others) is some(second) {
     chosen.push(second)
     var fewer = @missed_by(second, lower)
     if @most_ancestors(missed) < @most_ancestors(fewer) { swap(edit missed, edit fewer) }
@@ -346,15 +347,33 @@ pub fn Order.rivals(self, lower: NumberSet, upper: NumberSet) -> List<Size> {
   found
 }
 
-// Returns a member of `within` that's above as many of `nodes` as it can be, taking first those
-// that would cost the most to miss. Those are the ones with the most ancestors and descendants.
-fn Order.above_costliest(self, nodes: [Size], within: NumberSet) -> Size? {
+// Returns a member of `within` that's above one of `tops`, and the missed node that has the most
+// ancestors. If it can be, it's above the other low nodes that have many, as one role may be above
+// both an admin and an auditor.
+fn Order.above_widest(
+  self,
+  tops: [Size],
+  missed: [Size],
+  beneath: NumberSet,
+  within: NumberSet,
+) -> Size? {
+  proved require @has_all(beneath), every node in tops + missed { node < @size }
+  claim if result is some(found) { within.has(found) }
+
+  widest = try missed.max_by(node => @ancestor_counts[node])
+  top = try tops.first_where(top => @above[widest].contains(top))
+  low = (missed + @lowest(beneath)).sorted_by(node => -@ancestor_counts[node])
+  @above_most([top] + low, within)
+}
+
+// Returns a member of `within` that's above as many of `nodes` as it can be, taking them in order.
+fn Order.above_most(self, nodes: [Size], within: NumberSet) -> Size? {
   proved require every node in nodes { node < @size }
   claim if result is some(found) { within.has(found) }
 
   var found: Size? = none, sets: List<NumberSet> = [within]
-  for node in nodes.sorted_by(node => -@ancestor_counts[node] - @descendant_counts[node]) {
-    if found is some(bound) and @above[node].greatest_up_to(bound) == bound { continue }
+  for node in nodes {
+    if found is some(bound) and @above[node].contains(bound) { continue }
     sets.push(@above[node])
     found = NumberSet.greatest_in_all(sets) else break
   }

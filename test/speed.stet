@@ -74,6 +74,25 @@ fn nullable_classes(classes: Int) -> Edges {
   edges
 }
 
+// A function that takes a more general class is a more special type, so the tree is upside down.
+// Each type is also at one of several levels. A node's child with the most ancestors is then often
+// not the one with the most descendants.
+fn function_types(classes: Int, levels: Int) -> Edges {
+  var rng = random.new(1), edges: Edges = []
+  for class in 0..classes {
+    superclass = if class > 0 { rng.below(class) } else { 0 }
+    for level in 0..levels {
+      if class > 0 {
+        edges.push(("{superclass} at {level}", "{class} at {level}"))
+      }
+
+      if level > 0 { edges.push(("{class} at {level - 1}", "{class} at {level}")) }
+    }
+  }
+
+  edges
+}
+
 // Only an added node can be the top or the bottom of these.
 fn unrelated_pairs(count: Int) -> Edges { List.filled_by(count, n => ("child {n}", "parent {n}")) }
 
@@ -82,6 +101,7 @@ fn main() -> u8 {
     is_quick("a common interface", common_interface(30_000)),
     is_quick("a catalog", catalog(40_000)),
     is_quick("nullable classes", nullable_classes(10_000)),
+    is_quick("function types", function_types(12_000, 8)),
     is_quick("unrelated pairs", unrelated_pairs(49_999)),
   ]
   for seed in 0..16 {
