@@ -27,11 +27,8 @@ pub fn improved(
   sample = Sample(children, searched)
   if sample.runs_in(searched) <= few_runs * sample_size { return searched }
 
-  candidates: List<List<Size>> = [
-    searched,
-    from_the_top(children, starts, (_, _) => false),
-    along_lines(children, heights, starts),
-  ]
+  plain = from_the_top(children, starts, (_, _) => false)
+  candidates: List<List<Size>> = [searched, plain] + along_lines(children, heights, starts)
   candidates.min_by(candidate => sample.runs_in(candidate)) else searched
 }
 
@@ -67,23 +64,26 @@ fn from_the_top(
   placed.reversed()
 }
 
-// Keeps each long line together, such as one of versions that each have a feature above them. A
-// line that has to stop for another parent waits until it can go as far as possible, and the
-// siblings that lead into one line are kept together too.
-fn along_lines(children: [List<Size>], heights: [Size], starts: [Size]) -> List<Size> {
+// Returns two lists that keep each long line together, such as one of versions that each have a
+// feature above them. The siblings that lead into one line are kept together too.
+fn along_lines(children: [List<Size>], heights: [Size], starts: [Size]) -> List<List<Size>> {
   proved require is_graph(children), heights.size == children.size, are_nodes(children, starts)
-  claim are_nodes(children, result)
+  claim every nodes in result { are_nodes(children, nodes) }
 
   places = places_in_lines(children, heights, starts)
+  grouped_starts = starts.sorted_by(node => places[node].leads_into)
   grouped = List.filled_by(children.size, node => {
     children[node].sorted_by(child => (places[child].follows == node, -places[child].leads_into))
   })
 
-  from_the_top(
-    grouped,
-    starts.sorted_by(node => places[node].leads_into),
-    (parent, child) => places[child].follows is some(other) and other != parent,
-  )
+  [
+    // A line that had to stop for another parent waits, so that it can then go as far as possible.
+    from_the_top(grouped, grouped_starts, (parent, child) => {
+      places[child].follows is some(other) and other != parent
+    }),
+    // Each new line waits too, so that the features' own children don't come between the features.
+    from_the_top(grouped, grouped_starts, (parent, child) => places[child].follows != parent),
+  ]
 }
 
 // Where a node is. The lines are numbered from 1, and a node that's in none yet has 0.

@@ -13,7 +13,7 @@ fn drawn(size: Size, edit rng: Rng) -> List<List<Size>> {
 
 fn counting(size: Size) -> List<Size> { List.filled_by(size, node => Size(node)) }
 
-// Returns both lists that are placed from the top.
+// Returns all the lists that are placed from the top.
 fn placings(children: [List<Size>]) -> List<List<Size>> {
   var heights = List<Size>()
   for listed in children {
@@ -22,10 +22,8 @@ fn placings(children: [List<Size>]) -> List<List<Size>> {
 
   starts = counting(children.size).sorted_by(node => -heights[node])
   shortest_first = children.map(listed => listed.sorted_by(child => heights[child]))
-  [
-    from_the_top(shortest_first, starts, (_, _) => false),
-    along_lines(shortest_first, heights, starts),
-  ]
+  plain = from_the_top(shortest_first, starts, (_, _) => false)
+  along_lines(shortest_first, heights, starts) + [plain]
 }
 
 test "placing from the top lists each node once, with children first" (seed: u32) {

@@ -90,6 +90,8 @@ pub data History {
   feature_height: Int,
   is_upside_down: Bool,
   is_shuffled: Bool,
+  // Each feature has a manual, which is another child of it.
+  has_manuals: Bool,
 }
 
 pub fn History.draw(edit rng: Rng) -> History {
@@ -100,6 +102,7 @@ pub fn History.draw(edit rng: Rng) -> History {
     feature_height: 1 + rng.below(2),
     is_upside_down: rng.chance(0.25),
     is_shuffled: rng.chance(0.5),
+    has_manuals: rng.chance(0.25),
   }
 }
 
@@ -116,6 +119,8 @@ pub fn History.graph(self, versions: Size, edit rng: Rng) -> Graph {
         graph.edges.push((child, parent))
         child = parent
       }
+
+      if @has_manuals { graph.edges.push((graph.add_node(), child)) }
     }
   }
 
