@@ -7,6 +7,10 @@ import ./number_set { NumberSet }
 // Copying this many runs costs about as much as finding out whether they're needed.
 const few_runs = 8
 
+// Each search for a node that's above some others reads all their sets. So they're added one at a
+// time for only this many searches, and then all at once.
+const most_searches = 32
+
 // A node counts as being above and below itself.
 pub type Order {
   pub readonly size: Size,
@@ -372,8 +376,12 @@ fn Order.above_most(self, nodes: [Size], within: NumberSet) -> Size? {
   claim if result is some(found) { within.has(found) }
 
   var found: Size? = none, sets: List<NumberSet> = [within]
-  for node in nodes {
+  for at, node in nodes {
     if found is some(bound) and @above[node].contains(bound) { continue }
+    if sets.size > most_searches {
+      return NumberSet.greatest_in_all(sets + nodes[at..].map(rest => @above[rest])) else found
+    }
+
     sets.push(@above[node])
     found = NumberSet.greatest_in_all(sets) else break
   }
