@@ -3,7 +3,7 @@
 import hierarchy { Change, Description, Hierarchy, Node }
 import random
 import tasks
-import /tests/families { copies, line, nullable, roles, to_root, versions }
+import /tests/families { copies, kinds, line, nullable, roles, to_root, versions }
 import /tests/large_revisions { Edges }
 
 const limits = tasks.Limits { cpu: :total(10s), memory: 1_000_000_000 }
@@ -19,6 +19,8 @@ type Case =
   | named_top
   | many_rooted_features
   | named_bottom
+  | removed_kinds
+  | more_removed_kinds
 
 fn run(case: Case, is_shuffled: Bool) {
   match case {
@@ -60,6 +62,8 @@ fn run(case: Case, is_shuffled: Bool) {
       check_counts(two, 90_002, 149_998, ["(bottom)"])
     }
     :named_bottom => check_naming_the_bottom(20_000, is_shuffled)
+    :removed_kinds => check_removing_kinds(10_000, 33, is_shuffled)
+    :more_removed_kinds => check_removing_kinds(10_000, 100, is_shuffled)
   }
 }
 
@@ -108,6 +112,25 @@ fn check_naming_the_bottom(n: Size, is_shuffled: Bool) {
   check(revision.fresh().is_empty(), "what's fresh")
   gained: Edges = List.filled_by(n, i => ("nothing", "app{i}"))
   check(revision.hierarchy.stated_edges() == (versions(n) + gained).sorted(), "what's stated")
+}
+
+fn check_removing_kinds(n: Size, k: Size, is_shuffled: Bool) {
+  before = completed(kinds(n, k), is_shuffled)
+  check(before.size() == 2 * n + k + 4, "the number of nodes before")
+  removals = List.filled_by(n, i => Change.remove("kind{i}"))
+  revision = before.revise([Change.remove("hub")] + removals)
+  h = revision.hierarchy
+  shared = join(h, "leaf0", "leaf1")
+  check_counts(h, n + k + 3, 2 * (n + k), ["(top)", "(bottom)", h.label(shared)])
+  check(shared == meet(h, "g0", "g1"), "the leaves' join")
+  check(revision.fresh().is_empty(), "what's fresh")
+
+  stated = h.stated_edges()
+  check(
+    stated.size == n * k
+      and stated.all(edge => edge.0.starts_with("leaf") and edge.1.starts_with("g")),
+    "what's stated",
+  )
 }
 
 fn completed(take edges: Edges, is_shuffled: Bool) -> Hierarchy {

@@ -52,3 +52,14 @@ pub fn nullable(n: Size, nulls: [Text]) -> Edges {
 
   edges
 }
+
+// There are n leaves under a hub, which is of n kinds. Each kind has the same k parents.
+pub fn kinds(n: Size, k: Size) -> Edges {
+  var edges: Edges = []
+  for i in 0..n {
+    edges.extend([("leaf{i}", "hub"), ("hub", "kind{i}")])
+    for j in 0..k { edges.push(("kind{i}", "g{j}")) }
+  }
+
+  edges
+}
