@@ -2,6 +2,7 @@
 // with the time to complete its result. Name any of tests/shapes.stet's shapes as arguments to run
 // those instead. The grid and the crown take minutes.
 import hierarchy { Change, Hierarchy, Revision }
+import random
 import /tests/large_revisions { Edges, check_only_names_changed, large_graphs, named, sample }
 import /tests/shapes { Shape, edges_of }
 
@@ -82,6 +83,44 @@ fn try_removing_a_hub(width: Size) {
   _ = revise_quickly("a hub and its parents, removing", hierarchy.complete(edges), changes)
 }
 
+// Removes all that lies between some leaves and the roots that they end up under. That's a line of
+// layers, each of one node or many, and the highest layer's nodes each have all the roots as
+// parents.
+fn try_removing_layers(seed: Int) {
+  var rng = random.new(seed)
+  roots = [2, 33, 100, 400][rng.below(4)]
+  (leaves, width) = (200_000 / max(roots, 20), [200, 3_000][rng.below(2)])
+  var edges: Edges = [], changes = List<Change>()
+  var lower = List<Text>.filled_by(leaves, n => "leaf {n}")
+  layers = List.filled_by(rng.below(4), _ => [1, width][rng.below(2)])
+  for at, size in layers + [1, width] {
+    upper = List<Text>.filled_by(size, n => "{n} of layer {at}")
+    for n in 0..max(lower.size, size) { edges.push((lower[n % lower.size], upper[n % size])) }
+    for name in upper { changes.push(:remove(name)) }
+    lower = upper
+  }
+
+  for name in lower {
+    for root in 0..roots { edges.push((name, "root {root}")) }
+  }
+
+  if rng.chance(0.5) { rng.shuffle(edit changes) }
+  title = "layers of {layers + [1, width]} under {roots} roots, removing"
+  _ = revise_quickly(title, hierarchy.complete(edges), changes)
+}
+
+// Each node of a line has a leaf, and states its edges to the same roots. The line is removed.
+fn try_removing_a_line_under_roots(length: Size, roots: Size) {
+  var edges: Edges = []
+  for n in 0..length {
+    edges.extend([("leaf {n}", "{n}"), ("{n}", "{n + 1}")])
+    for root in 0..roots { edges.push(("{n}", "root {root}")) }
+  }
+
+  changes = List.filled_by(length, n => Change.remove("{n}"))
+  _ = revise_quickly("a line under {roots} roots, removing", hierarchy.complete(edges), changes)
+}
+
 // One node loses all its parents, by removals and unlinks in turn.
 fn try_losing_parents(width: Size) {
   edges = named(List.filled_by(width, n => (0, n + 1)))
@@ -108,6 +147,8 @@ fn main() {
 
   try_removing_a_line(40_000)
   try_removing_a_hub(20_000)
+  for seed in 0..8 { try_removing_layers(seed) }
+  try_removing_a_line_under_roots(5_000, 40)
   try_losing_parents(90_000)
   for (title, edges) in large_graphs() { try_all(title, edges) }
 }
