@@ -273,9 +273,15 @@ fn Draft.settle(edit self, node: Size) {
   @bypass(node, removed, reached)
 
   // A parent usually has a higher number than its child, so this shortens each path from the top.
-  for other in reached.keys().sorted_by(other => -other) {
-    if @names[other] is none { @shorten(other) }
+  // Those that have many parents stay, or a line of removed nodes could take quadratic memory.
+  downward = reached.keys().sorted_by(other => -other)
+  for other in downward {
+    if @names[other] is none { @shorten(other, few_parents, Size.max_items()) }
   }
+
+  // Merging may run out of time, so it starts once from the nearest and once from the top.
+  @merge_shared_parents(reached.keys())
+  @merge_shared_parents(downward)
 }
 
 // Either list may be huge while the other is short, so this looks through the shorter.
@@ -357,9 +363,43 @@ fn swap_remove_all(edit nodes: Set<Size>, removed: [Size]) {
   for node in removed { nodes.swap_remove(node) }
 }
 
-// Has a removed node skip over its removed parents, so that the next search through it is shorter.
-// Those that have many parents stay, or a line of removed nodes could take quadratic memory.
-fn Draft.shorten(edit self, node: Size) {
+// Removed nodes that have many parents often have the same ones, and a search through them all
+// finds those again and again. So a removed node skips over these too, if that leaves it no more
+// parents than it has, or only a small part of what they list. Otherwise later searches could get
+// longer.
+//
+// It takes `nodes` in order, and reads no more than a search through them does.
+fn Draft.merge_shared_parents(edit self, nodes: [Size]) {
+  proved require every node in nodes { node < @size() }
+  claim @has_nodes_of(old self) and @has_edges_of(old self)
+  claim every other in 0..@size() {
+    if (old self).is_settled(other) { @is_settled(other) }
+  }
+
+  var allowance = @parent_counts(nodes).sum()
+  for node in nodes {
+    if @names[node] is not none { continue }
+    counts = @parent_counts(@parents[node].keys())
+    limit = max(@parents[node].size, counts.sum() / few_parents)
+    work = counts.filter(count => count <= limit).sum()
+    if 0 < work <= allowance {
+      allowance -= work
+      @shorten(node, limit, limit)
+    }
+  }
+}
+
+// Returns how many parents each of the nodes has, leaving out the originals.
+fn Draft.parent_counts(self, nodes: [Size]) -> List<Size> {
+  proved require every node in nodes { node < @size() }
+
+  nodes.filter(node => @names[node] is none).map(node => @parents[node].size)
+}
+
+// Has a removed node skip over the removed parents that have at most `most_each` parents, so that
+// the next search through it is shorter. It's left as it is if it would then have over
+// `most_in_all`.
+fn Draft.shorten(edit self, node: Size, most_each: Int, most_in_all: Int) {
   proved require @is_nameless(node)
   claim @has_nodes_of(old self) and @has_edges_of(old self)
   claim every other in 0..@size() {
@@ -369,18 +409,19 @@ fn Draft.shorten(edit self, node: Size) {
   var further = Set<Size>()
   for at, parent in @parents[node].keys() {
     invariant every next: Size {
-      further.has(next) == any i in 0..at { @stands_in(@parents[node].key_at(i), next) }
+      further.has(next) == any i in 0..at { @stands_in(@parents[node].key_at(i), next, most_each) }
     }
 
-    if @names[parent] is none and @parents[parent].size <= few_parents {
+    if @names[parent] is none and @parents[parent].size <= most_each {
       further.add_all(@parents[parent])
     } else {
       further.add(parent)
     }
   }
 
+  if further.size > most_in_all { return }
   @parents[node] = further
-  proof shortening_keeps_edges(old self, self, node)
+  proof shortening_keeps_edges(old self, self, node, most_each)
 }
 
 pub fn Draft.originals(self) -> List<Text> {

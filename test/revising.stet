@@ -106,7 +106,8 @@ fn try_removing_layers(seed: Int) {
 
   if rng.chance(0.5) { rng.shuffle(edit changes) }
   title = "layers of {layers + [1, width]} under {roots} roots, removing"
-  _ = revise_quickly(title, hierarchy.complete(edges), changes)
+  revised = revise_quickly(title, hierarchy.complete(edges), changes).hierarchy
+  if revised.stated_edges().size != leaves * roots { panic("a leaf lost a root") }
 }
 
 // Each node of a line has a leaf, and states its edges to the same roots. The line is removed.

@@ -309,21 +309,21 @@ proof fn bypassing_keeps_edges(before: Draft, after: Draft, node: Size, removed:
 }
 
 // Whether `shorten` puts `next` in the place of `parent`.
-spec fn Draft.stands_in(self, parent: Size, next: Size) -> Bool {
-  if @is_nameless(parent) and @parents[parent].size <= few_parents {
+spec fn Draft.stands_in(self, parent: Size, next: Size, most: Int) -> Bool {
+  if @is_nameless(parent) and @parents[parent].size <= most {
     @points(parent, next)
   } else {
     next == parent
   }
 }
 
-spec fn Draft.is_shortened(self, before: Draft, node: Size) -> Bool {
+spec fn Draft.is_shortened(self, before: Draft, node: Size, most: Int) -> Bool {
   @names == before.names and before.is_nameless(node) and every from in 0..@size() {
     every next in 0..@size() {
       @points(from, next)
         == if from == node {
           any parent in 0..@size() {
-            before.points(node, parent) and before.stands_in(parent, next)
+            before.points(node, parent) and before.stands_in(parent, next, most)
           }
         } else {
           before.points(from, next)
@@ -332,20 +332,20 @@ spec fn Draft.is_shortened(self, before: Draft, node: Size) -> Bool {
   }
 }
 
-proof fn shortening_keeps_edges(before: Draft, after: Draft, node: Size) {
-  require after.is_shortened(before, node)
+proof fn shortening_keeps_edges(before: Draft, after: Draft, node: Size, most: Int) {
+  require after.is_shortened(before, node, most)
   claim every from in 0..after.size() {
     every to in 0..after.size() {
       if not after.is_nameless(to) { after.leads(from, to) == before.leads(from, to) }
     }
   } by {
-    shortening_adds_nothing(before, after, node, to)
-    shortening_loses_nothing(before, after, node, to)
+    shortening_adds_nothing(before, after, node, most, to)
+    shortening_loses_nothing(before, after, node, most, to)
   }
 }
 
-proof fn shortening_adds_nothing(before: Draft, after: Draft, node: Size, to: Size) {
-  require after.is_shortened(before, node), to < after.size()
+proof fn shortening_adds_nothing(before: Draft, after: Draft, node: Size, most: Int, to: Size) {
+  require after.is_shortened(before, node, most), to < after.size()
   claim every from in 0..after.size() {
     if after.leads(from, to) { before.leads(from, to) }
   }
@@ -354,8 +354,8 @@ proof fn shortening_adds_nothing(before: Draft, after: Draft, node: Size, to: Si
   closed_has_all(after, before.sources(to), to)
 }
 
-proof fn shortening_loses_nothing(before: Draft, after: Draft, node: Size, to: Size) {
-  require after.is_shortened(before, node), to < after.size(), not after.is_nameless(to)
+proof fn shortening_loses_nothing(before: Draft, after: Draft, node: Size, most: Int, to: Size) {
+  require after.is_shortened(before, node, most), to < after.size(), not after.is_nameless(to)
   claim every from in 0..after.size() {
     if before.leads(from, to) { after.leads(from, to) }
   }
