@@ -381,7 +381,7 @@ fn Draft.merge_shared_parents(edit self, nodes: [Size]) {
     if @names[node] is not none { continue }
     counts = @parent_counts(@parents[node].keys())
     limit = max(@parents[node].size, counts.sum() / few_parents)
-    work = counts.filter(count => count <= limit).sum()
+    work = counts.sum(count => if count <= limit { count } else { 0 })
     if 0 < work <= allowance {
       allowance -= work
       @shorten(node, limit, limit)
@@ -390,16 +390,17 @@ fn Draft.merge_shared_parents(edit self, nodes: [Size]) {
 }
 
 // Returns how many parents each of the nodes has, leaving out the originals.
-fn Draft.parent_counts(self, nodes: [Size]) -> List<Size> {
+fn Draft.parent_counts(self, nodes: [Size]) -> List<i128> {
   proved require every node in nodes { node < @size() }
+  claim every count in result { 0 <= count <= Size.max_items() }
 
-  nodes.filter(node => @names[node] is none).map(node => @parents[node].size)
+  nodes.filter(node => @names[node] is none).map(node => i128(@parents[node].size))
 }
 
 // Has a removed node skip over the removed parents that have at most `most_each` parents, so that
 // the next search through it is shorter. It's left as it is if it would then have over
 // `most_in_all`.
-fn Draft.shorten(edit self, node: Size, most_each: Int, most_in_all: Int) {
+fn Draft.shorten(edit self, node: Size, most_each: i128, most_in_all: i128) {
   proved require @is_nameless(node)
   claim @has_nodes_of(old self) and @has_edges_of(old self)
   claim every other in 0..@size() {

@@ -27,63 +27,86 @@ pub fn improved(
   sample = Sample(children, searched)
   if sample.runs_in(searched) <= few_runs * sample_size { return searched }
 
-  plain = from_the_top(children, starts, (_, _) => false)
-  candidates: List<List<Size>> = [searched, plain] + along_lines(children, heights, starts)
-  candidates.min_by(candidate => sample.runs_in(candidate)) else searched
+  var best = copy searched
+  for placed in placings(children, heights, starts) {
+    if sample.runs_in(placed) < sample.runs_in(best) { best = placed }
+  }
+
+  best
 }
 
-// Places the nodes from the last to the first. Each goes next to whichever parent is placed last,
-// unless `waits(parent, child)`, which puts it off until all else that can be is placed.
-//
-// If none waits, it's what a depth-first search would give if there were no implied edges to take
-// as shortcuts. They make no difference here, since a direct parent is always placed later.
+// Which nodes wait until all else that can be is placed, instead of going next to a parent.
+type Waiting =
+  // This is what a depth-first search would give, if it had no implied edges to take as shortcuts.
+  | nothing
+  // A line that had to stop for another parent waits, and can then go further without stopping.
+  // That keeps versions together, though each has a feature above it.
+  | stopped_lines
+  // A new line waits too, so that the features' own children don't come between the features.
+  | all_lines
+
+// Returns a list for each way of waiting. No implied edge makes a difference to any of them.
+fn placings(children: [List<Size>], heights: [Size], starts: [Size]) -> List<List<Size>> {
+  proved require is_graph(children), heights.size == children.size, are_nodes(children, starts)
+  claim every nodes in result { are_nodes(children, nodes) }
+
+  // The siblings that lead into one line are kept together, and a line's next node still comes
+  // last.
+  places = places_in_lines(children, heights, starts)
+  grouped_starts = starts.sorted_by(node => places[node].leads_into)
+  var grouped = List<List<Size>>()
+  for node, listed in children {
+    invariant grouped.size == node and every done in grouped { are_nodes(children, done) }
+
+    grouped.push(
+      listed.sorted_by(child => (places[child].follows == node, -places[child].leads_into))
+    )
+  }
+
+  [
+    from_the_top(children, starts, places, :nothing),
+    from_the_top(grouped, grouped_starts, places, :stopped_lines),
+    from_the_top(grouped, grouped_starts, places, :all_lines),
+  ]
+}
+
+// Places the nodes from the last to the first. Unless it waits, each goes next to whichever parent
+// is placed last, which is always a direct one.
 fn from_the_top(
   children: [List<Size>],
   starts: [Size],
-  waits: pure fn(Size, Size) -> Bool,
+  places: [Place],
+  waiting: Waiting,
 ) -> List<Size> {
-  proved require is_graph(children), are_nodes(children, starts)
+  proved require is_graph(children), places.size == children.size, are_nodes(children, starts)
+  claim never panics
   claim are_nodes(children, result)
 
   var parents_left = order.turned_around(children).map(parents => parents.size)
-  var ready = Deque.of(starts.filter(node => parents_left[node] == 0)), placed = List<Size>()
+  var ready = List<Size>(), later = List<Size>(), placed = List<Size>()
+  for node in starts {
+    if parents_left[node] == 0 { ready.push(node) }
+  }
+
   for _ in 0..children.size {
-    node = ready.pop_back() else break
+    invariant parents_left.size == children.size
+    invariant are_nodes(children, ready) and are_nodes(children, later)
+
+    if ready.is_empty() { ready = replace(edit later, []).reversed() }
+    node = ready.pop() else break
     placed.push(node)
     for child in children[node] {
       if parents_left[child] > 1 {
         parents_left[child] -= 1
-      } else if waits(node, child) {
-        ready.push_front(child)
+      } else if places[child].waits(node, waiting) {
+        later.push(child)
       } else {
-        ready.push_back(child)
+        ready.push(child)
       }
     }
   }
 
   placed.reversed()
-}
-
-// Returns two lists that keep each long line together, such as one of versions that each have a
-// feature above them. The siblings that lead into one line are kept together too.
-fn along_lines(children: [List<Size>], heights: [Size], starts: [Size]) -> List<List<Size>> {
-  proved require is_graph(children), heights.size == children.size, are_nodes(children, starts)
-  claim every nodes in result { are_nodes(children, nodes) }
-
-  places = places_in_lines(children, heights, starts)
-  grouped_starts = starts.sorted_by(node => places[node].leads_into)
-  grouped = List.filled_by(children.size, node => {
-    children[node].sorted_by(child => (places[child].follows == node, -places[child].leads_into))
-  })
-
-  [
-    // A line that had to stop for another parent waits, so that it can then go as far as possible.
-    from_the_top(grouped, grouped_starts, (parent, child) => {
-      places[child].follows is some(other) and other != parent
-    }),
-    // Each new line waits too, so that the features' own children don't come between the features.
-    from_the_top(grouped, grouped_starts, (parent, child) => places[child].follows != parent),
-  ]
 }
 
 // Where a node is. The lines are numbered from 1, and a node that's in none yet has 0.
@@ -93,6 +116,14 @@ data Place {
   follows: Size? = none,
   // The line that has the tallest child of this line's lowest node, or else this line.
   leads_into: Size = 0,
+}
+
+fn Place.waits(self, last_parent: Size, waiting: Waiting) -> Bool {
+  match waiting {
+    :nothing => false
+    :stopped_lines => @follows is some(parent) and parent != last_parent
+    :all_lines => @follows != last_parent
+  }
 }
 
 // Splits the nodes into lines, the tallest first. Each goes down a longest path, until only earlier

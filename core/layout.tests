@@ -13,8 +13,7 @@ fn drawn(size: Size, edit rng: Rng) -> List<List<Size>> {
 
 fn counting(size: Size) -> List<Size> { List.filled_by(size, node => Size(node)) }
 
-// Returns all the lists that are placed from the top.
-fn placings(children: [List<Size>]) -> List<List<Size>> {
+fn placings_of(children: [List<Size>]) -> List<List<Size>> {
   var heights = List<Size>()
   for listed in children {
     heights.push(listed.map(child => heights[child] + 1).max() else 0)
@@ -22,14 +21,13 @@ fn placings(children: [List<Size>]) -> List<List<Size>> {
 
   starts = counting(children.size).sorted_by(node => -heights[node])
   shortest_first = children.map(listed => listed.sorted_by(child => heights[child]))
-  plain = from_the_top(shortest_first, starts, (_, _) => false)
-  along_lines(shortest_first, heights, starts) + [plain]
+  placings(shortest_first, heights, starts)
 }
 
 test "placing from the top lists each node once, with children first" (seed: u32) {
   var rng = random.new(seed)
   children = drawn(30, edit rng)
-  for placed in placings(children) {
+  for placed in placings_of(children) {
     expect search.postorder(children, placed + counting(30)) == placed
   }
 }
@@ -45,7 +43,7 @@ test "implied edges don't move any node that's placed from the top" (seed: u32) 
     }
   }
 
-  expect placings(with_implied) == placings(children)
+  expect placings_of(with_implied) == placings_of(children)
 }
 
 test "a sample of every node counts the runs exactly" (seed: u32) {

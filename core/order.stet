@@ -124,16 +124,7 @@ pub fn Order.new(parents: [List<Size>]) -> Order {
     }
   }
 
-  prove every a in 0..parents.size {
-    every b in 0..parents.size {
-      every c in 0..parents.size {
-        if has_path(parents, a, b) and has_path(parents, b, c) { has_path(parents, a, c) }
-      }
-    }
-  } by {
-    paths_join(parents, a, b, c)
-  }
-
+  proof all_paths_join(parents)
   above = ancestors(parents)
   below = descendants(parents)
   ancestor_counts = above.map(set => set.count())
@@ -148,6 +139,7 @@ fn ancestors(parents: [List<Size>]) -> List<NumberSet> {
     every b: Int { result[a].has(b) == has_path(parents, a, b) }
   }
 
+  proof all_paths_join(parents)
   var above = List.filled(parents.size, NumberSet.range(0, 0))
   for node in reverse 0..parents.size { above[node] = gathered(above, node, parents[node], :up) }
 
@@ -163,6 +155,7 @@ fn descendants(parents: [List<Size>]) -> List<NumberSet> {
     }
   }
 
+  proof all_paths_join(parents)
   children = turned_around(parents)
   var below = List.filled(parents.size, NumberSet.range(0, 0))
   for node in 0..parents.size {
@@ -176,7 +169,19 @@ fn descendants(parents: [List<Size>]) -> List<NumberSet> {
 
 // Returns a node, together with all that's in its neighbors' sets.
 fn gathered(sets: [NumberSet], node: Size, neighbors: [Size], direction: Direction) -> NumberSet {
-  proved require node < number_set.capacity, every neighbor in neighbors { neighbor < sets.size }
+  proved require node < sets.size <= number_set.capacity
+  proved require every neighbor in neighbors {
+    neighbor < sets.size and sets[neighbor].has(neighbor)
+  }
+
+  proved require every a in neighbors {
+    every b in neighbors {
+      every n: Int {
+        if sets[a].has(b) and sets[b].has(n) { sets[a].has(n) }
+      }
+    }
+  }
+
   claim every n: Int {
     result.has(n) == (n == node or any neighbor in neighbors { sets[neighbor].has(n) })
   }

@@ -15,6 +15,18 @@ proof fn paths_join(parents: [List<Size>], from: Int, middle: Int, to: Int) {
   }
 }
 
+proof fn all_paths_join(parents: [List<Size>]) {
+  claim every a in 0..parents.size {
+    every b in 0..parents.size {
+      every c: Int {
+        if has_path(parents, a, b) and has_path(parents, b, c) { has_path(parents, a, c) }
+      }
+    }
+  } by {
+    paths_join(parents, a, b, c)
+  }
+}
+
 // A path is defined by its first edge, but descendants are gathered by its last.
 proof fn last_edge(parents: [List<Size>], from: Int, to: Size) {
   require 0 <= from < parents.size, has_path(parents, from, to), from != to
