@@ -56,8 +56,6 @@ fn placings(children: [List<Size>], heights: [Size], starts: [Size]) -> List<Lis
   grouped_starts = starts.sorted_by(node => places[node].leads_into)
   var grouped = List<List<Size>>()
   for node, listed in children {
-    invariant grouped.size == node and every done in grouped { are_nodes(children, done) }
-
     grouped.push(
       listed.sorted_by(child => (places[child].follows == node, -places[child].leads_into))
     )

@@ -124,7 +124,7 @@ pub fn Order.new(parents: [List<Size>]) -> Order {
     }
   }
 
-  proof all_paths_join(parents)
+  proof paths_join(parents)
   above = ancestors(parents)
   below = descendants(parents)
   ancestor_counts = above.map(set => set.count())
@@ -139,7 +139,7 @@ fn ancestors(parents: [List<Size>]) -> List<NumberSet> {
     every b: Int { result[a].has(b) == has_path(parents, a, b) }
   }
 
-  proof all_paths_join(parents)
+  proof paths_join(parents)
   var above = List.filled(parents.size, NumberSet.range(0, 0))
   for node in reverse 0..parents.size { above[node] = gathered(above, node, parents[node], :up) }
 
@@ -155,7 +155,7 @@ fn descendants(parents: [List<Size>]) -> List<NumberSet> {
     }
   }
 
-  proof all_paths_join(parents)
+  proof paths_join(parents)
   children = turned_around(parents)
   var below = List.filled(parents.size, NumberSet.range(0, 0))
   for node in 0..parents.size {

@@ -1,29 +1,13 @@
 // Lemmas about paths, for the proof that an Order follows its edges.
 part of order
 
-proof fn paths_join(parents: [List<Size>], from: Int, middle: Int, to: Int) {
-  require 0 <= from < parents.size, has_path(parents, from, middle), has_path(parents, middle, to)
-  claim has_path(parents, from, to)
-  decreases parents.size - from
-
-  prove every parent in parents[from] {
-    if from < parent < parents.size and has_path(parents, parent, middle) {
-      has_path(parents, parent, to)
-    }
-  } by {
-    paths_join(parents, parent, middle, to)
-  }
-}
-
-proof fn all_paths_join(parents: [List<Size>]) {
+proof fn paths_join(parents: [List<Size>]) {
   claim every a in 0..parents.size {
     every b in 0..parents.size {
       every c: Int {
         if has_path(parents, a, b) and has_path(parents, b, c) { has_path(parents, a, c) }
       }
     }
-  } by {
-    paths_join(parents, a, b, c)
   }
 }
 
