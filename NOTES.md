@@ -1,12 +1,9 @@
 # Notes
 
 ## Open questions about the spec
-**What should unnaming do to a node that wouldn't be there without its name?** "Take a name back"
-lets any original be unnamed, and says that it stays in just its place and only names change. But
-unname cat in Pets, and what's left completes to 4 nodes, not 7, with none where cat was. Its
-counterpart would be dog. Keeping a node for it would break rules 3 and 9, and letting it merge would
-break rule 11. So for now that unnaming is refused, as `:name_needed`, though the ticket lists no such
-refusal. If you'd rather have it merge, the refusal can go, and rule 11 then needs an exception.
+**Is one more slow removal acceptable?** You accepted that removals may be slow where all the implied
+edges are stated. They're also slow along a long line whose nodes each state a different few dozen, as
+README.md shows. For now that counts as the same exception.
 
 ## Rules that must always hold
 1. One of my nodes lies below another afterward exactly when it did before.
@@ -27,11 +24,17 @@ refusal. If you'd rather have it merge, the refusal can go, and rule 11 then nee
     and nothing is fresh.
 12. If I name added nodes and then unname them, I have the labels, order and descriptions that I began
     with.
+13. Unnaming never merges nodes. If a node wouldn't be there without its name, unnaming it is refused.
+14. Stating implied edges adds little more to the time of completing than it takes to read them.
 
 ## Other rules
 - The size limit is `max_nodes`, the number of nodes in the result, original and added together. It's
   100,000 by default, and a result of exactly that size is allowed.
 - The limit counts only nodes. It doesn't bound time or memory.
+- The two saved lists don't hold the limit. It has to be passed again on reloading.
+- A small edit to an ordinary hierarchy shouldn't make it much slower, whatever the order of its edges.
+  That covers a common root, and more nodes that are below thousands of others. Not every graph has to
+  be quick, but README.md names the kinds that are known to be slow.
 - An empty graph stays empty, and has no top or bottom.
 - "a is an a" is a cycle, and is refused like any other.
 - Labels needn't be unique. The nodes below `Arts & Crafts` and `Toys`, and below `Arts` and
@@ -55,12 +58,17 @@ Of revisions:
   edge is unlinked.
 - A naming or unnaming of another hierarchy's node panics, even if some other change would have been
   refused.
-- Naming and then unnaming can leave more stated edges than there were, though only implied ones.
+- Naming and then unnaming can leave an implied edge stated, which a later unlink of other edges
+  doesn't take away.
+- A removal or unnaming states an edge for every pair of a child and a parent. The size limit doesn't
+  bound those.
 - Removing b from a→b and b→a leaves a→a. That's a cycle, unless a later change takes it away.
 - A node that's named and then removed has no counterpart. That doesn't cost the added nodes below it
   theirs, since the old hierarchy didn't describe them by it.
 - Two hierarchies take each other's nodes if each index has the same name and parents in both,
-  whatever their stated edges and limits. A revision's old and new ones may happen to be such a pair.
+  whatever their stated edges and limits. A revision's old and new ones may happen to be such a pair,
+  as when two names are swapped. Only the counterpart says what an old node became.
 - A revision should take about as long as completing its result, even with thousands of changes.
-  The exceptions are the two kinds of slow revision that README.md lists, which are accepted.
+  The exceptions are the three kinds of slow revision that README.md lists, which are accepted. One is
+  removing many nodes where all the implied edges are stated.
 - Thousands of unnamings should cost about what thousands of removals do.

@@ -52,9 +52,11 @@ with several leaves, such as a tree, gains a bottom.
 
 Use a `Node` only with the hierarchy that it came from, or one that was made from the same input. A
 different one panics if it's given the node, so `find` your names again after you change the edges.
+The exception is one that has the same name and parents at every index, which takes the node as its own.
 A node's `index` is below `size()`, so it can index a list of your own. Save names and not indexes,
 since reordering the edges, or a new version of this package, may change those. To save a whole
 hierarchy, save `stated_edges()` and `lone_originals()`, and pass them to `complete` to get it back.
+Those two lists don't hold the limit, so if you gave `max_nodes`, pass it again.
 
 ## Revising
 `revise` takes a list of changes, and returns a new completed hierarchy. The old one stays as it was.
@@ -84,7 +86,7 @@ fn main() {
     Console.print(revised.describe(node).below.join(", "))  // companion, hamster
   }
 
-  // These two lists are all that you need to save.
+  // These two lists are all that you need to save, unless you gave a limit.
   reloaded = hierarchy.complete(revised.stated_edges(), revised.lone_originals())
   Console.print("{reloaded.size()} nodes")  // 9 nodes
 }
@@ -111,6 +113,11 @@ An unnaming is refused if the node wouldn't be there without its name. That's so
 `children` gives just one node for it, or it's the only node. Nothing would be added in place of cat,
 for example, so cat can be removed but not unnamed. A name that you've just given can always be taken
 back, but other changes may make it needed: with the hamster above, companion has only one parent.
+Unnaming never merges two nodes.
+
+Naming and then unnaming can leave an implied edge stated, and unlinking other edges doesn't take it
+away. If cat was a mammal only by way of feline, it has its own edge to mammal once companion has been
+named and unnamed. It then stays a mammal if you unlink feline from mammal.
 
 `revise(changes, max_nodes: none)` returns a `Revision`. The limit is the old hierarchy's `max_nodes`
 unless you give another, which the new one then keeps. It returns nothing, and fails, with:
@@ -133,6 +140,8 @@ becomes the meet of the counterparts of the originals that `describe` gave as ab
 if it gave none. It has no counterpart if one of those has none, or the new hierarchy is empty.
 
 `:name`, `:unname` and `counterpart` take the old hierarchy's nodes, and panic if they're given another's.
+Only `counterpart` says what an old node became, so don't count on a panic if you forget it. After cat
+and dog swap names, the new hierarchy may take the old cat and call it cat, though it became dog.
 
 ## What's proved
 For any edges, nodes and limit, `complete` comes to an end without a panic, in one of three ways:
@@ -201,7 +210,10 @@ that imports it also proves the claims that rule out its panics.
 - That a revision takes about as long as completing its result, and unnamings about as long as removals.
   test/revising.stet and test/unnaming.stet compare them, for thousands of changes to large hierarchies.
 - That everyday hierarchies are quick. test/speed.stet limits the time and memory for completing
-  and querying class trees, with any mix of interfaces, nullable types and a bottom.
+  and querying class trees, with any mix of interfaces, nullable types and a bottom. test/ordinary.stet
+  does so for completing and revising lines of versions, roles and kinds, and checks the answers.
+- That small edits don't make them much slower. test/small_edits.stet draws large hierarchies, and adds
+  implied edges, a root, a name, or more nodes that are below thousands of others.
 
 tests/model.tests also checks the rules by brute force, through the public calls, in case a claim
 says the wrong thing. It tries every acyclic graph of up to five nodes, every graph of three, and
@@ -225,19 +237,35 @@ These are from test/large.stet, on one core.
 | 16 items, each of all but one of 16 kinds | 32 | 65,504 | 0.5 s | 78 MB |
 | A square grid | 99,856 | 0 | 5 s | 430 MB |
 
+Implied edges add little more than the time to read them.
+
 `max_nodes` limits the nodes, and so only loosely limits time and memory, which can grow at least with
-its square. Two kinds of graph are known to cost far more than those above:
+its square. These kinds of graph are known to cost far more than those above:
 - **Those whose nodes have thousands of ancestors,** in different combinations. The taxonomy above
-  takes minutes if it's turned upside down, so check that your edges are `(child, parent)`.
+  takes 40 s if it's turned upside down, so check that your edges are `(child, parent)`.
 - **Deep, randomly tangled ones.** One of 99,000 nodes took 6.6 GB before it was refused.
+- **A long line that's tied to something else all along its length.** A line of 33,000 versions, each
+  with a feature above it and an app below, takes under a second, with or without a root. But if one
+  more node is below every feature, 5,000 versions take 15 s. Two long lines with thousands of edges
+  between them can also be slow, such as 5 s for 25,000 nodes.
+- **Thousands of nodes below one that has thousands of parents,** if those parents have deeper trees of
+  their own too. An admin with 5,000 members takes 3 s if each of its 5,000 roles also has a user who
+  has a child. If the users have none, it takes 0.1 s.
 
 A revision usually takes one to two times as long as completing its result, even with tens of
-thousands of changes. It can be slower in two ways:
+thousands of changes. It can be slower in three ways:
 - **Naming can make the result itself slow to complete,** since it gives nodes more ancestors. Naming
-  5,000 of the taxonomy's added nodes takes under 3 s, but 5,000 of the 16 kinds' takes a minute.
+  5,000 of the taxonomy's added nodes takes under 3 s, but 5,000 of the 16 kinds' takes 35 s.
 - **It reads the old hierarchy's description of every added node,** to find its counterpart. That only
   matters if the result is far smaller, or thousands of added nodes each have thousands of nearest
   originals above. With 19,000 of each, completing took 0.4 s and revising took 37 s.
+- **Removing many nodes may be slow where all the implied edges are stated.** It takes 39 s to remove
+  every other node of such a chain of 3,000. Stating many of them can do it too, if they differ from
+  node to node. Removing a line of 3,000, each with a leaf and with edges to its own 33 of 100 roots,
+  takes 26 s. If they all have the same roots, it takes well under a second.
+
+A removal or an unnaming states an edge for every pair of a child and a parent, and `max_nodes` doesn't
+limit those. So for one hub with 3,000 of each, it takes 1.5 GB.
 
 Unnaming usually takes one to two times as long as removing the same nodes. For the 98,596 inner nodes of the
 square grid, it took 13 s against 8 s.

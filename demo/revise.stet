@@ -22,7 +22,7 @@ fn main() {
     Console.print(revised.describe(node).below.join(", "))  // companion, hamster
   }
 
-  // These two lists are all that you need to save.
+  // These two lists are all that you need to save, unless you gave a limit.
   reloaded = hierarchy.complete(revised.stated_edges(), revised.lone_originals())
   Console.print("{reloaded.size()} nodes")  // 9 nodes
 }

@@ -133,6 +133,19 @@ test "the old limit applies unless another is given, which is then kept" {
   expect revision.hierarchy.revise([:add("air")]) fails TooLarge { max_nodes: 8 }
 }
 
+test "the saved lists don't hold the limit" {
+  pets = complete(pet_edges, max_nodes: 7)
+  reloaded = complete(pets.stated_edges(), pets.lone_originals())
+  expect reloaded.max_nodes == hierarchy.default_max_nodes
+}
+
+test "after two names are swapped, only the counterpart says what an old node became" {
+  pets = complete(pet_edges)
+  revision = pets.revise([:rename("cat", "spare"), :rename("dog", "cat"), :rename("spare", "dog")])
+  expect revision.hierarchy.label(node(pets, "cat")) == "cat"
+  expect became(pets, revision, "cat") == "dog"
+}
+
 fn added_labels(h: Hierarchy) -> List<Text> { h.added().map(added => h.label(added)).sorted() }
 
 test "a named node becomes an original in the same place" {
@@ -412,6 +425,9 @@ test "naming and then unnaming can leave an implied edge stated" {
   before = with_names(edges, [("(mammal & pet)", "companion")])
   h = before.revise([:unname(node(before, "companion"))]).hierarchy
   expect h.stated_edges() == (edges + [("cat", "mammal")]).sorted()
+
+  unlinked = h.revise([:unlink("feline", "mammal")]).hierarchy
+  expect unlinked.is_a(node(unlinked, "cat"), node(unlinked, "mammal"))
 }
 
 test "an unnamed node has no counterpart if an original above it has none" {
