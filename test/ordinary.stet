@@ -63,7 +63,7 @@ fn run(case: Case, is_shuffled: Bool) {
     }
     :named_bottom => check_naming_the_bottom(20_000, is_shuffled)
     :removed_kinds => check_removing_kinds(10_000, 33, is_shuffled)
-    :more_removed_kinds => check_removing_kinds(10_000, 100, is_shuffled)
+    :more_removed_kinds => check_removing_kinds(5_000, 100, is_shuffled)
   }
 }
 

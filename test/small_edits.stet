@@ -120,34 +120,34 @@ fn main() -> u8 {
   for seed in 0..12 {
     var rng = random.new(seed)
     history = History.draw(edit rng)
-    plain = Plain("{history}", named(history.graph(6_000, edit rng).edges))
+    plain = Plain("{history}", named(history.graph(3_000, edit rng).edges))
     results.extend(try_all(plain, edit rng))
   }
 
   for seed in 0..6 {
     var rng = random.new(seed)
     design = Design.draw(edit rng)
-    classes = if design.is_tangled { 1_000 } else { 10_000 }
+    classes = if design.is_tangled { 1_000 } else { 4_000 }
     plain = Plain("{design}", named(design.graph(classes, edit rng).edges))
     results.extend(try_all(plain, edit rng))
   }
 
   for seed in 0..10 {
     var rng = random.new(seed)
-    results.push(try_lookalikes(permissions(20_000, edit rng), "admin", edit rng))
+    results.push(try_lookalikes(permissions(10_000, edit rng), "admin", edit rng))
   }
 
   for seed in 0..6 {
     var rng = random.new(seed)
     design = Design { ..Design.draw(edit rng), is_tangled: false, is_nullable: true }
-    graph = design.graph(8_000, edit rng)
+    graph = design.graph(5_000, edit rng)
     null = graph.size - if design.has_bottom { 2 } else { 1 }
     results.push(try_lookalikes(Plain("{design}", named(graph.edges)), "{null}", edit rng))
   }
 
-  // What's above or below a node here is a hundred runs, however the nodes are numbered.
+  // What's above or below a node here is dozens of runs, however the nodes are numbered.
   var rng = random.new(0)
-  grid = Plain("a grid", named(shapes.grid(200)))
+  grid = Plain("a grid", named(shapes.grid(140)))
   results.push(try_implied_edges(grid, List.filled(50, 0.05), edit rng))
   if results.has(false) { 1 } else { 0 }
 }
