@@ -259,10 +259,10 @@ thousands of changes. It can be slower in three ways:
 - **It reads the old hierarchy's description of every added node,** to find its counterpart. That only
   matters if the result is far smaller, or thousands of added nodes each have thousands of nearest
   originals above. With 19,000 of each, completing took 0.4 s and revising took 37 s.
-- **Removing many nodes may be slow where all the implied edges are stated.** It takes 39 s to remove
-  every other node of such a chain of 3,000. Stating many of them can do it too, if they differ from
-  node to node. Removing a line of 3,000, each with a leaf and with edges to its own 33 of 100 roots,
-  takes 26 s. If they all have the same roots, it takes well under a second.
+- **Removing many nodes may be slow where implied edges are stated.** It takes 39 s to remove every
+  other node of a chain of 3,000 that states them all. A few can be enough, if they differ from node to
+  node. Removing a line of 10,000, each with a leaf and its own 2 of 100 roots, takes 10 s, though the
+  result completes in 0.7 s.
 
 A removal or an unnaming states an edge for every pair of a child and a parent, and `max_nodes` doesn't
 limit those. So for one hub with 3,000 of each, it takes 1.5 GB.
