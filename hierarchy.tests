@@ -74,6 +74,33 @@ test "names that only look alike are different, and are sorted by their bytes" {
   expect h.describe(h.node("x")).above == ["Z", "e\u{301}", "z", "\u{e9}"]
 }
 
+test "two added nodes can have the same label, but not the same description" {
+  h = complete([
+    ("a", "Arts & Crafts"),
+    ("a", "Toys"),
+    ("b", "Arts & Crafts"),
+    ("b", "Toys"),
+    ("c", "Arts"),
+    ("c", "Crafts & Toys"),
+    ("d", "Arts"),
+    ("d", "Crafts & Toys"),
+  ])
+  first = h.join(h.node("a"), h.node("b"))
+  second = h.join(h.node("c"), h.node("d"))
+  expect h.size() == 12 and first != second
+  expect h.label(first) == "(Arts & Crafts & Toys)" and h.label(second) == "(Arts & Crafts & Toys)"
+  expect h.describe(first).above == ["Arts & Crafts", "Toys"]
+  expect h.describe(second).above == ["Arts", "Crafts & Toys"]
+}
+
+test "an original can be named like the top without being it" {
+  h = complete([("a", "(top)")], nodes: ["b"])
+  top = h.top() else panic("it isn't empty")
+  expect h.size() == 5 and h.node("(top)") != top and h.name(h.node("(top)")) == "(top)"
+  expect h.name(top) is none and h.label(top) == "(top)"
+  expect h.describe(top).below == ["(top)", "b"]
+}
+
 test "the limit counts every node, and can be reached" {
   expect complete(crown(6), max_nodes: 64).size() == 64
   expect complete(crown(6), max_nodes: 63) fails TooLarge { max_nodes: 63 }

@@ -56,6 +56,26 @@ test "linking creates the nodes that are new, and leaves the old hierarchy alone
   expect pets.size() == 7 and pets.stated_edges() == pet_edges
 }
 
+test "a revision with no changes keeps every node, and still has to fit its limit" {
+  pets = complete(pet_edges)
+  revision = pets.revise([])
+  expect revision.hierarchy.size() == 7 and revision.fresh().is_empty()
+  for label in pets.nodes().map(kept => pets.label(kept)) {
+    expect became(pets, revision, label) == label
+  }
+
+  expect pets.revise([], max_nodes: 6) fails TooLarge { max_nodes: 6 }
+}
+
+test "a link can give an added node the same counterpart as an original" {
+  pets = complete(pet_edges)
+  revision = pets.revise([:link("mammal", "pet")])
+  expect revision.hierarchy.size() == 5 and revision.fresh().is_empty()
+  expect became(pets, revision, "(mammal & pet)") == "mammal"
+  expect became(pets, revision, "mammal") == "mammal"
+  expect became(pets, revision, "(top)") == "pet" and became(pets, revision, "pet") == "pet"
+}
+
 test "repeating what's already there does nothing" {
   h = complete(pet_edges)
     .revise([:add("cat"), :link("cat", "pet"), :rename("dog", "dog")]).hierarchy
@@ -109,6 +129,34 @@ test "a name that was just added is taken" {
     reason: :name_taken,
     names: ["cat", "fox"],
   }
+}
+
+test "an unknown name can't be renamed, whatever the new name is" {
+  new_name: Text = each("cat", "fox")
+  expect complete(pet_edges).revise([:rename("fox", new_name)]) fails Refused {
+    position: 0,
+    reason: :unknown_name,
+    names: ["fox", new_name],
+  }
+}
+
+test "an unknown name has no stated edge to unlink" {
+  expect complete(pet_edges).revise([:unlink("fox", "pet")]) fails Refused {
+    position: 0,
+    reason: :not_stated,
+    names: ["fox", "pet"],
+  }
+}
+
+test "a refusal is reported before a cycle, and a cycle before the size" {
+  pets = complete(pet_edges)
+  expect pets.revise([:link("pet", "cat"), :remove("fox")], max_nodes: 1) fails Refused {
+    position: 1,
+    reason: :unknown_name,
+    names: ["fox"],
+  }
+
+  expect pets.revise([:link("fox", "fox")], max_nodes: 1) fails Cycle { names: ["fox"] }
 }
 
 test "a refusal's message gives the position, the names and the reason" {
@@ -255,6 +303,14 @@ test "a node that's named and then removed has no counterpart" {
   expect fresh_labels(revision) == ["(mammal & pet)"]
 }
 
+test "the node that's added in place of one that was named and removed is fresh" {
+  before = complete(nested_edges)
+  revision = before.revise([:name(node(before, "(p & q)"), "Y"), :remove("Y")])
+  expect revision.hierarchy.size() == 10 and revision.hierarchy.stated_edges() == nested_edges
+  expect became(before, revision, "(p & q)") is none and fresh_labels(revision) == ["(p & q)"]
+  expect became(before, revision, "(p & q & r)") == "(p & q & r)"
+}
+
 test "only an old node has a counterpart to ask for" {
   revision = complete(pet_edges).revise([:link("fox", "mammal")])
   cat = node(revision.hierarchy, "cat")
@@ -294,6 +350,26 @@ test "a name needn't have come from a revision to be taken back" {
   revision = before.revise([:unname(node(before, "companion"))])
   h = revision.hierarchy
   expect h.size() == 7 and revision.fresh().is_empty() and h.stated_edges() == pet_edges
+}
+
+test "removing and unnaming a hub state the same edges, but only unnaming keeps its counterpart" {
+  (children, parents) = (["a", "b", "c"], ["p", "q", "r"])
+  var edges = List<(Text, Text)>(), bridged = List<(Text, Text)>()
+  for child in children { edges.push((child, "hub")) }
+  for parent in parents { edges.push(("hub", parent)) }
+  for child in children {
+    for parent in parents { bridged.push((child, parent)) }
+  }
+
+  before = complete(edges)
+  removal = before.revise([:remove("hub")])
+  expect before.size() == 9 and removal.hierarchy.size() == 9
+  expect removal.hierarchy.stated_edges() == bridged
+  expect became(before, removal, "hub") is none and fresh_labels(removal) == ["(p & q & r)"]
+
+  unnaming = before.revise([:unname(node(before, "hub"))])
+  expect unnaming.hierarchy.stated_edges() == bridged
+  expect became(before, unnaming, "hub") == "(p & q & r)" and unnaming.fresh().is_empty()
 }
 
 test "an added node that was described by an unnamed one keeps its counterpart" {
