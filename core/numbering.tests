@@ -1,6 +1,7 @@
 import random
 import ./order { Order }
 import /tests/designs { History }
+import /tests/edges { named }
 
 test "children come before their parents, and a lone node is kept" {
   numbering = Numbering([("pet", "animal"), ("cat", "pet")], ["rock", "cat"])
@@ -56,7 +57,7 @@ test "a history's nodes have few runs above and below them, with or without a ro
 ) {
   var rng = random.new(seed)
   graph = History.draw(edit rng).graph(300, edit rng)
-  var edges: List<(Text, Text)> = graph.edges.map(((child, parent)) => ("{child}", "{parent}"))
+  var edges = named(graph.edges)
   for node in 0..graph.size {
     if has_root { edges.push(("{node}", "root")) }
     if has_bottom { edges.push(("nothing", "{node}")) }

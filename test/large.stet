@@ -2,6 +2,7 @@
 // some shapes as arguments to run only those.
 import hierarchy { Hierarchy, TooLarge }
 import random
+import /tests/edges { named }
 import /tests/shapes { Shape, edges_of, expected_size }
 
 // Tries random pairs. A join is above both, and no step down from it still is. A meet is the
@@ -36,7 +37,7 @@ fn check_edges_kept(h: Hierarchy, edges: [(Text, Text)]) {
 }
 
 fn run(shape: Shape) {
-  edges: List<(Text, Text)> = edges_of(shape).map(((child, parent)) => ("{child}", "{parent}"))
+  edges = named(edges_of(shape))
   start = Clock.monotonic()
   h = hierarchy.complete(edges)
   built = Clock.monotonic()
@@ -54,7 +55,7 @@ fn run(shape: Shape) {
 
 // This shape has exactly as many nodes as the default limit allows, once its bottom is added.
 fn check_default_limit() {
-  edges: List<(Text, Text)> = edges_of(:flat).map(((child, parent)) => ("{child}", "{parent}"))
+  edges = named(edges_of(:flat))
   _ = hierarchy.complete(edges + [("one more", "0")]) catch TooLarge { max_nodes: 100_000 } {
     return
   }

@@ -3,8 +3,8 @@
 import hierarchy { Change, Description, Hierarchy, Node }
 import random
 import tasks
+import /tests/edges { Edges }
 import /tests/families { copies, kinds, line, nullable, roles, to_root, versions }
-import /tests/large_revisions { Edges }
 
 const limits = tasks.Limits { cpu: :total(10s), memory: 1_000_000_000 }
 

@@ -3,7 +3,8 @@
 // those instead. The grid and the crown take minutes.
 import hierarchy { Change, Hierarchy, Revision }
 import random
-import /tests/large_revisions { Edges, check_only_names_changed, large_graphs, named, sample }
+import /tests/edges { Edges, named }
+import /tests/large_revisions { check_only_names_changed, large_graphs, sample }
 import /tests/shapes { Shape, edges_of }
 
 // Some changes add nodes to a shape that's already at the default limit.

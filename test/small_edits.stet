@@ -3,7 +3,7 @@ import hierarchy { Hierarchy }
 import random { Rng }
 import tasks
 import /tests/designs { Design, History }
-import /tests/large_revisions { Edges, named }
+import /tests/edges { Edges, named }
 import /tests/shapes
 
 // A hierarchy before it's edited, and how long it took to complete.

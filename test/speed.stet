@@ -4,11 +4,10 @@ import hierarchy { Hierarchy }
 import random
 import tasks
 import /tests/designs { Design }
+import /tests/edges { Edges, named }
 
 // None of these needs more than a few seconds, or 100 MB.
 const limits = tasks.Limits { cpu: :total(20s), memory: 500 << 20 }
-
-type Edges = List<(Text, Text)>
 
 // Makes every call that a caller might make for each node. describe_fully is left out, since its
 // answers really can add up to the square of the size.
@@ -110,8 +109,7 @@ fn main() -> u8 {
 
     // A tangled design's completion grows faster than the design does, and soon passes max_nodes.
     classes = if design.is_tangled { 1_000 } else if design.is_nullable { 15_000 } else { 40_000 }
-    edges = design.graph(classes, edit rng).edges
-    results.push(is_quick("{design}", edges.map(((child, parent)) => ("{child}", "{parent}"))))
+    results.push(is_quick("{design}", named(design.graph(classes, edit rng).edges)))
   }
 
   if results.has(false) { 1 } else { 0 }

@@ -1,7 +1,8 @@
 // Unnames thousands of nodes of large hierarchies, and compares the time with that of removing
 // them.
 import hierarchy { Change, Hierarchy }
-import /tests/large_revisions { Edges, check_only_names_changed, large_graphs, named, sample }
+import /tests/edges { Edges, named }
+import /tests/large_revisions { check_only_names_changed, large_graphs, sample }
 
 // Compares unnaming these originals with removing them.
 fn try_unnaming(title: Str, before: Hierarchy, names: [Text]) {

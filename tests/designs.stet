@@ -1,6 +1,7 @@
 // Random hierarchies of the kinds that people design: a tree of classes, with any mix of the
 // features that type systems and catalogs add to one, or a history of versions.
 import random { Rng }
+import ./edges { NumberedEdges }
 
 pub data Design {
   // Each class's superclass is the root, or has nine other subclasses, or is any earlier class.
@@ -28,8 +29,8 @@ pub fn Design.draw(edit rng: Rng) -> Design {
   }
 }
 
-// The nodes are numbered from 0, and each edge is a child's number and its parent's.
-pub data Graph { size: Size, edges: List<(Int, Int)> }
+// The nodes are numbered from 0.
+pub data Graph { size: Size, edges: NumberedEdges }
 
 pub fn Design.graph(self, classes: Size, edit rng: Rng) -> Graph {
   var graph = Graph { size: classes, edges: [] }

@@ -1,5 +1,5 @@
 // Ordinary hierarchies that can be made in any size. In each, i runs from 0 to n - 1.
-import ./large_revisions { Edges }
+import ./edges { Edges }
 
 // Each version extends the last, and has one app.
 pub fn line(n: Size) -> Edges {

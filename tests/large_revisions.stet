@@ -2,13 +2,8 @@
 import hierarchy { Hierarchy, Revision }
 import random
 import ./designs { Design }
+import ./edges { Edges, named }
 import ./shapes { Shape, edges_of }
-
-pub type Edges = List<(Text, Text)>
-
-pub fn named(edges: [(Int, Int)]) -> Edges {
-  edges.map(((child, parent)) => ("{child}", "{parent}"))
-}
 
 // Returns up to 5,000 of the items, in a random order.
 pub fn sample<T: Copy>(items: [T]) -> List<T> {

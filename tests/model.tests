@@ -3,6 +3,7 @@ import hierarchy { Cycle, Description, Edge, Hierarchy, Node, TooLarge }
 import random
 import ./counting
 import ./designs { Design }
+import ./edges { named }
 
 // `is_below[a][b]` says whether node a is below or equal to node b.
 type Relation = List<List<Bool>>
@@ -116,10 +117,6 @@ fn check_listing(h: Hierarchy, names: [Text]) {
   }
 }
 
-fn named(edges: [(Int, Int)]) -> List<(Text, Text)> {
-  edges.map(((child, parent)) => ("n{child}", "n{parent}"))
-}
-
 // Completes a graph that has no cycle, and checks every rule on the result. Most callers only list
 // the nodes that have no edges, but they may list any, and more than once.
 fn check(size: Size, edges: [(Int, Int)]) {
@@ -130,7 +127,7 @@ fn check(size: Size, edges: [(Int, Int)]) {
 }
 
 fn check_call(size: Size, edges: [(Int, Int)], listed: [Int]) {
-  names: List<Text> = List.filled_by(size, node => "n{node}")
+  names: List<Text> = List.filled_by(size, node => "{node}")
   listed_names = listed.map(node => names[node])
   before = reachability(size, edges)
   fewest = counting.fewest_nodes(size, edges)
@@ -144,7 +141,7 @@ fn check_call(size: Size, edges: [(Int, Int)], listed: [Int]) {
   h = hierarchy.complete(named(edges), listed_names, max_nodes: fewest)
   nodes = h.nodes()
   expect h.size() == fewest and nodes.size == fewest
-  expect h.find("n{size}") is none
+  expect h.find("{size}") is none
   check_listing(h, names)
   expect h.stated_edges() == Set.of(named(edges)).keys().sorted()
   expect h.lone_originals()

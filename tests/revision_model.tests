@@ -1,8 +1,7 @@
 // Checks revisions against the ticket's own words, on plain lists of names.
 import hierarchy { Change, Cycle, Hierarchy, Node, Reason, Refused, Revision, TooLarge }
 import random { Rng }
-
-type Edges = List<(Text, Text)>
+import ./edges { Edges }
 
 type Model {
   originals: List<Text> = [],

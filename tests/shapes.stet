@@ -1,10 +1,10 @@
 // Hierarchies of many shapes, near the default limit.
 import random
+import ./edges { NumberedEdges }
 
 pub type Shape = chain | flat | pairs | nulls | tree | comb | grid | crown | taxonomy | classes
 
-// Each edge is a child's number and its parent's.
-pub fn edges_of(shape: Shape) -> List<(Int, Int)> {
+pub fn edges_of(shape: Shape) -> NumberedEdges {
   match shape {
     :chain => List.filled_by(99_999, n => (n + 1, n))
     :flat => List.filled_by(99_998, n => (n + 1, 0))
@@ -29,8 +29,8 @@ pub table expected_size(shape: Shape) -> Int {
   :classes  => 31_290
 }
 
-pub fn grid(side: Int) -> List<(Int, Int)> {
-  var edges = List<(Int, Int)>()
+pub fn grid(side: Int) -> NumberedEdges {
+  var edges = NumberedEdges()
   for cell in 0..side * side {
     if cell % side > 0 { edges.push((cell, cell - 1)) }
     if cell >= side { edges.push((cell, cell - side)) }
@@ -40,8 +40,8 @@ pub fn grid(side: Int) -> List<(Int, Int)> {
 }
 
 // Each item is below all but one of the kinds.
-fn crown(size: Int) -> List<(Int, Int)> {
-  var edges = List<(Int, Int)>()
+fn crown(size: Int) -> NumberedEdges {
+  var edges = NumberedEdges()
   for item in 0..size {
     for kind in 0..size {
       if item != kind { edges.push((item, size + kind)) }
@@ -52,8 +52,8 @@ fn crown(size: Int) -> List<(Int, Int)> {
 }
 
 // A random tree in which one node in twenty has a second parent, from anywhere.
-fn taxonomy(size: Int) -> List<(Int, Int)> {
-  var rng = random.new(1), edges = List<(Int, Int)>()
+fn taxonomy(size: Int) -> NumberedEdges {
+  var rng = random.new(1), edges = NumberedEdges()
   for node in 1..size {
     edges.push((node, rng.below(node)))
     if rng.below(20) == 0 { edges.push((node, rng.below(node))) }
@@ -64,7 +64,7 @@ fn taxonomy(size: Int) -> List<(Int, Int)> {
 
 // Each class has a superclass, and half have one of 200 interfaces too. As in Scala, a null type is
 // below all the classes, and another type is below that and the one type that isn't a class.
-fn classes(size: Int) -> List<(Int, Int)> {
+fn classes(size: Int) -> NumberedEdges {
   (null, number, nothing) = (size, size + 1, size + 2)
   var rng = random.new(2), edges = List.filled_by(200, n => (n + 1, 0))
   for class in 201..size {
