@@ -1,3 +1,6 @@
+import /tests/edges { named }
+import /tests/families { crown }
+
 const pets: List<(Text, Text)> = [
   ("cat", "mammal"),
   ("cat", "pet"),
@@ -6,18 +9,6 @@ const pets: List<(Text, Text)> = [
 ]
 
 fn Hierarchy.node(self, name: Str) -> Node { @find(name) else panic("no node is named {name}") }
-
-// Each of n items is below all but one of n kinds. The completion has 2^n nodes.
-fn crown(n: Size) -> List<(Text, Text)> {
-  var edges = List<(Text, Text)>()
-  for item in 0..n {
-    for kind in 0..n {
-      if item != kind { edges.push(("item {item}", "kind {kind}")) }
-    }
-  }
-
-  edges
-}
 
 test "two items that share two parents get one node between them" {
   h = complete(pets)
@@ -102,14 +93,14 @@ test "an original can be named like the top without being it" {
 }
 
 test "the limit counts every node, and can be reached" {
-  expect complete(crown(6), max_nodes: 64).size() == 64
-  expect complete(crown(6), max_nodes: 63) fails TooLarge { max_nodes: 63 }
+  expect complete(named(crown(6)), max_nodes: 64).size() == 64
+  expect complete(named(crown(6)), max_nodes: 63) fails TooLarge { max_nodes: 63 }
   expect complete([("a", "b")], max_nodes: 1) fails TooLarge { max_nodes: 1 }
   expect "{TooLarge { max_nodes: 63 }}".contains("max_nodes, which is 63")
 }
 
 test "a completion of 2^60 nodes is refused without being built" {
-  expect complete(crown(60), max_nodes: 500) fails TooLarge { max_nodes: 500 }
+  expect complete(named(crown(60)), max_nodes: 500) fails TooLarge { max_nodes: 500 }
 }
 
 test "a cycle is refused, even in a graph that's too large" {

@@ -4,6 +4,7 @@
 import hierarchy { Change, Hierarchy, Revision }
 import random
 import /tests/edges { Edges, named }
+import /tests/families { kinds }
 import /tests/large_revisions { check_only_names_changed, large_graphs, sample }
 import /tests/shapes { Shape, edges_of }
 
@@ -75,13 +76,9 @@ fn try_removing_a_line(length: Size) {
 
 // Removing the hub links every leaf to every kind, until the kinds are removed too.
 fn try_removing_a_hub(width: Size) {
-  var edges: Edges = [], changes: List<Change> = [:remove("hub")]
-  for n in 0..width {
-    edges.extend([("leaf {n}", "hub"), ("hub", "kind {n}"), ("kind {n}", "root")])
-    changes.push(:remove("kind {n}"))
-  }
-
-  _ = revise_quickly("a hub and its parents, removing", hierarchy.complete(edges), changes)
+  changes = [Change.remove("hub")] + List.filled_by(width, n => Change.remove("kind{n}"))
+  before = hierarchy.complete(kinds(width, 1))
+  _ = revise_quickly("a hub and its parents, removing", before, changes)
 }
 
 // Removes all that lies between some leaves and the roots that they end up under. That's a line of

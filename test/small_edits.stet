@@ -4,7 +4,7 @@ import random { Rng }
 import tasks
 import /tests/designs { Design, History }
 import /tests/edges { Edges, named }
-import /tests/shapes
+import /tests/families
 
 // A hierarchy before it's edited, and how long it took to complete.
 data Plain { title: Text, edges: Edges, hierarchy: Hierarchy, time: Duration }
@@ -147,7 +147,7 @@ fn main() -> u8 {
 
   // What's above or below a node here is dozens of runs, however the nodes are numbered.
   var rng = random.new(0)
-  grid = Plain("a grid", named(shapes.grid(140)))
+  grid = Plain("a grid", named(families.grid(140, 140)))
   results.push(try_implied_edges(grid, List.filled(50, 0.05), edit rng))
   if results.has(false) { 1 } else { 0 }
 }

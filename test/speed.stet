@@ -5,6 +5,8 @@ import random
 import tasks
 import /tests/designs { Design }
 import /tests/edges { Edges, named }
+import /tests/families { catalog, common_interface, function_types, nullable }
+import /tests/shapes { edges_of }
 
 // None of these needs more than a few seconds, or 100 MB.
 const limits = tasks.Limits { cpu: :total(20s), memory: 500 << 20 }
@@ -38,70 +40,13 @@ fn is_quick(title: Str, edges: Edges) -> Bool {
   true
 }
 
-// Each family has two classes, and one of them has an interface, as with Java's Serializable.
-fn common_interface(families: Int) -> Edges {
-  var edges: Edges = [("interface", "root")]
-  for family in 0..families {
-    edges.push(("family {family}", "root"))
-    edges.push(("plain {family}", "family {family}"))
-    edges.push(("marked {family}", "family {family}"))
-    edges.push(("marked {family}", "interface"))
-  }
-
-  edges
-}
-
-// Each row of a table gives a product's edges, and repeats those of its brand and its color.
-fn catalog(rows: Int) -> Edges {
-  var edges: Edges = []
-  for row in 0..rows {
-    (brand, color) = ("brand {row / 4}", "color {row % 4}")
-    edges.extend([("{row}", brand), (brand, "branded"), ("{row}", color), (color, "colored")])
-  }
-
-  edges
-}
-
-// As in Kotlin, each class has a nullable version, which is above both it and the type of null.
-fn nullable_classes(classes: Int) -> Edges {
-  var edges: Edges = []
-  for class in 1..classes { edges.extend([("{class}?", "0?"), ("{class}", "0")]) }
-  for class in 0..classes {
-    edges.extend([("{class}", "{class}?"), ("null", "{class}?")])
-  }
-
-  edges
-}
-
-// A function that takes a more general class is a more special type, so the tree is upside down.
-// Each type is also at one of several levels. A node's child with the most ancestors is then often
-// not the one with the most descendants.
-fn function_types(classes: Int, levels: Int) -> Edges {
-  var rng = random.new(1), edges: Edges = []
-  for class in 0..classes {
-    superclass = if class > 0 { rng.below(class) } else { 0 }
-    for level in 0..levels {
-      if class > 0 {
-        edges.push(("{superclass} at {level}", "{class} at {level}"))
-      }
-
-      if level > 0 { edges.push(("{class} at {level - 1}", "{class} at {level}")) }
-    }
-  }
-
-  edges
-}
-
-// Only an added node can be the top or the bottom of these.
-fn unrelated_pairs(count: Int) -> Edges { List.filled_by(count, n => ("child {n}", "parent {n}")) }
-
 fn main() -> u8 {
   var results: List<Bool> = [
     is_quick("a common interface", common_interface(30_000)),
     is_quick("a catalog", catalog(40_000)),
-    is_quick("nullable classes", nullable_classes(10_000)),
+    is_quick("nullable classes", nullable(10_000, ["null"])),
     is_quick("function types", function_types(12_000, 8)),
-    is_quick("unrelated pairs", unrelated_pairs(49_999)),
+    is_quick("unrelated pairs", named(edges_of(:pairs))),
   ]
   for seed in 0..16 {
     var rng = random.new(seed)

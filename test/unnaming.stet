@@ -2,6 +2,7 @@
 // them.
 import hierarchy { Change, Hierarchy }
 import /tests/edges { Edges, named }
+import /tests/families { grid }
 import /tests/large_revisions { check_only_names_changed, large_graphs, sample }
 
 // Compares unnaming these originals with removing them.
@@ -34,15 +35,13 @@ fn try_taking_names_back(title: Str, edges: Edges) {
 
 // Unnames all but the border of a grid, so that each counterpart depends on a long line of others.
 fn try_unnaming_a_grid(width: Size, height: Size) {
-  var edges = List<(Int, Int)>(), inside = List<Text>()
-  for cell in 0..width * height {
-    (x, y) = (cell % width, cell / width)
-    if x > 0 { edges.push((cell, cell - 1)) }
-    if y > 0 { edges.push((cell, cell - width)) }
-    if 0 < x < width - 1 and 0 < y < height - 1 { inside.push("{cell}") }
+  var inside = List<Text>()
+  for y in 1..height - 1 {
+    for x in 1..width - 1 { inside.push("{y * width + x}") }
   }
 
-  try_unnaming("a grid of {width} by {height}", hierarchy.complete(named(edges)), inside)
+  before = hierarchy.complete(named(grid(width, height)))
+  try_unnaming("a grid of {width} by {height}", before, inside)
 }
 
 // The diamonds stand on each other, and every hub where two of them touch is unnamed.

@@ -2,6 +2,7 @@
 // features that type systems and catalogs add to one, or a history of versions.
 import random { Rng }
 import ./edges { NumberedEdges }
+import ./families { with_nullable_types }
 
 pub data Design {
   // Each class's superclass is the root, or has nine other subclasses, or is any earlier class.
@@ -69,11 +70,10 @@ fn Graph.add_interfaces(edit self, count: Int, classes: [Int], edit rng: Rng) {
 }
 
 fn Graph.add_nullable_types(edit self) {
-  count = @size
+  types = List.filled_by(@size, node => node)
   @size *= 2
-  @edges.extend(@edges.map(((child, parent)) => (count + child, count + parent)))
   null = @add_node()
-  for node in 0..count { @edges.extend([(node, count + node), (null, count + node)]) }
+  @edges = with_nullable_types(types, @edges, [null], node => types.size + node)
 }
 
 fn Graph.add_bottom(edit self) {

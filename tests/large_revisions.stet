@@ -3,6 +3,7 @@ import hierarchy { Hierarchy, Revision }
 import random
 import ./designs { Design }
 import ./edges { Edges, named }
+import ./families { hollow_grid }
 import ./shapes { Shape, edges_of }
 
 // Returns up to 5,000 of the items, in a random order.
@@ -39,20 +40,4 @@ pub fn large_graphs() -> List<(Text, Edges)> {
   }
 
   graphs
-}
-
-// A square grid with only its border named, so that nearly all its nodes are added.
-fn hollow_grid(side: Size) -> Edges {
-  var edges: Edges = []
-  for n in 0..side {
-    for (low, high) in [("a", "A"), ("b", "B")] {
-      edges.extend([
-        ("{low}{n}", "{low}{n + 1}"),
-        ("{high}{n}", "{high}{n + 1}"),
-        ("{low}{n}", "{high}{n}"),
-      ])
-    }
-  }
-
-  edges + [("a{side}", "B0"), ("b{side}", "A0")]
 }

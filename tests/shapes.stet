@@ -1,6 +1,7 @@
-// Hierarchies of many shapes, near the default limit.
+// Ten fixed hierarchies near the default limit, and the size that each one completes to.
 import random
 import ./edges { NumberedEdges }
+import ./families { crown, grid }
 
 pub type Shape = chain | flat | pairs | nulls | tree | comb | grid | crown | taxonomy | classes
 
@@ -13,7 +14,7 @@ pub fn edges_of(shape: Shape) -> NumberedEdges {
     :nulls => List.filled_by(2 * 99_995, n => (n % 2, 2 + n / 2))
     :tree => List.filled_by(99_998, n => (n + 1, n / 10))
     :comb => List.filled_by(99_998, n => (n + 1, n / 2 * 2))
-    :grid => grid(316)
+    :grid => grid(316, 316)
     :crown => crown(16)
     :taxonomy => taxonomy(50_000)
     :classes => classes(30_000)
@@ -27,28 +28,6 @@ pub table expected_size(shape: Shape) -> Int {
   :crown    => 1 << 16
   :taxonomy => 63_199
   :classes  => 31_290
-}
-
-pub fn grid(side: Int) -> NumberedEdges {
-  var edges = NumberedEdges()
-  for cell in 0..side * side {
-    if cell % side > 0 { edges.push((cell, cell - 1)) }
-    if cell >= side { edges.push((cell, cell - side)) }
-  }
-
-  edges
-}
-
-// Each item is below all but one of the kinds.
-fn crown(size: Int) -> NumberedEdges {
-  var edges = NumberedEdges()
-  for item in 0..size {
-    for kind in 0..size {
-      if item != kind { edges.push((item, size + kind)) }
-    }
-  }
-
-  edges
 }
 
 // A random tree in which one node in twenty has a second parent, from anywhere.
