@@ -4,6 +4,7 @@ import hierarchy { Hierarchy, TooLarge }
 import random
 import /tests/edges { named }
 import /tests/shapes { Shape, edges_of, expected_size }
+import /tests/timing { is_wanted, timed }
 
 // Tries random pairs. A join is above both, and no step down from it still is. A meet is the
 // reverse.
@@ -38,18 +39,16 @@ fn check_edges_kept(h: Hierarchy, edges: [(Text, Text)]) {
 
 fn run(shape: Shape) {
   edges = named(edges_of(shape))
-  start = Clock.monotonic()
-  h = hierarchy.complete(edges)
-  built = Clock.monotonic()
-  mentions =
+  (h, completing) = timed(() => hierarchy.complete(edges))
+  (mentions, describing) = timed(() => {
     h.added().map(node => h.describe(node)).sum(found => found.above.size + found.below.size)
-  described = Clock.monotonic()
+  })
 
   if h.size() != expected_size(shape) { panic("the size is wrong") }
   check_edges_kept(h, edges)
   check_queries(h)
   Console.print(
-    "{shape.name}: {h.size()} nodes ({h.added().size} added) in {built - start}, described by {mentions} names in {described - built}"
+    "{shape.name}: {h.size()} nodes ({h.added().size} added) in {completing}, described by {mentions} names in {describing}"
   )
 }
 
@@ -65,8 +64,7 @@ fn check_default_limit() {
 
 fn main() {
   check_default_limit()
-  wanted = Env.args()
   for shape in Shape.all {
-    if wanted.is_empty() or wanted.any(name => name == shape.name) { run(shape) }
+    if is_wanted(shape.name) { run(shape) }
   }
 }

@@ -5,6 +5,7 @@ import random
 import tasks
 import /tests/edges { Edges }
 import /tests/families { copies, kinds, line, nullable, roles, to_root, versions }
+import /tests/timing { exit_code, is_wanted, passes_within }
 
 const limits = tasks.Limits { cpu: :total(10s), memory: 1_000_000_000 }
 
@@ -156,22 +157,11 @@ fn check_counts(h: Hierarchy, nodes: Size, direct_edges: Size, added_labels: [Te
 }
 
 fn main() -> u8 {
-  wanted = Env.args()
-  var status: u8 = 0
-  for case in Case.all {
-    if not wanted.is_empty() and not wanted.any(name => name == case.name) { continue }
-    for is_shuffled in [false, true] {
-      title = if is_shuffled { "{case.name}, shuffled" } else { "{case.name}" }
-      start = Clock.monotonic()
-      tasks.isolated(limits, () => run(case, is_shuffled)) catch e {
-        Console.print("{title}: FAILED: {e}")
-        status = 1
-        continue
-      }
-
-      Console.print("{title}: {Clock.monotonic() - start}")
-    }
+  var results = List<Bool>()
+  for case in Case.all.filter(case => is_wanted(case.name)) {
+    results.push(passes_within(limits, case.name, () => run(case, is_shuffled: false)))
+    results.push(passes_within(limits, "{case.name}, shuffled", () => run(case, is_shuffled: true)))
   }
 
-  status
+  exit_code(results)
 }

@@ -5,30 +5,30 @@ import hierarchy { Change, Hierarchy, Revision }
 import random
 import /tests/edges { Edges, named }
 import /tests/families { kinds }
-import /tests/large_revisions { check_only_names_changed, large_graphs, sample }
+import /tests/large_revisions {
+  check_about_as_quick, check_only_names_changed, large_graphs, sample,
+}
 import /tests/shapes { Shape, edges_of }
+import /tests/timing { is_wanted, timed }
 
 // Some changes add nodes to a shape that's already at the default limit.
 const max_nodes = 200_000
 
 fn revise_quickly(title: Str, before: Hierarchy, changes: [Change]) -> Revision {
-  start = Clock.monotonic()
-  revision = before.revise(changes, max_nodes)
-  fresh = revision.fresh()
-  revising = Clock.monotonic() - start
+  ((revision, fresh), revising) = timed(() => {
+    made = before.revise(changes, max_nodes)
+    added = made.fresh()
+    (made, added)
+  })
 
   (edges, lone) = (revision.hierarchy.stated_edges(), revision.hierarchy.lone_originals())
-  restart = Clock.monotonic()
-  again = hierarchy.complete(edges, lone, max_nodes)
-  completing = Clock.monotonic() - restart
+  (again, completing) = timed(() => hierarchy.complete(edges, lone, max_nodes))
 
   Console.print(
     "{title}: {changes.size} changes in {revising}, against {completing} to complete its {again.size()} nodes ({fresh.size} fresh)"
   )
   if again.edges() != revision.hierarchy.edges() { panic("the saved lists give other edges") }
-
-  // This allows for a busy machine. A revision usually takes less than twice as long.
-  if revising > completing * 4 + 2s { panic("that was too slow") }
+  check_about_as_quick(revising, completing)
   revision
 }
 
@@ -135,10 +135,9 @@ fn try_losing_parents(width: Size) {
 fn try_shape(shape: Shape) { try_all(shape.name, named(edges_of(shape))) }
 
 fn main() {
-  wanted = Env.args()
-  if not wanted.is_empty() {
+  if not Env.args().is_empty() {
     for shape in Shape.all {
-      if wanted.any(name => name == shape.name) { try_shape(shape) }
+      if is_wanted(shape.name) { try_shape(shape) }
     }
 
     return

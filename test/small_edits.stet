@@ -4,35 +4,27 @@ import random { Rng }
 import tasks
 import /tests/designs { Design, History }
 import /tests/edges { Edges, named }
-import /tests/families
+import /tests/families { grid }
+import /tests/timing { exit_code, passes_within, timed }
 
 // A hierarchy before it's edited, and how long it took to complete.
 data Plain { title: Text, edges: Edges, hierarchy: Hierarchy, time: Duration }
 
 fn Plain.new(take title: Text, take edges: Edges) -> Plain {
-  start = Clock.monotonic()
-  completed = tasks.isolated(tasks.Limits { cpu: :total(20s) }, () => hierarchy.complete(edges))
-  Plain { title, edges, hierarchy: completed, time: Clock.monotonic() - start }
+  limits = tasks.Limits { cpu: :total(20s) }
+  (completed, time) = timed(() => tasks.isolated(limits, () => hierarchy.complete(edges)))
+  Console.print("{title}: {time}")
+  Plain { title, edges, hierarchy: completed, time }
 }
 
-// Returns false if the work takes much longer than completing the plain hierarchy did.
-fn Plain.is_about_as_quick(self, edit_title: Str, work: concurrent fn() -> Size) -> Bool {
-  // This allows for a busy machine, and for reading more edges.
-  limits = tasks.Limits { cpu: :total(@time * 2 + 2s), memory: 500 << 20 }
-  start = Clock.monotonic()
-  size = tasks.isolated(limits, work) catch e {
-    Console.print("{@title}, {edit_title}: FAILED: {e}")
-    return false
-  }
-
-  Console.print(
-    "{@title}, {edit_title}: {size} nodes in {Clock.monotonic() - start}, against {@time}"
-  )
-  true
+// An edit may take about as long as completing the plain hierarchy did. This allows for a busy
+// machine, and for reading more edges.
+fn Plain.limits(self) -> tasks.Limits {
+  tasks.Limits { cpu: :total(@time * 2 + 2s), memory: 500 << 20 }
 }
 
-fn size_of(edges: Edges) -> Size {
-  hierarchy.complete(edges).size() catch e { panic("{e}") }
+fn Plain.is_about_as_quick(self, edit_title: Str, edges: Edges) -> Bool {
+  passes_within(@limits(), "{@title}, {edit_title}", () => { _ = hierarchy.complete(edges) })
 }
 
 // Returns implied edges from about half of the originals. Each leads up a random path, and
@@ -55,7 +47,7 @@ fn try_implied_edges(plain: Plain, stop_chances: [F64], edit rng: Rng) -> Bool {
   var edges: Edges = []
   for chance in stop_chances { edges.extend(implied_edges(plain, chance, edit rng)) }
   edges = if rng.chance(0.5) { edges + plain.edges } else { plain.edges + edges }
-  plain.is_about_as_quick("with implied edges", () => size_of(edges))
+  plain.is_about_as_quick("with implied edges", edges)
 }
 
 // Adds nodes that have the same parents as a given one. The first few may lack some of them.
@@ -69,7 +61,7 @@ fn try_lookalikes(plain: Plain, name: Str, edit rng: Rng) -> Bool {
     }
   }
 
-  plain.is_about_as_quick("with {count} more like {name}", () => size_of(edges))
+  plain.is_about_as_quick("with {count} more like {name}", edges)
 }
 
 // Permissions in groups, each with up to two users of its own. An admin has most or all of them.
@@ -96,13 +88,13 @@ fn try_a_root(plain: Plain, has_bottom: Bool) -> Bool {
     for leaf in children.difference(parents) { edges.push(("nothing", leaf)) }
   }
 
-  plain.is_about_as_quick("with a root", () => size_of(edges))
+  plain.is_about_as_quick("with a root", edges)
 }
 
 fn try_naming_one(plain: Plain, edit rng: Rng) -> Bool {
   node = copy (rng.choice(plain.hierarchy.added()) else return true)
-  plain.is_about_as_quick("naming one node", () => {
-    plain.hierarchy.revise([:name(node, "named")]).hierarchy.size() catch e { panic("{e}") }
+  passes_within(plain.limits(), "{plain.title}, naming one node", () => {
+    _ = plain.hierarchy.revise([:name(node, "named")])
   })
 }
 
@@ -147,7 +139,7 @@ fn main() -> u8 {
 
   // What's above or below a node here is dozens of runs, however the nodes are numbered.
   var rng = random.new(0)
-  grid = Plain("a grid", named(families.grid(140, 140)))
-  results.push(try_implied_edges(grid, List.filled(50, 0.05), edit rng))
-  if results.has(false) { 1 } else { 0 }
+  square = Plain("a grid", named(grid(140, 140)))
+  results.push(try_implied_edges(square, List.filled(50, 0.05), edit rng))
+  exit_code(results)
 }

@@ -7,6 +7,7 @@ import /tests/designs { Design }
 import /tests/edges { Edges, named }
 import /tests/families { catalog, common_interface, function_types, nullable }
 import /tests/shapes { edges_of }
+import /tests/timing { exit_code, passes_within }
 
 // None of these needs more than a few seconds, or 100 MB.
 const limits = tasks.Limits { cpu: :total(20s), memory: 500 << 20 }
@@ -26,18 +27,7 @@ fn ask_about_each_node(h: Hierarchy) {
 
 // Completes the hierarchy and asks about each node. Returns false if that goes over a limit.
 fn is_quick(title: Str, edges: Edges) -> Bool {
-  start = Clock.monotonic()
-  size = tasks.isolated(limits, () => {
-    h = hierarchy.complete(edges)
-    ask_about_each_node(h)
-    h.size()
-  }) catch e {
-    Console.print("{title}: FAILED: {e}")
-    return false
-  }
-
-  Console.print("{title}: {size} nodes in {Clock.monotonic() - start}")
-  true
+  passes_within(limits, title, () => ask_about_each_node(hierarchy.complete(edges)))
 }
 
 fn main() -> u8 {
@@ -57,5 +47,5 @@ fn main() -> u8 {
     results.push(is_quick("{design}", named(design.graph(classes, edit rng).edges)))
   }
 
-  if results.has(false) { 1 } else { 0 }
+  exit_code(results)
 }

@@ -3,26 +3,24 @@
 import hierarchy { Change, Hierarchy }
 import /tests/edges { Edges, named }
 import /tests/families { grid }
-import /tests/large_revisions { check_only_names_changed, large_graphs, sample }
+import /tests/large_revisions {
+  check_about_as_quick, check_only_names_changed, large_graphs, sample,
+}
+import /tests/timing { timed }
 
 // Compares unnaming these originals with removing them.
 fn try_unnaming(title: Str, before: Hierarchy, names: [Text]) {
   unnamings = names.map(name => Change.unname(before.find(name) else panic("{name} is missing")))
   removals = names.map(name => Change.remove(name))
-  start = Clock.monotonic()
-  revision = before.revise(unnamings)
-  unnaming = Clock.monotonic() - start
-
-  restart = Clock.monotonic()
-  removed = before.revise(removals).hierarchy
-  removing = Clock.monotonic() - restart
+  (revision, unnaming) = timed(() => before.revise(unnamings))
+  (removed, removing) = timed(() => before.revise(removals).hierarchy)
 
   Console.print(
     "{title}, unnaming: {names.size} changes in {unnaming}, against {removing} to remove"
   )
   check_only_names_changed(before, revision)
   if revision.hierarchy.stated_edges() != removed.stated_edges() { panic("the edges differ") }
-  if unnaming > removing * 4 + 2s { panic("that was too slow") }
+  check_about_as_quick(unnaming, removing)
 }
 
 // Names some of the added nodes, and then takes those names back.

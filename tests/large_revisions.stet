@@ -1,4 +1,4 @@
-// What the scripts that time revisions have in common.
+// The hierarchies and checks that test/revising.stet and test/unnaming.stet share.
 import hierarchy { Hierarchy, Revision }
 import random
 import ./designs { Design }
@@ -12,6 +12,12 @@ pub fn sample<T: Copy>(items: [T]) -> List<T> {
   rng.shuffle(edit shuffled)
   shuffled.truncate(5_000)
   shuffled
+}
+
+// This allows for a busy machine. A revision usually takes less than twice as long as what it's
+// compared with.
+pub fn check_about_as_quick(time: Duration, compared_with: Duration) {
+  if time > compared_with * 4 + 2s { panic("that was too slow") }
 }
 
 pub fn check_only_names_changed(before: Hierarchy, revision: Revision) {
