@@ -1,5 +1,5 @@
 // A hierarchy's originals and stated edges, while a revision edits them. They may have cycles.
-part proofs/removals
+part settling, shortcuts, proofs/removals
 
 import ./search
 
@@ -13,16 +13,13 @@ pub table Reason | explanation: Str {
   name_needed    | "the node wouldn't be there without its name"
 }
 
-// A removed node with at most this many parents is skipped over once it has been passed through.
-const few_parents = 32
-
 // A node keeps its number however it's renamed. The old hierarchy's nodes keep their indexes, and
 // new ones follow.
 //
 // Removing a node only takes its name away. An edge is then stated wherever `parents` leads from
 // one original to another through nameless nodes alone. Moving the edges at once would take
 // quadratic time to remove a long line of ancestors, since each would inherit all the children so
-// far.
+// far. So they're only moved when an original's edges are needed, by `settle` in settling.stet.
 pub type Draft {
   numbers: Map<Text, Size>,
   // Only an original has a name.
@@ -258,171 +255,6 @@ pub fn Draft.remove(edit self, name: Str) fails Reason {
   @names[node] = none
   @removals.push(node)
   proof removal_bridges(old self, self, node)
-}
-
-// Replaces an original's removed parents with the originals that they lead to.
-fn Draft.settle(edit self, node: Size) {
-  proved require node < @size(), @names[node] is not none
-  claim @has_nodes_of(old self) and @has_edges_of(old self) and @is_settled(node)
-  claim every other in 0..@size() {
-    if (old self).is_settled(other) { @is_settled(other) }
-  }
-
-  removed = @removed_parents(node)
-  reached = @reached_from(removed)
-  @bypass(node, removed, reached)
-
-  // A parent usually has a higher number than its child, so this shortens each path from the top.
-  // Those that have many parents stay, or a line of removed nodes could take quadratic memory.
-  downward = reached.keys().sorted_by(other => -other)
-  for other in downward {
-    if @names[other] is none { @shorten(other, few_parents, Size.max_items()) }
-  }
-
-  // Merging may run out of time, so it starts once from the nearest and once from the top.
-  @merge_shared_parents(reached.keys())
-  @merge_shared_parents(downward)
-}
-
-// Either list may be huge while the other is short, so this looks through the shorter.
-fn Draft.removed_parents(self, node: Size) -> List<Size> {
-  proved require node < @size(), @names[node] is not none
-  claim every parent: Size {
-    result.has(parent) == (@points(node, parent) and @is_nameless(parent))
-  }
-
-  recent = @removals[@settled_at[node]..]
-  if recent.size < @parents[node].size {
-    recent.filter(other => @parents[node].has(other))
-  } else {
-    @parents[node].keys().filter(parent => @names[parent] is none)
-  }
-}
-
-// Returns these removed nodes, and all the nodes that they lead to.
-fn Draft.reached_from(self, removed: [Size]) -> Set<Size> {
-  proved require every node in removed { @is_nameless(node) }
-  claim every node in result { node < @size() }
-  claim every node: Size { result.has(node) == @is_reached(removed, node) }
-
-  var reached = Set.of(removed), done = 0
-  while done < reached.size {
-    invariant 0 <= done <= reached.size
-    invariant every node in reached { node < @size() and @is_reached(removed, node) }
-    invariant every node in removed { reached.has(node) }
-    invariant every i in 0..done {
-      if @is_nameless(reached.key_at(i)) {
-        every parent in @parents[reached.key_at(i)] { reached.has(parent) }
-      }
-    }
-
-    decreases @size() - done
-
-    proof pigeonhole_in_range(reached.keys(), node => node, 0, @size())
-    next = reached.key_at(done)
-    proof reaches_further(self, removed, next)
-    if @names[next] is none { reached.add_all(@parents[next]) }
-    done += 1
-  }
-
-  proof nothing_else_is_reached(self, removed, reached)
-  reached
-}
-
-// Swaps an original's removed parents for the originals among the nodes that they reach.
-fn Draft.bypass(edit self, node: Size, removed: [Size], reached: Set<Size>) {
-  proved require node < @size(), @names[node] is not none
-  proved require every parent: Size {
-    removed.has(parent) == (@points(node, parent) and @is_nameless(parent))
-  }
-
-  proved require every other in reached { other < @size() }
-  proved require every other: Size { reached.has(other) == @is_reached(removed, other) }
-  claim @has_nodes_of(old self) and @has_edges_of(old self) and @is_settled(node)
-  claim every other in 0..@size() {
-    if (old self).is_settled(other) { @is_settled(other) }
-  }
-
-  inherited = reached.keys().filter(other => @names[other] is not none)
-  swap_remove_all(edit @parents[node], removed)
-  @parents[node].extend(inherited)
-  @settled_at[node] = @removals.size
-  prove every to in 0..@size() {
-    @points(node, to) == (not @is_nameless(to) and ((old self).points(node, to) or reached.has(to)))
-  }
-
-  proof bypassing_keeps_edges(old self, self, node, removed)
-}
-
-// A Set's own `remove_all` would visit every member, however few are removed.
-fn swap_remove_all(edit nodes: Set<Size>, removed: [Size]) {
-  claim every node: Size {
-    nodes.has(node) == ((old nodes).has(node) and not removed.has(node))
-  }
-
-  for node in removed { nodes.swap_remove(node) }
-}
-
-// Removed nodes that have many parents often have the same ones, and a search through them all
-// finds those again and again. So a removed node skips over these too, if that leaves it no more
-// parents than it has, or only a small part of what they list. Otherwise later searches could get
-// longer.
-//
-// It takes `nodes` in order, and reads no more than a search through them does.
-fn Draft.merge_shared_parents(edit self, nodes: [Size]) {
-  proved require every node in nodes { node < @size() }
-  claim @has_nodes_of(old self) and @has_edges_of(old self)
-  claim every other in 0..@size() {
-    if (old self).is_settled(other) { @is_settled(other) }
-  }
-
-  var allowance = @parent_counts(nodes).sum()
-  for node in nodes {
-    if @names[node] is not none { continue }
-    counts = @parent_counts(@parents[node].keys())
-    limit = max(@parents[node].size, counts.sum() / few_parents)
-    work = counts.sum(count => if count <= limit { count } else { 0 })
-    if 0 < work <= allowance {
-      allowance -= work
-      @shorten(node, limit, limit)
-    }
-  }
-}
-
-// Returns how many parents each of the nodes has, leaving out the originals.
-fn Draft.parent_counts(self, nodes: [Size]) -> List<i128> {
-  proved require every node in nodes { node < @size() }
-  claim every count in result { 0 <= count <= Size.max_items() }
-
-  nodes.filter(node => @names[node] is none).map(node => i128(@parents[node].size))
-}
-
-// Has a removed node skip over the removed parents that have at most `most_each` parents, so that
-// the next search through it is shorter. It's left as it is if it would then have over
-// `most_in_all`.
-fn Draft.shorten(edit self, node: Size, most_each: i128, most_in_all: i128) {
-  proved require @is_nameless(node)
-  claim @has_nodes_of(old self) and @has_edges_of(old self)
-  claim every other in 0..@size() {
-    if (old self).is_settled(other) { @is_settled(other) }
-  }
-
-  var further = Set<Size>()
-  for at, parent in @parents[node].keys() {
-    invariant every next: Size {
-      further.has(next) == any i in 0..at { @stands_in(@parents[node].key_at(i), next, most_each) }
-    }
-
-    if @names[parent] is none and @parents[parent].size <= most_each {
-      further.add_all(@parents[parent])
-    } else {
-      further.add(parent)
-    }
-  }
-
-  if further.size > most_in_all { return }
-  @parents[node] = further
-  proof shortening_keeps_edges(old self, self, node, most_each)
 }
 
 pub fn Draft.originals(self) -> List<Text> {

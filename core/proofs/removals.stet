@@ -308,44 +308,50 @@ proof fn bypassing_keeps_edges(before: Draft, after: Draft, node: Size, removed:
   }
 }
 
-// Whether `shorten` puts `next` in the place of `parent`.
-spec fn Draft.stands_in(self, parent: Size, next: Size, most: Int) -> Bool {
-  if @is_nameless(parent) and @parents[parent].size <= most {
-    @points(parent, next)
-  } else {
-    next == parent
+// Whether these are the node's parents, with any of the removed ones replaced by their own.
+spec fn Draft.is_shortcut(self, node: Size, further: Set<Size>) -> Bool {
+  node < @size()
+    and (every next in further { @is_parent_or_next(node, next) })
+    and every parent in @parents[node] { @is_kept_or_skipped(parent, further) }
+}
+
+spec fn Draft.is_parent_or_next(self, node: Size, next: Size) -> Bool {
+  @points(node, next) or any parent in 0..@size() {
+    @points(node, parent) and @is_nameless(parent) and @points(parent, next)
   }
 }
 
-spec fn Draft.is_shortened(self, before: Draft, node: Size, most: Int) -> Bool {
-  @names == before.names and before.is_nameless(node) and every from in 0..@size() {
-    every next in 0..@size() {
-      @points(from, next)
-        == if from == node {
-          any parent in 0..@size() {
-            before.points(node, parent) and before.stands_in(parent, next, most)
-          }
-        } else {
-          before.points(from, next)
-        }
+spec fn Draft.is_kept_or_skipped(self, parent: Size, further: Set<Size>) -> Bool {
+  further.has(parent)
+    or (@is_nameless(parent) and every next in @parents[parent] { further.has(next) })
+}
+
+// Whether one removed node has taken a shortcut, and nothing else is different.
+spec fn Draft.is_shortened(self, before: Draft, node: Size) -> Bool {
+  @names == before.names
+    and before.is_nameless(node)
+    and before.is_shortcut(node, @parents[node])
+    and every from in 0..@size() {
+      every next in 0..@size() {
+        from == node or @points(from, next) == before.points(from, next)
+      }
     }
-  }
 }
 
-proof fn shortening_keeps_edges(before: Draft, after: Draft, node: Size, most: Int) {
-  require after.is_shortened(before, node, most)
+proof fn shortcut_keeps_edges(before: Draft, after: Draft, node: Size) {
+  require after.is_shortened(before, node)
   claim every from in 0..after.size() {
     every to in 0..after.size() {
       if not after.is_nameless(to) { after.leads(from, to) == before.leads(from, to) }
     }
   } by {
-    shortening_adds_nothing(before, after, node, most, to)
-    shortening_loses_nothing(before, after, node, most, to)
+    shortcut_adds_nothing(before, after, node, to)
+    shortcut_loses_nothing(before, after, node, to)
   }
 }
 
-proof fn shortening_adds_nothing(before: Draft, after: Draft, node: Size, most: Int, to: Size) {
-  require after.is_shortened(before, node, most), to < after.size()
+proof fn shortcut_adds_nothing(before: Draft, after: Draft, node: Size, to: Size) {
+  require after.is_shortened(before, node), to < after.size()
   claim every from in 0..after.size() {
     if after.leads(from, to) { before.leads(from, to) }
   }
@@ -354,8 +360,8 @@ proof fn shortening_adds_nothing(before: Draft, after: Draft, node: Size, most: 
   closed_has_all(after, before.sources(to), to)
 }
 
-proof fn shortening_loses_nothing(before: Draft, after: Draft, node: Size, most: Int, to: Size) {
-  require after.is_shortened(before, node, most), to < after.size(), not after.is_nameless(to)
+proof fn shortcut_loses_nothing(before: Draft, after: Draft, node: Size, to: Size) {
+  require after.is_shortened(before, node), to < after.size(), not after.is_nameless(to)
   claim every from in 0..after.size() {
     if before.leads(from, to) { after.leads(from, to) }
   }
