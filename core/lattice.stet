@@ -4,6 +4,8 @@ part proofs/cuts, proofs/completeness, proofs/ends, proofs/fewest
 import ./number_set { NumberSet }
 import ./order { Order }
 import ./poset { Poset }
+import ./rival_guide { Guide }
+import ./rivals { rivals_of }
 
 // Two sets of original nodes. `above` has all those that are above the whole of `below`, and
 // `below` has all those that are below the whole of `above`. A node has to stand between the two.
@@ -21,7 +23,9 @@ pub type Lattice {
   pub readonly cuts: List<Cut>,
   by_below: Map<NumberSet, Size>,
   by_above: Map<NumberSet, Size>,
+  guide: Guide,
 }
+  claim @guide.is_for(@order)
   claim every cut in @cuts { is_cut(@order, cut) }
   claim @by_below.size == @cuts.size
   claim every node, cut in @cuts {
@@ -89,7 +93,7 @@ pub fn Lattice.new(order: Order, max_nodes: Size) -> Lattice fails TooLarge {
   claim if fails TooLarge(error) { is_justified(error, order, max_nodes) }
   claim if succeeds and order.size == 0 { result.cuts.size == 0 }
 
-  var lattice = Lattice { order, cuts: [], by_below: Map(), by_above: Map() }
+  var lattice = Lattice { order, cuts: [], by_below: Map(), by_above: Map(), guide: Guide(order) }
   for node in 0..order.size {
     invariant lattice.order == order and lattice.cuts.size == node and node <= max_nodes
 
@@ -121,7 +125,7 @@ fn Lattice.step_down(edit self, node: Size, max_nodes: Size) fails TooLarge {
   claim if succeeds { has_steps_down(@order, @cuts, @cuts[node]) }
 
   cut = @cuts[node]
-  rivals = @order.rivals(cut.below, cut.above)
+  rivals = rivals_of(@order, @guide, cut.below, cut.above)
   for at, rival in rivals {
     invariant every i in 0..at {
       any lower in @cuts { is_step(@order, cut, rivals[i], lower) }
@@ -183,7 +187,7 @@ pub fn Lattice.rivals(self, node: Size) -> List<Size> {
     }
   }
 
-  rivals = @order.rivals(@cuts[node].below, @cuts[node].above)
+  rivals = rivals_of(@order, @guide, @cuts[node].below, @cuts[node].above)
 
   prove every lower in 0..@cuts.size {
     if @lies_below(lower, node) and lower != node {

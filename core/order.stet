@@ -7,21 +7,13 @@ import ./number_set { NumberSet }
 // Copying this many runs costs about as much as finding out whether they're needed.
 const few_runs = 8
 
-// Each search for a node that's above some others reads all their sets. So they're added one at a
-// time for only this many searches, and then all at once.
-const most_searches = 32
-
 // A node counts as being above and below itself.
 pub type Order {
   pub readonly size: Size,
   pub readonly above: List<NumberSet>,
   pub readonly below: List<NumberSet>,
-  // These only guide the choice of rivals, so no claim needs their values.
-  ancestor_counts: List<Size>,
-  descendant_counts: List<Size>,
 }
   claim @above.size == @size and @below.size == @size and @size <= number_set.capacity
-  claim @ancestor_counts.size == @size and @descendant_counts.size == @size
   claim every a in 0..@size { @above[a].has(a) }
   claim every a in 0..@size {
     every b: Int {
@@ -127,9 +119,7 @@ pub fn Order.new(parents: [List<Size>]) -> Order {
   proof paths_join(parents)
   above = ancestors(parents)
   below = descendants(parents)
-  ancestor_counts = above.map(set => set.count())
-  descendant_counts = below.map(set => set.count())
-  Order { size: parents.size, above, below, ancestor_counts, descendant_counts }
+  Order { size: parents.size, above, below }
 }
 
 fn ancestors(parents: [List<Size>]) -> List<NumberSet> {
@@ -307,117 +297,4 @@ pub spec fn Order.accounts_for(self, upper: Int, other: Int, nodes: NumberSet) -
   every n: Int {
     if nodes.has(n) and @is_below(n, other) { @is_below(n, upper) }
   }
-}
-
-// Returns some of the nodes that aren't in `upper`. For any node that isn't, the part of `lower`
-// that's below it is all below one of these.
-//
-// The highest nodes outside `upper` would do, but those are all the siblings of all the ancestors,
-// which makes a wide hierarchy take quadratic time. So one node is chosen to account for much of
-// `lower`, and only the ancestors of what it misses are then considered.
-pub fn Order.rivals(self, lower: NumberSet, upper: NumberSet) -> List<Size> {
-  proved require @has_all(lower)
-  claim every rival in result { rival < @size and not upper.has(rival) }
-  claim every other in 0..@size {
-    upper.has(other) or any rival in result { @accounts_for(rival, other, lower) }
-  }
-
-  beneath = lower.without(upper)
-  tops = @highest(beneath).sorted_by(top => (-@descendant_counts[top], -@ancestor_counts[top]))
-  var others = @everything().without(upper)
-  first = @above_most(tops, others) else others.greatest() else return []
-  var chosen: List<Size> = [first], missed = @missed_by(first, lower)
-
-  // What it misses may have far more ancestors than `lower` has members, as null has in a hierarchy
-  // of nullable types. Then it pays to choose a second node, and to consider only the ancestors of
-  // both what that misses and what the first does, starting with whichever are fewer.
-  if @most_ancestors(missed) > upper.count() + beneath.count()
-      and @above_widest(tops, missed, beneath, others) is some(second) {
-    chosen.push(second)
-    var fewer = @missed_by(second, lower)
-    if @most_ancestors(missed) < @most_ancestors(fewer) { swap(edit missed, edit fewer) }
-    others = @ancestors_in(others, fewer)
-  }
-
-  others = @ancestors_in(others, missed)
-  prove every other in 0..@size {
-    upper.has(other)
-      or others.has(other)
-      or any rival in chosen { @accounts_for(rival, other, lower) }
-  }
-
-  found = chosen + @highest(others)
-  prove every other in 0..@size {
-    if others.has(other) {
-      any rival in found { @is_below(other, rival) }
-    }
-  }
-
-  found
-}
-
-// Returns a member of `within` that's above one of `tops`, and the missed node that has the most
-// ancestors. If it can be, it's above the other low nodes that have many, as one role may be above
-// both an admin and an auditor.
-fn Order.above_widest(
-  self,
-  tops: [Size],
-  missed: [Size],
-  beneath: NumberSet,
-  within: NumberSet,
-) -> Size? {
-  proved require @has_all(beneath), every node in tops + missed { node < @size }
-  claim if result is some(found) { within.has(found) }
-
-  widest = try missed.max_by(node => @ancestor_counts[node])
-  top = try tops.first_where(top => @above[widest].contains(top))
-  low = (missed + @lowest(beneath)).sorted_by(node => -@ancestor_counts[node])
-  @above_most([top] + low, within)
-}
-
-// Returns a member of `within` that's above as many of `nodes` as it can be, taking them in order.
-fn Order.above_most(self, nodes: [Size], within: NumberSet) -> Size? {
-  proved require every node in nodes { node < @size }
-  claim if result is some(found) { within.has(found) }
-
-  var found: Size? = none, sets: List<NumberSet> = [within]
-  for at, node in nodes {
-    if found is some(bound) and @above[node].contains(bound) { continue }
-    if sets.size > most_searches {
-      return NumberSet.greatest_in_all(sets + nodes[at..].map(rest => @above[rest])) else found
-    }
-
-    sets.push(@above[node])
-    found = NumberSet.greatest_in_all(sets) else break
-  }
-
-  found
-}
-
-// Returns the lowest members of `nodes` that aren't below `rival`.
-fn Order.missed_by(self, rival: Size, nodes: NumberSet) -> List<Size> {
-  proved require rival < @size, @has_all(nodes)
-  claim every node in result { node < @size }
-  claim every other in 0..@size {
-    @accounts_for(rival, other, nodes) or any node in result { @is_below(node, other) }
-  }
-
-  @lowest(nodes.without(@below[rival]))
-}
-
-// Returns the members of `within` that are above any of `nodes`.
-fn Order.ancestors_in(self, within: NumberSet, nodes: [Size]) -> NumberSet {
-  proved require every node in nodes { node < @size }
-  claim every n: Int {
-    result.has(n) == (within.has(n) and any node in nodes { @is_below(node, n) })
-  }
-
-  lineages = nodes.map(node => @above[node].intersection(within))
-  NumberSet.union(lineages)
-}
-
-fn Order.most_ancestors(self, nodes: [Size]) -> Size {
-  proved require every node in nodes { node < @size }
-
-  nodes.map(node => @ancestor_counts[node]).max() else 0
 }
