@@ -8,7 +8,7 @@ pub type Direction = down | up
 // Removing anything from a set copies all its runs, so that's only done for each node that's found
 // if there are at most this many. A larger set waits while its nearer half is searched, and then
 // loses all that was covered at once.
-const few_runs = 32
+const most_runs_unsplit = 32
 
 // The nodes that were uncovered when `found_count` had been found.
 data Waiting { nodes: NumberSet, found_count: Size }
@@ -55,7 +55,7 @@ pub fn find(nodes: NumberSet, beyond: [NumberSet], direction: Direction) -> List
     if direction.first(rest) is some(node) {
       found.push(node)
       rest = rest.without(beyond[node])
-      if rest.run_count() > few_runs {
+      if rest.run_count() > most_runs_unsplit {
         stack.push(Waiting { nodes: rest, found_count: found.size })
         rest = direction.nearer_half(rest)
       }

@@ -1,34 +1,95 @@
 // Chooses among ways to list a graph's nodes with children first. Any such list gives the right
 // answers, but the time and memory depend on how many runs of it lie above and below each node.
 import ./order
-import ./search { is_graph }
+import ./search { Circle, is_graph }
 
 // This many nodes stand in for the rest, with one bit of a word each.
 const sample_size = 64
 
 // A list is good enough if the nodes above and below a node make this many runs, on average.
-const few_runs = 8
+const good_enough_runs = 8
 
-// Returns `searched`, or another list of the same nodes that makes fewer runs. `starts` has the
-// tallest nodes first, each node's children have the tallest last, and `searched` came from a
-// depth-first search of them in that order. No one way suits every graph, so they're compared.
-pub fn improved(
-  children: [List<Size>],
-  heights: [Size],
-  starts: [Size],
-  searched: [Size],
-) -> List<Size> {
-  proved require is_graph(children), heights.size == children.size
-  proved require are_nodes(children, starts), are_nodes(children, searched)
+// Lists the nodes with children first. It's in depth-first order unless a sample shows that to make
+// too many runs. No one way suits every graph, so it's then the best of that and three others.
+pub fn bottom_up(children: [List<Size>]) -> List<Size> fails Circle {
+  proved require is_graph(children)
   claim never panics
   claim terminates
-  claim are_nodes(children, result)
+  claim if fails Circle(circle) { search.is_circle(children, circle.nodes) }
+  claim if succeeds {
+    search.has_children_first(children, result)
+      and every node in 0..children.size { result.has(node) }
+  }
 
-  sample = Sample(children, searched)
-  if sample.runs_in(searched) <= few_runs * sample_size { return searched }
+  proposed = Layout(children).best_list()
 
-  var best = copy searched
-  for placed in placings(children, heights, starts) {
+  // This keeps a list that has every node and children first, so the layout needn't prove either.
+  search.postorder(children, proposed + all_nodes(children))
+}
+
+fn all_nodes(children: [List<Size>]) -> List<Size> {
+  List.filled_by(children.size, node => Size(node))
+}
+
+// A graph that has no circle, sorted by height. Each way of listing its nodes starts from this.
+type Layout {
+  // Each node's children, with the tallest last.
+  children: List<List<Size>>,
+  heights: List<Size>,
+  // All the nodes, with the tallest first, so that each search starts at one that has no parent.
+  starts: List<Size>,
+  // The order in which a depth-first search finishes the nodes. In a tree, a subtree is one run of
+  // it, and so is a long line of ancestors, because the tallest child comes last, next to its
+  // parent.
+  depth_first: List<Size>,
+}
+  claim is_graph(@children) and @heights.size == @children.size
+  claim are_nodes(@children, @starts) and are_nodes(@children, @depth_first)
+
+fn Layout.new(children: [List<Size>]) -> Layout fails Circle {
+  proved require is_graph(children)
+  claim never panics
+  claim if fails Circle(circle) { search.is_circle(children, circle.nodes) }
+  claim if succeeds { result.children.size == children.size }
+
+  nodes = all_nodes(children)
+  heights = heights_of(children, search.postorder(children, nodes))
+  starts = nodes.sorted_by(node => -heights[node])
+  tallest_last = children.map(listed => listed.sorted_by(child => heights[child]))
+  depth_first = search.postorder(tallest_last, starts)
+  Layout { children: tallest_last, heights, starts, depth_first }
+}
+
+// Returns how many edges are in the longest path down from each node.
+fn heights_of(children: [List<Size>], children_first: [Size]) -> List<Size> {
+  proved require is_graph(children), search.has_children_first(children, children_first)
+  claim never panics
+  claim result.size == children.size
+
+  var heights = List.filled(children.size, Size(0))
+  for at, node in children_first {
+    invariant every height in heights { height <= at }
+
+    var height = 0
+    for child in children[node] { height = max(height, heights[child] + 1) }
+
+    heights[node] = height
+  }
+
+  heights
+}
+
+// Returns the depth-first list, or another of the same nodes that makes fewer runs.
+fn Layout.best_list(self) -> List<Size> {
+  claim never panics
+  claim terminates
+  claim are_nodes(@children, result)
+
+  sample = Sample(@children, @depth_first)
+  if sample.runs_in(@depth_first) <= good_enough_runs * sample_size { return @depth_first }
+
+  var best = copy @depth_first
+  for placed in @placings() {
     if sample.runs_in(placed) < sample.runs_in(best) { best = placed }
   }
 
@@ -46,23 +107,22 @@ type Waiting =
   | all_lines
 
 // Returns a list for each way of waiting. No implied edge makes a difference to any of them.
-fn placings(children: [List<Size>], heights: [Size], starts: [Size]) -> List<List<Size>> {
-  proved require is_graph(children), heights.size == children.size, are_nodes(children, starts)
-  claim every nodes in result { are_nodes(children, nodes) }
+fn Layout.placings(self) -> List<List<Size>> {
+  claim every nodes in result { are_nodes(@children, nodes) }
 
   // The siblings that lead into one line are kept together, and a line's next node still comes
   // last.
-  places = places_in_lines(children, heights, starts)
-  grouped_starts = starts.sorted_by(node => places[node].leads_into)
+  places = @places_in_lines()
+  grouped_starts = @starts.sorted_by(node => places[node].leads_into)
   var grouped = List<List<Size>>()
-  for node, listed in children {
+  for node, listed in @children {
     grouped.push(
       listed.sorted_by(child => (places[child].follows == node, -places[child].leads_into))
     )
   }
 
   [
-    from_the_top(children, starts, places, :nothing),
+    from_the_top(@children, @starts, places, :nothing),
     from_the_top(grouped, grouped_starts, places, :stopped_lines),
     from_the_top(grouped, grouped_starts, places, :all_lines),
   ]
@@ -126,17 +186,16 @@ fn Place.waits(self, last_parent: Size, waiting: Waiting) -> Bool {
 
 // Splits the nodes into lines, the tallest first. Each goes down a longest path, until only earlier
 // lines' nodes could continue it. A longest path has no implied edge.
-fn places_in_lines(children: [List<Size>], heights: [Size], starts: [Size]) -> List<Place> {
-  proved require is_graph(children), heights.size == children.size, are_nodes(children, starts)
-  claim result.size == children.size
+fn Layout.places_in_lines(self) -> List<Place> {
+  claim result.size == @children.size
 
-  var places = List.filled(children.size, Place {})
-  for at, start in starts {
+  var places = List.filled(@children.size, Place {})
+  for at, start in @starts {
     if places[start].line > 0 { continue }
     var nodes: List<Size> = [start], lowest = start
-    for height in reverse 0..heights[start] {
-      next = children[lowest].last_where(child => {
-        heights[child] == height and places[child].line == 0
+    for height in reverse 0..@heights[start] {
+      next = @children[lowest].last_where(child => {
+        @heights[child] == height and places[child].line == 0
       }) else break
 
       places[next].follows = lowest
@@ -145,7 +204,7 @@ fn places_in_lines(children: [List<Size>], heights: [Size], starts: [Size]) -> L
     }
 
     line = at + 1
-    leads_into = if children[lowest].last() is some(tallest) { places[tallest].line } else { line }
+    leads_into = if @children[lowest].last() is some(tallest) { places[tallest].line } else { line }
     for node in nodes { places[node] = Place { ..places[node], line, leads_into } }
   }
 
@@ -191,6 +250,6 @@ fn Sample.runs_in(self, nodes: [Size]) -> Int {
   runs
 }
 
-pub spec fn are_nodes(children: [List<Size>], nodes: [Size]) -> Bool {
+spec fn are_nodes(children: [List<Size>], nodes: [Size]) -> Bool {
   every node in nodes { node < children.size }
 }

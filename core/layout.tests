@@ -11,24 +11,11 @@ fn drawn(size: Size, edit rng: Rng) -> List<List<Size>> {
   children
 }
 
-fn counting(size: Size) -> List<Size> { List.filled_by(size, node => Size(node)) }
-
-fn placings_of(children: [List<Size>]) -> List<List<Size>> {
-  var heights = List<Size>()
-  for listed in children {
-    heights.push(listed.map(child => heights[child] + 1).max() else 0)
-  }
-
-  starts = counting(children.size).sorted_by(node => -heights[node])
-  shortest_first = children.map(listed => listed.sorted_by(child => heights[child]))
-  placings(shortest_first, heights, starts)
-}
-
 test "placing from the top lists each node once, with children first" (seed: u32) {
   var rng = random.new(seed)
   children = drawn(30, edit rng)
-  for placed in placings_of(children) {
-    expect search.postorder(children, placed + counting(30)) == placed
+  for placed in Layout(children).placings() {
+    expect search.postorder(children, placed + all_nodes(children)) == placed
   }
 }
 
@@ -43,13 +30,13 @@ test "implied edges don't move any node that's placed from the top" (seed: u32) 
     }
   }
 
-  expect placings_of(with_implied) == placings_of(children)
+  expect Layout(with_implied).placings() == Layout(children).placings()
 }
 
 test "a sample of every node counts the runs exactly" (seed: u32) {
   var rng = random.new(seed)
   children = drawn(sample_size, edit rng)
   sets = Order(order.turned_around(children))
-  expect Sample(children, counting(sample_size)).runs_in(counting(sample_size))
+  expect Sample(children, all_nodes(children)).runs_in(all_nodes(children))
     == (sets.above + sets.below).sum(set => set.run_count())
 }

@@ -4,8 +4,8 @@ part proofs/ranks
 import ./edges as direct
 import ./extremes
 import ./lattice { Lattice, is_partial_order, lower_is_deeper }
+import ./layout
 import ./number_set { NumberSet }
-import ./numbering
 import ./order
 import ./search
 
@@ -55,7 +55,7 @@ pub fn gained_edges(
   }
 
   if named.is_empty() { return [] }
-  upward = numbering.bottom_up(children_of) catch circle {
+  upward = layout.bottom_up(children_of) catch circle {
     proof has_no_circle(lattice, children_of, circle.nodes)
     panic("a lattice has no cycle")
   }

@@ -1,5 +1,5 @@
-// A set of numbers, stored as runs of consecutive ones. When a hierarchy is numbered depth first,
-// what lies below or above a node is usually a few runs, however many nodes that is.
+// A set of numbers, stored as runs of consecutive ones. layout.stet puts a hierarchy's nodes in an
+// order where what lies below or above one is usually a few runs, however many nodes that is.
 
 // Every number in a set is below this.
 pub const capacity = (1 << 32) - 1

@@ -35,7 +35,7 @@ pub fn Numbering.new(edges: [(Text, Text)], nodes: [Text]) -> Numbering fails Cy
 
   claim if succeeds { stand_for(result.names, result.parents, edges) }
 
-  // Each edge that's listed costs a copy of a whole set later on, so a repeat mustn't get that far.
+  // A hierarchy keeps these lists as its stated edges, which it has to give once each.
   claim if succeeds { has_no_repeats(result.parents) }
   claim if succeeds {
     every name: Text { result.names.has(name) == is_given(edges, nodes, name) }
@@ -44,7 +44,7 @@ pub fn Numbering.new(edges: [(Text, Text)], nodes: [Text]) -> Numbering fails Cy
   // At first, a name is known by when it was first seen.
   seen = all_names(edges, nodes)
   children = children_of(seen, edges)
-  sorted = bottom_up(children) catch circle {
+  sorted = layout.bottom_up(children) catch circle {
     prove every parent, listed in children {
       every child in listed { has_edge(edges, seen.key_at(child), seen.key_at(parent)) }
     }
@@ -173,48 +173,4 @@ fn number_in(names: Set<Text>, name: Str) -> Size {
   proved require names.has(name)
 
   names.position(name) else panic("every name in an edge was added")
-}
-
-// Lists the nodes with children first. Any such order would give the right answers, but this one
-// keeps a NumberSet's runs few. In a tree, a subtree is one run, and so is a long line of
-// ancestors, because the tallest child comes last, next to its parent.
-pub fn bottom_up(children: [List<Size>]) -> List<Size> fails Circle {
-  proved require search.is_graph(children)
-  claim never panics
-  claim if fails Circle(circle) { search.is_circle(children, circle.nodes) }
-  claim if succeeds {
-    search.has_children_first(children, result)
-      and every node in 0..children.size { result.has(node) }
-  }
-
-  nodes = List.filled_by(children.size, node => Size(node))
-  heights = heights_of(children, search.postorder(children, nodes))
-
-  // Starting from the tallest means that each search starts at a node with no parent.
-  starts = nodes.sorted_by(node => -heights[node])
-  shortest_first = children.map(listed => listed.sorted_by(child => heights[child]))
-  searched = search.postorder(shortest_first, starts)
-  proposed = layout.improved(shortest_first, heights, starts, searched)
-
-  // This keeps a list that has every node and children first, so the layout needn't prove either.
-  search.postorder(children, proposed + nodes)
-}
-
-// Returns how many edges are in the longest path down from each node.
-fn heights_of(children: [List<Size>], children_first: [Size]) -> List<Size> {
-  proved require search.is_graph(children), search.has_children_first(children, children_first)
-  claim never panics
-  claim result.size == children.size
-
-  var heights = List.filled(children.size, Size(0))
-  for at, node in children_first {
-    invariant every height in heights { height <= at }
-
-    var height = 0
-    for child in children[node] { height = max(height, heights[child] + 1) }
-
-    heights[node] = height
-  }
-
-  heights
 }

@@ -5,7 +5,7 @@ import ./extremes { Direction }
 import ./number_set { NumberSet }
 
 // Copying this many runs costs about as much as finding out whether they're needed.
-const few_runs = 8
+const runs_worth_copying = 8
 
 // A node counts as being above and below itself.
 pub type Order {
@@ -177,7 +177,9 @@ fn gathered(sets: [NumberSet], node: Size, neighbors: [Size], direction: Directi
   }
 
   // A neighbor that's in another's set is there by an implied edge, and adds nothing.
-  needed: List<Size> = if neighbors.all(neighbor => sets[neighbor].run_count() <= few_runs) {
+  needed: List<Size> = if neighbors.all(
+    neighbor => sets[neighbor].run_count() <= runs_worth_copying
+  ) {
     copy neighbors
   } else {
     extremes.find(NumberSet.of(neighbors), sets, direction)
