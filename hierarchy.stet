@@ -395,17 +395,32 @@ pub fn Hierarchy.describe(self, node: Node) -> Description {
     result.below.has(@names.key_at(other)) == @is_nearest_below(node.index, other)
   }
 
-  (above, below) = @lattice.originals_around(node.index)
-  prove every a in 0..@names.size {
-    every b in 0..@names.size { @lattice.lies_below(a, b) == @lattice.order.is_below(a, b) }
-  } by {
-    lattice.cut_describes(@lattice, a, b)
+  Description {
+    above: @sorted_names(@nearest_above(node.index)),
+    below: @sorted_names(@nearest_below(node.index)),
+  }
+}
+
+fn Hierarchy.nearest_above(self, node: Size) -> List<Size> {
+  proved require node < @size()
+  claim result.all_distinct(other => other)
+  claim every other: Size {
+    result.has(other) == (other < @names.size and @is_nearest_above(node, other))
   }
 
-  Description {
-    above: @sorted_names(@lattice.order.lowest(above)),
-    below: @sorted_names(@lattice.order.highest(below)),
+  proof lattice.originals_keep_order(@lattice)
+  @lattice.order.lowest(@lattice.originals_above(node))
+}
+
+fn Hierarchy.nearest_below(self, node: Size) -> List<Size> {
+  proved require node < @size()
+  claim result.all_distinct(other => other)
+  claim every other: Size {
+    result.has(other) == (other < @names.size and @is_nearest_below(node, other))
   }
+
+  proof lattice.originals_keep_order(@lattice)
+  @lattice.order.highest(@lattice.originals_below(node))
 }
 
 // Returns all the original nodes above and below a node, however far away they are.
@@ -421,8 +436,10 @@ pub fn Hierarchy.describe_fully(self, node: Node) -> Description {
     result.below.has(@names.key_at(other)) == @is_strictly_below(other, node.index)
   }
 
-  (above, below) = @lattice.originals_around(node.index)
-  Description { above: @sorted_names(above.list()), below: @sorted_names(below.list()) }
+  Description {
+    above: @sorted_names(@lattice.originals_above(node.index).list()),
+    below: @sorted_names(@lattice.originals_below(node.index).list()),
+  }
 }
 
 fn Hierarchy.sorted_names(self, originals: [Size]) -> List<Text> {

@@ -316,83 +316,60 @@ fn Hierarchy.counterparts_in(
     every name: Text { revised.names.has(name) == edited.has(name) }
   claim @are_counterparts(revised, edited, named, unnamed, result)
 
-  originals = @counterparts_of_originals(revised, edited, unnamed)
-  var found = copy originals
-  for index in @names.size..@size() {
-    invariant found.size == index and found[..@names.size] == originals
-    invariant every counterpart in found {
+  var found = List<Node?>.filled(@size(), none)
+  for turn in 0..@size() {
+    invariant found.size == @size() and every counterpart in found {
       if counterpart is some(node) { revised.has(node) }
     }
 
-    invariant every other in @names.size..index {
-      if named.has(other) and not unnamed.has(other) {
-        revised.is_called(found[other], edited.name_of(other))
-      } else {
-        @is_meet_above(other, revised, originals, found[other])
+    invariant every other in 0..@size() {
+      if @top_down(other) < turn {
+        if @stays_original(other, named, unnamed) {
+          revised.is_called(found[other], edited.name_of(other))
+        } else {
+          @is_meet_above(other, revised, found[..@names.size], found[other])
+        }
       }
     }
 
-    found.push(
-      if named.has(index) and not unnamed.has(index) {
-        revised.find_drafted(edited, index)
-      } else {
-        @meet_above(index, revised, originals)
+    index = @top_down(turn)
+    spec earlier = found
+    found[index] = if @stays_original(index, named, unnamed) {
+      revised.find_drafted(edited, index)
+    } else {
+      @meet_above(index, revised, found[..@names.size])
+    }
+
+    prove every other in 0..@size() {
+      if @top_down(other) <= turn
+          and @is_meet_above(other, revised, earlier[..@names.size], found[other]) {
+        @is_meet_above(other, revised, found[..@names.size], found[other])
       }
-    )
+    } by {
+      meet_ignores_lower(
+        self,
+        other,
+        revised,
+        earlier[..@names.size],
+        found[..@names.size],
+        found[other],
+      )
+    }
   }
 
   found
 }
 
-fn Hierarchy.counterparts_of_originals(
-  self,
-  revised: Hierarchy,
-  edited: Draft,
-  unnamed: Set<Size>,
-) -> List<Node?> {
-  proved require @size() <= edited.size(),
-    every name: Text { revised.names.has(name) == edited.has(name) }
-  claim result.size == @names.size and every index, counterpart in result {
-    (if counterpart is some(node) { revised.has(node) })
-      and if unnamed.has(index) {
-        @is_meet_above(index, revised, result, counterpart)
-      } else {
-        revised.is_called(counterpart, edited.name_of(index))
-      }
-  }
+// Returns the node whose turn it is: the originals from the last to the first, and then the added
+// nodes. So each comes after the originals above it, whose counterparts its own may be the meet of.
+// Given a node, it returns that node's turn.
+fn Hierarchy.top_down(self, turn: Size) -> Size {
+  if turn < @names.size { @names.size - 1 - turn } else { turn }
+}
 
-  // An unnamed original needs the counterparts of those above it, which have higher indexes.
-  var found = List<Node?>.filled(@names.size, none)
-  for index in reverse 0..@names.size {
-    invariant found.size == @names.size and every counterpart in found {
-      if counterpart is some(node) { revised.has(node) }
-    }
-
-    invariant every other in index..@names.size {
-      if unnamed.has(other) {
-        @is_meet_above(other, revised, found, found[other])
-      } else {
-        revised.is_called(found[other], edited.name_of(other))
-      }
-    }
-
-    spec earlier = found
-    found[index] = if unnamed.has(index) {
-      @meet_above(index, revised, found)
-    } else {
-      revised.find_drafted(edited, index)
-    }
-
-    prove every other in index..@names.size {
-      if @is_meet_above(other, revised, earlier, found[other]) {
-        @is_meet_above(other, revised, found, found[other])
-      }
-    } by {
-      meet_ignores_lower(self, other, revised, earlier, found, found[other])
-    }
-  }
-
-  found
+// Returns true if the node had a name or was given one, and wasn't unnamed.
+fn Hierarchy.stays_original(self, index: Size, named: Set<Size>, unnamed: Set<Size>) -> Bool {
+  (index < @names.size or named.has(index)) and not unnamed.has(index)
 }
 
 // Returns the original that has the name of one of the draft's nodes.
@@ -413,21 +390,6 @@ fn Hierarchy.meet_above(self, index: Size, revised: Hierarchy, originals: [Node?
   claim @is_meet_above(index, revised, originals, result)
 
   revised.meet_of_all(@nearest_above(index).map(original => originals[original]))
-}
-
-// Returns the nearest originals above a node.
-fn Hierarchy.nearest_above(self, node: Size) -> List<Size> {
-  proved require node < @size()
-  claim every other: Size {
-    result.has(other) == (other < @names.size and @is_nearest_above(node, other))
-  }
-
-  (above, _) = @lattice.originals_around(node)
-  prove every a in 0..@names.size {
-    every b in 0..@names.size { @lattice.lies_below(a, b) == @lattice.order.is_below(a, b) }
-  }
-
-  @lattice.order.lowest(above)
 }
 
 // The meet of no nodes is the top. Returns none if a node is missing, or there's no top.

@@ -259,19 +259,24 @@ pub fn Lattice.bottom(self) -> Size? {
   @by_above.get(all)
 }
 
-// Returns the original nodes above a node, and those below it, leaving out the node itself.
-pub fn Lattice.originals_around(self, node: Size) -> (NumberSet, NumberSet) {
+// Returns the original nodes above a node, leaving out the node itself.
+pub fn Lattice.originals_above(self, node: Size) -> NumberSet {
   proved require node < @cuts.size, @order.size <= @cuts.size
   claim every n: Int {
-    result.0.has(n) == (n < @order.size and n != node and @lies_below(node, n))
-  }
-
-  claim every n: Int {
-    result.1.has(n) == (n < @order.size and n != node and @lies_below(n, node))
+    result.has(n) == (n < @order.size and n != node and @lies_below(node, n))
   }
 
   prove is_cut(@order, @cuts[node])
+  @cuts[node].above.without(NumberSet.only(node))
+}
 
-  itself = NumberSet.only(node)
-  (@cuts[node].above.without(itself), @cuts[node].below.without(itself))
+// Returns the original nodes below a node, leaving out the node itself.
+pub fn Lattice.originals_below(self, node: Size) -> NumberSet {
+  proved require node < @cuts.size, @order.size <= @cuts.size
+  claim every n: Int {
+    result.has(n) == (n < @order.size and n != node and @lies_below(n, node))
+  }
+
+  prove is_cut(@order, @cuts[node])
+  @cuts[node].below.without(NumberSet.only(node))
 }

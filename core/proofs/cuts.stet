@@ -81,6 +81,15 @@ pub proof fn cut_describes(lattice: Lattice, node: Size, original: Size) {
   claim lattice.lies_below(original, node) == lattice.cuts[node].below.has(original)
 }
 
+pub proof fn originals_keep_order(lattice: Lattice) {
+  require lattice.order.size <= lattice.cuts.size
+  claim every a in 0..lattice.order.size {
+    every b in 0..lattice.order.size { lattice.lies_below(a, b) == lattice.order.is_below(a, b) }
+  } by {
+    cut_describes(lattice, a, b)
+  }
+}
+
 proof fn some_rival_is_above(lattice: Lattice, lower: Size, node: Size, rivals: [Size]) {
   require lattice.lies_below(lower, node), lower != node, lattice.order.size <= lattice.cuts.size
   require every rival in rivals { rival < lattice.order.size }

@@ -182,7 +182,7 @@ proof fn new_node_has_a_match(r: Renaming, became: Size) {
   }
 }
 
-// A meet only looks at the originals above, which have higher indexes.
+// A meet only looks at the originals above. For an original, those have higher indexes.
 proof fn meet_ignores_lower(
   h: Hierarchy,
   node: Size,
@@ -191,9 +191,8 @@ proof fn meet_ignores_lower(
   later: [Node?],
   meet: Node?,
 ) {
-  require node < h.names.size,
-    h.names.size == earlier.size == later.size,
-    every n in node + 1..later.size { later[n] == earlier[n] }
+  require node < h.size(), h.names.size == earlier.size == later.size
+  require every n in 0..later.size { n <= node < later.size or later[n] == earlier[n] }
   require h.is_meet_above(node, revised, earlier, meet)
   claim h.is_meet_above(node, revised, later, meet)
 
