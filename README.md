@@ -192,7 +192,7 @@ or isn't both the meet of the nodes above it and the join of those below.
 
 The claims are in hierarchy.stet, revision.stet and core/proofs/laws.stet. Most of those about the
 helpers are in core/draft.stet and core/naming.stet. The one about keeping joins and meets is in
-core/proofs/renaming.stet, and the one about naming and then unnaming is in
+core/proofs/same_shape.stet, and the one about naming and then unnaming is in
 core/proofs/round_trip.stet. core/given.stet and core/poset.stet define a path, a cycle and a
 completion, without using any of the package's code.
 

@@ -9,10 +9,10 @@ must terminate
 
 part revision
 part core/proofs/drawing
-part core/proofs/implied
 part core/proofs/laws
-part core/proofs/renaming
+part core/proofs/needed_names
 part core/proofs/round_trip
+part core/proofs/same_shape
 part core/proofs/smallest
 
 import fnv

@@ -105,7 +105,7 @@ pub fn Hierarchy.revise(self, changes: [Change], max_nodes: Size? = none) -> Rev
     }
   }
 
-  var (edited, named) = @with_names(changes)
+  var (edited, named) = @draft_with_namings(changes)
   proof naming_draws(self, changes, edited, named)
   unnamed = @take_names_back(edit edited, changes)
   edit_in_turn(edit edited, changes)
@@ -161,7 +161,7 @@ pub fn Revision.fresh(self) -> List<Node> {
 }
 
 // Starts a draft, and makes all the namings. Returns it, and the nodes that were named.
-fn Hierarchy.with_names(self, changes: [Change]) -> (Draft, Set<Size>) fails Refused {
+fn Hierarchy.draft_with_namings(self, changes: [Change]) -> (Draft, Set<Size>) fails Refused {
   proved require every change in changes { change is not :name(node, _) or @has(node) }
   claim if succeeds { @is_named_in(changes, result.0, result.1) }
   claim if succeeds { @has_gained(result.0, result.1) }
@@ -237,7 +237,7 @@ fn Hierarchy.unname(self, edit edited: Draft, index: Size) fails Reason {
   claim edited.size() == @size()
   claim if (old edited).name_of(index) is none {
     fails Reason.not_named
-  } else if not @is_implied(index) {
+  } else if not @would_be_added(index) {
     fails Reason.name_needed
   } else {
     succeeds
@@ -257,7 +257,7 @@ fn Hierarchy.unname(self, edit edited: Draft, index: Size) fails Reason {
 // has just one of either. Naming or unnaming other nodes moves none, so it can't change the answer.
 fn Hierarchy.needs_name(self, index: Size) -> Bool {
   proved require index < @size()
-  claim result == not @is_implied(index)
+  claim result == not @would_be_added(index)
 
   proof parents_decide(self, index)
   proof children_decide(self, index)
@@ -536,8 +536,8 @@ spec fn is_unnamed_in(changes: [Change], before: Draft, after: Draft, unnamed: S
     }
 }
 
-// Whether the other nodes call for one in this place, so that it needs no name to be there.
-spec fn Hierarchy.is_implied(self, node: Int) -> Bool {
+// Whether completing the other nodes would add one in this place, so that it needs no name.
+spec fn Hierarchy.would_be_added(self, node: Int) -> Bool {
   @size() > 1 and @is_meet_of_higher(node) and @is_join_of_lower(node)
 }
 

@@ -61,7 +61,7 @@ pub fn gained_edges(
   }
 
   proof rises(lattice, children_of, upward)
-  ranked = with_names(lattice, named, upward)
+  ranked = ranking_of(lattice, named, upward)
   above = ranks_above(lattice, parents_of, upward, ranked)
 
   var edges = List<(Size, Size)>()
@@ -101,7 +101,7 @@ pub fn gained_edges(
 }
 
 // Returns the nodes that have names, in the same order. A node's position is its rank.
-fn with_names(lattice: Lattice, named: Set<Size>, upward: [Size]) -> Set<Size> {
+fn ranking_of(lattice: Lattice, named: Set<Size>, upward: [Size]) -> Set<Size> {
   proved require is_upward(lattice, upward), has_every_node(lattice, upward)
   claim is_ranking(lattice, named, result)
 

@@ -323,12 +323,14 @@ test "only an old node has a counterpart to ask for" {
 }
 
 // Completes the edges, and then names the nodes that have these labels.
-fn with_names(edges: [(Text, Text)], names: [(Text, Text)]) -> Hierarchy {
+fn complete_and_name(edges: [(Text, Text)], names: [(Text, Text)]) -> Hierarchy {
   h = complete(edges)
   h.revise(names.map(((label, name)) => Change.name(node(h, label), name))).hierarchy
 }
 
-fn companions() -> Hierarchy { with_names(pet_edges, [("(mammal & pet)", "companion")]) }
+fn companions() -> Hierarchy {
+  complete_and_name(pet_edges, [("(mammal & pet)", "companion")])
+}
 
 test "an unnamed node becomes an added one in the same place" {
   before = companions()
@@ -373,7 +375,7 @@ test "removing and unnaming a hub state the same edges, but only unnaming keeps 
 }
 
 test "an added node that was described by an unnamed one keeps its counterpart" {
-  before = with_names(nested_edges, [("(p & q)", "Y")])
+  before = complete_and_name(nested_edges, [("(p & q)", "Y")])
   revision = before.revise([:unname(node(before, "Y"))])
   h = revision.hierarchy
   expect h.size() == 10 and revision.fresh().is_empty() and h.stated_edges() == nested_edges
@@ -382,7 +384,7 @@ test "an added node that was described by an unnamed one keeps its counterpart" 
 }
 
 test "a node that's named inherits the parents of one that's unnamed" {
-  before = with_names(nested_edges, [("(p & q)", "Y")])
+  before = complete_and_name(nested_edges, [("(p & q)", "Y")])
   revision = before.revise([:unname(node(before, "Y")), :name(node(before, "(Y & r)"), "X")])
   h = revision.hierarchy
   expect h.size() == 10 and revision.fresh().is_empty()
@@ -393,7 +395,7 @@ test "a node that's named inherits the parents of one that's unnamed" {
 }
 
 test "nested nodes can be unnamed together, in either order" {
-  before = with_names(nested_edges, [("(p & q & r)", "X"), ("(p & q)", "Y")])
+  before = complete_and_name(nested_edges, [("(p & q & r)", "X"), ("(p & q)", "Y")])
   changes: List<Change> = [:unname(node(before, "X")), :unname(node(before, "Y"))]
   revision = before.revise(if each(false, true) { changes.reversed() } else { changes })
   h = revision.hierarchy
@@ -403,7 +405,7 @@ test "nested nodes can be unnamed together, in either order" {
 }
 
 test "the top and the bottom can be unnamed" {
-  before = with_names(pet_edges, [("(top)", "thing"), ("(bottom)", "nothing")])
+  before = complete_and_name(pet_edges, [("(top)", "thing"), ("(bottom)", "nothing")])
   revision = before.revise([:unname(node(before, "thing")), :unname(node(before, "nothing"))])
   h = revision.hierarchy
   expect h.size() == 7 and revision.fresh().is_empty() and h.stated_edges() == pet_edges
@@ -498,7 +500,7 @@ test "later edits can make a node need the name that it was given" {
 test "naming and then unnaming can leave an implied edge stated" {
   // The edge from cat to mammal is only implied, by way of feline.
   edges = pet_edges[1..] + [("cat", "feline"), ("feline", "mammal")]
-  before = with_names(edges, [("(mammal & pet)", "companion")])
+  before = complete_and_name(edges, [("(mammal & pet)", "companion")])
   h = before.revise([:unname(node(before, "companion"))]).hierarchy
   expect h.stated_edges() == (edges + [("cat", "mammal")]).sorted()
 
@@ -507,7 +509,7 @@ test "naming and then unnaming can leave an implied edge stated" {
 }
 
 test "an unnamed node has no counterpart if an original above it has none" {
-  before = with_names(nested_edges, [("(p & q)", "Y")])
+  before = complete_and_name(nested_edges, [("(p & q)", "Y")])
   revision = before.revise([:remove("p"), :unname(node(before, "Y"))])
   expect became(before, revision, "Y") is none and became(before, revision, "(Y & r)") is none
 }

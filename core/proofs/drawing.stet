@@ -2,12 +2,12 @@
 // and unnaming.
 part of hierarchy
 
-// Whether each nameless node is implied, each edge leads upward, and no edge is missing that a path
-// of others couldn't stand in for.
+// Whether each nameless node would be added, each edge leads upward, and no edge is missing that a
+// path of others couldn't stand in for.
 spec fn Hierarchy.is_drawn_by(self, edited: Draft) -> Bool {
   opaque
   edited.size() == @size()
-    and (every node in 0..@size() { edited.name_of(node) is not none or @is_implied(node) })
+    and (every node in 0..@size() { edited.name_of(node) is not none or @would_be_added(node) })
     and every child: Text {
       every parent: Text { @has_right_edge(edited, child, parent) }
     }
@@ -61,9 +61,9 @@ proof fn naming_draws(h: Hierarchy, changes: [Change], edited: Draft, named: Set
   claim h.is_drawn_by(edited)
 
   prove every node in 0..h.size() {
-    if edited.name_of(node) is none { h.is_implied(node) }
+    if edited.name_of(node) is none { h.would_be_added(node) }
   } by {
-    added_is_implied(h, node)
+    added_needs_no_name(h, node)
   }
 
   prove every n in 0..h.names.size { edited.name_of(n) == h.names.key_at(n) }
@@ -92,7 +92,7 @@ proof fn naming_draws(h: Hierarchy, changes: [Change], edited: Draft, named: Set
 }
 
 proof fn unnaming_keeps_drawing(h: Hierarchy, before: Draft, after: Draft, node: Size) {
-  require h.is_drawn_by(before), after.size() == before.size(), h.is_implied(node)
+  require h.is_drawn_by(before), after.size() == before.size(), h.would_be_added(node)
   require before.name_of(node) is some(name) and after.is_without(name, before)
   claim every other in 0..before.size() {
     after.name_of(other) == if other == node { none } else { before.name_of(other) }

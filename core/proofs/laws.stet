@@ -53,8 +53,8 @@ pub proof fn descriptions_differ(h: Hierarchy, a: Node, b: Node) {
   claim if h.describe(a).above == h.describe(b).above { a == b }
 
   if h.describe(a).above == h.describe(b).above {
-    added_is_implied(h, a.index)
-    added_is_implied(h, b.index)
+    added_needs_no_name(h, a.index)
+    added_needs_no_name(h, b.index)
     nearest_decide(h, a.index, b.index)
     nearest_decide(h, b.index, a.index)
     lattice.is_partial_order(h.lattice)

@@ -1,9 +1,10 @@
-// Which nodes the others imply: all the added ones, and any with neither one parent nor one child.
+// Which nodes would be there without a name: all the added ones, and any with neither one parent
+// nor one child.
 part of hierarchy
 
-proof fn added_is_implied(h: Hierarchy, node: Size) {
+proof fn added_needs_no_name(h: Hierarchy, node: Size) {
   require h.names.size <= node < h.size()
-  claim h.is_implied(node)
+  claim h.would_be_added(node)
 
   prove every other in 0..h.size() {
     h.lattice.lies_below(other, node) or any higher in 0..h.size() {
