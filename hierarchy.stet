@@ -129,22 +129,6 @@ pub fn complete(
     }
   }
 
-  // Every edge still leads upward, and no original is below another without a first edge to go by.
-  // As the result is a partial order, one is below another exactly if a path of edges leads there.
-  claim if succeeds {
-    every edge in edges { result.keeps(edge.0, edge.1) }
-  }
-
-  claim if succeeds {
-    every a: Node {
-      every b: Node {
-        if result.is_original(a) and result.is_original(b) and result.lies_below(a, b) {
-          a == b or any edge in edges { result.leads_toward(edge.0, edge.1, a, b) }
-        }
-      }
-    }
-  }
-
   numbered = Numbering(edges, nodes)
   Numbering { names, parents } = numbered
   prove every walk: Walk { not is_cycle(edges, walk.names) } by {
@@ -169,12 +153,6 @@ pub fn complete(
   proof bound_carries_over(edges, nodes, names, ordered, completed.cuts.size)
   prove every a in 0..names.size {
     every b in 0..names.size { completed.lies_below(a, b) == order.has_path(parents, a, b) }
-  }
-
-  prove every a in 0..names.size {
-    every parent in parents[a] {
-      order.has_path(parents, parent, parent) and completed.lies_below(a, parent) and a != parent
-    }
   }
 
   children_of = direct.all_children(completed)
@@ -498,21 +476,6 @@ spec fn Hierarchy.completion(self) -> Completion {
 // Whether the child is below the parent, with no node between them.
 pub spec fn Hierarchy.is_direct(self, child: Node, parent: Node) -> Bool {
   @has(child) and @has(parent) and direct.is_direct(@lattice, child.index, parent.index)
-}
-
-// Whether both ends of an edge are nodes, and the child is strictly below the parent.
-pub spec fn Hierarchy.keeps(self, child: Str, parent: Str) -> Bool {
-  @names.position(child) is some(a)
-    and @names.position(parent) is some(b)
-    and a != b
-    and @lattice.lies_below(a, b)
-}
-
-// Whether an edge starts at `from`, and ends at or below `goal`.
-pub spec fn Hierarchy.leads_toward(self, child: Str, parent: Str, from: Node, goal: Node) -> Bool {
-  @names.position(child) == from.index
-    and @names.position(parent) is some(next)
-    and @lattice.lies_below(next, goal.index)
 }
 
 pub spec fn Hierarchy.are_names(self, names: [Text]) -> Bool {

@@ -1,4 +1,5 @@
-// Checks revisions against the ticket's own words, on plain lists of names.
+// Checks revisions against the rules in README.md and NOTES.md, by a model that makes each change
+// on plain lists of names.
 import hierarchy { Change, Cycle, Hierarchy, Node, Reason, Refused, Revision, TooLarge }
 import random { Rng }
 import ./edges { Edges }
