@@ -197,8 +197,7 @@ core/proofs/round_trip.stet. core/given.stet and core/poset.stet define a path, 
 completion, without using any of the package's code.
 
 The proofs assume that Stet's standard library works as it says, and that memory doesn't run out.
-They don't limit how long a call takes. Since hierarchy.stet says `must not panic`, proving a program
-that imports it also proves the claims that rule out its panics.
+They don't limit how long a call takes.
 
 ## What's only tested
 - An added node's `label`, and the errors' messages.

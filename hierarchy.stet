@@ -3,8 +3,9 @@
 
 pub module
 
-// These cover every call, as long as a Node is used with the Hierarchy that it came from.
-must not panic
+// `revise` panics if it's given another hierarchy's node, so this can't be `must not panic`.
+// Instead, each public call claims that it never panics.
+must only panic explicitly
 must terminate
 
 part revision
@@ -191,11 +192,14 @@ fn Hierarchy.node_at(self, index: Size) -> Node { Node { index, fingerprint: @fi
 
 // Returns true if the node is one of this hierarchy's, as every call that takes a node requires.
 pub fn Hierarchy.has(self, node: Node) -> Bool {
+  claim never panics
+
   node.fingerprint == @fingerprint and node.index < @lattice.cuts.size
 }
 
 // Returns how many nodes there are, both original and added.
 pub fn Hierarchy.size(self) -> Size {
+  claim never panics
   claim every node: Node {
     @has(node) == (node == @node_at(node.index) and node.index < result)
   }
@@ -205,6 +209,7 @@ pub fn Hierarchy.size(self) -> Size {
 
 // Returns the original nodes, each before its ancestors, and then the added ones.
 pub fn Hierarchy.nodes(self) -> List<Node> {
+  claim never panics
   claim result.size == @size() and every at, node in result { node.index == at and @has(node) }
   claim every at, later in result {
     every earlier in result[..at] {
@@ -217,6 +222,7 @@ pub fn Hierarchy.nodes(self) -> List<Node> {
 
 // Returns the nodes that have no name, because the completion added them.
 pub fn Hierarchy.added(self) -> List<Node> {
+  claim never panics
   claim every node: Node { result.has(node) == (@has(node) and not @is_original(node)) }
   claim result.all_distinct(node => node)
 
@@ -225,6 +231,7 @@ pub fn Hierarchy.added(self) -> List<Node> {
 
 // Returns the original node that has this name.
 pub fn Hierarchy.find(self, name: Str) -> Node? {
+  claim never panics
   claim result?.index == @names.position(name)
   claim if result is some(node) { @has(node) }
 
@@ -234,6 +241,7 @@ pub fn Hierarchy.find(self, name: Str) -> Node? {
 // Returns an original node's name, or none for an added node.
 pub fn Hierarchy.name(self, node: Node) -> Str? {
   require @has(node)
+  claim never panics
   claim (result is not none) == @is_original(node)
   claim if result is some(name) { @names.position(name) == node.index }
 
@@ -243,6 +251,7 @@ pub fn Hierarchy.name(self, node: Node) -> Str? {
 // Returns true if `lower` lies below `upper`, or is the same node.
 pub fn Hierarchy.is_a(self, lower: Node, upper: Node) -> Bool {
   require @has(lower), @has(upper)
+  claim never panics
   claim result == @lies_below(lower, upper)
 
   @lattice.is_below(lower.index, upper.index)
@@ -276,6 +285,7 @@ pub fn Hierarchy.meet(self, a: Node, b: Node) -> Node {
 
 // Returns the node that's above all the others, or none if the hierarchy is empty.
 pub fn Hierarchy.top(self) -> Node? {
+  claim never panics
   claim (result is none) == (@size() == 0)
   claim if result is some(top) {
     @has(top) and every node: Node { @lies_below(node, top) == @has(node) }
@@ -286,6 +296,7 @@ pub fn Hierarchy.top(self) -> Node? {
 
 // Returns the node that's below all the others, or none if the hierarchy is empty.
 pub fn Hierarchy.bottom(self) -> Node? {
+  claim never panics
   claim (result is none) == (@size() == 0)
   claim if result is some(bottom) {
     @has(bottom) and every node: Node { @lies_below(bottom, node) == @has(node) }
@@ -297,6 +308,7 @@ pub fn Hierarchy.bottom(self) -> Node? {
 // Returns the nodes that are directly above this one.
 pub fn Hierarchy.parents(self, node: Node) -> List<Node> {
   require @has(node)
+  claim never panics
   claim every parent: Node { result.has(parent) == @is_direct(node, parent) }
   claim result.all_distinct(parent => parent)
 
@@ -306,6 +318,7 @@ pub fn Hierarchy.parents(self, node: Node) -> List<Node> {
 // Returns the nodes that are directly below this one.
 pub fn Hierarchy.children(self, node: Node) -> List<Node> {
   require @has(node)
+  claim never panics
   claim every child: Node { result.has(child) == @is_direct(child, node) }
   claim result.all_distinct(child => child)
 
@@ -314,6 +327,7 @@ pub fn Hierarchy.children(self, node: Node) -> List<Node> {
 
 // Returns each direct edge once. One of the original edges is left out if a longer path implies it.
 pub fn Hierarchy.edges(self) -> List<Edge> {
+  claim never panics
   claim every edge: Edge { result.has(edge) == @is_direct(edge.child, edge.parent) }
   claim result.all_distinct(edge => edge)
 
@@ -341,6 +355,7 @@ pub fn Hierarchy.edges(self) -> List<Edge> {
 // Returns the edges that the hierarchy was given, implied ones included. Each is `(child, parent)`,
 // and is listed once, in order of the child's name and then the parent's.
 pub fn Hierarchy.stated_edges(self) -> List<(Text, Text)> {
+  claim never panics
   claim every edge: (Text, Text) { result.has(edge) == @states(edge.0, edge.1) }
   claim result.all_distinct(edge => edge) and result.is_sorted()
 
@@ -350,6 +365,7 @@ pub fn Hierarchy.stated_edges(self) -> List<(Text, Text)> {
 // Returns the sorted names of the originals that are in no stated edge. To save a hierarchy, save
 // these and its stated edges, which are what `complete` takes.
 pub fn Hierarchy.lone_originals(self) -> List<Text> {
+  claim never panics
   claim every name: Text {
     result.has(name) == (@names.has(name) and not is_given(@stated_edges(), [], name))
   }
@@ -363,6 +379,7 @@ pub fn Hierarchy.lone_originals(self) -> List<Text> {
 // above it and the join of those below it, so no two added nodes have the same description.
 pub fn Hierarchy.describe(self, node: Node) -> Description {
   require @has(node)
+  claim never panics
   claim @are_names(result.above) and @are_names(result.below)
   claim are_sorted_and_different(result.above) and are_sorted_and_different(result.below)
   claim every other in 0..@names.size {
@@ -404,6 +421,7 @@ fn Hierarchy.nearest_below(self, node: Size) -> List<Size> {
 // Returns all the original nodes above and below a node, however far away they are.
 pub fn Hierarchy.describe_fully(self, node: Node) -> Description {
   require @has(node)
+  claim never panics
   claim @are_names(result.above) and @are_names(result.below)
   claim are_sorted_and_different(result.above) and are_sorted_and_different(result.below)
   claim every other in 0..@names.size {
@@ -435,6 +453,7 @@ fn Hierarchy.sorted_names(self, originals: [Size]) -> List<Text> {
 // node by its Node and not by its label.
 pub fn Hierarchy.label(self, node: Node) -> Text {
   require @has(node)
+  claim never panics
   claim if @name(node) is some(name) { result == name }
 
   if @name(node) is some(name) { return name }

@@ -28,6 +28,8 @@ pub data Refused { position: Size, reason: Reason, names: List<Text> }
 
 Refused is Shown {
   fn text(self) -> Text {
+    claim never panics
+
     listed = if @names.is_empty() { "" } else { " ({@names.join(", ")})" }
     "change {@position}{listed} is refused, since {@reason.explanation}"
   }
@@ -46,13 +48,15 @@ pub type Revision {
 
 // Makes the changes, and completes the result as a new hierarchy. The namings go first, then the
 // unnamings, and then the other changes in order. Cycles and size are only judged at the end. The
-// new hierarchy has this one's limit, unless it's given another.
+// new hierarchy has this one's limit, unless it's given another. It panics if a change has another
+// hierarchy's node.
 pub fn Hierarchy.revise(self, changes: [Change], max_nodes: Size? = none) -> Revision
     fails Refused | Cycle | TooLarge {
-  require changes.all(change => change is not :name(node, _) or @has(node))
-  require changes.all(change => change is not :unname(node) or @has(node))
-  claim never panics
+  claim never panics except [Hierarchy.check_nodes_in]
   claim terminates
+
+  // It neither returns nor fails if a change has another hierarchy's node.
+  claim @has_nodes_in(changes)
 
   // The new hierarchy is the very one that its saved lists give, so all that `complete` claims
   // holds.
@@ -105,6 +109,7 @@ pub fn Hierarchy.revise(self, changes: [Change], max_nodes: Size? = none) -> Rev
     }
   }
 
+  @check_nodes_in(changes)
   var (edited, named) = @draft_with_namings(changes)
   proof naming_draws(self, changes, edited, named)
   unnamed = @take_names_back(edit edited, changes)
@@ -129,6 +134,8 @@ pub fn Hierarchy.revise(self, changes: [Change], max_nodes: Size? = none) -> Rev
 
 // Returns true if the node is one of the old hierarchy's, as `counterpart` requires.
 pub fn Revision.is_old(self, node: Node) -> Bool {
+  claim never panics
+
   node.fingerprint == @old_fingerprint and node.index < @counterparts.size
 }
 
@@ -138,6 +145,7 @@ pub fn Revision.is_old(self, node: Node) -> Bool {
 // none, or nothing is left.
 pub fn Revision.counterpart(self, node: Node) -> Node? {
   require @is_old(node)
+  claim never panics
   claim result == @counterparts[node.index]
   claim if result is some(became) { @hierarchy.has(became) }
 
@@ -146,6 +154,7 @@ pub fn Revision.counterpart(self, node: Node) -> Node? {
 
 // Returns the new hierarchy's added nodes that are no old node's counterpart.
 pub fn Revision.fresh(self) -> List<Node> {
+  claim never panics
   claim result == @hierarchy.added().filter(node => not @counterparts.has(node))
 
   var is_taken = List.filled(@hierarchy.size(), false)
@@ -158,6 +167,18 @@ pub fn Revision.fresh(self) -> List<Node> {
   }
 
   @hierarchy.added().filter(node => not is_taken[node.index])
+}
+
+// This isn't a `require` on `revise`, since one that has a loop gets each caller in another package
+// a `slow-guard` warning, which an allow note here doesn't silence.
+fn Hierarchy.check_nodes_in(self, changes: [Change]) {
+  claim @has_nodes_in(changes)
+
+  for change in changes {
+    if change is :name(node, _) | :unname(node) and not @has(node) {
+      panic("a change has another hierarchy's node")
+    }
+  }
 }
 
 // Starts a draft, and makes all the namings. Returns it, and the nodes that were named.
@@ -423,6 +444,11 @@ fn Hierarchy.runs_below(self, bound: Node?) -> Size {
 }
 
 // The claims above are written in these terms.
+
+pub spec fn Hierarchy.has_nodes_in(self, changes: [Change]) -> Bool {
+  (every change in changes { change is not :name(node, _) or @has(node) })
+    and every change in changes { change is not :unname(node) or @has(node) }
+}
 
 spec fn are_of_names(changes: [Change]) -> Bool {
   every change in changes { change is :name(_, _) | :unname(_) }

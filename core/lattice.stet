@@ -71,6 +71,8 @@ pub data TooLarge { max_nodes: Size }
 
 TooLarge is Shown {
   fn text(self) -> Text {
+    claim never panics
+
     "the completed hierarchy would have more nodes than max_nodes, which is {@max_nodes}"
   }
 }

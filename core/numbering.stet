@@ -17,6 +17,8 @@ pub data Cycle { names: List<Text> }
 
 Cycle is Shown {
   fn text(self) -> Text {
+    claim never panics
+
     "the is-a edges form a cycle: {(@names + @names.first_items(1)).join(" -> ")}"
   }
 }
