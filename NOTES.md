@@ -26,17 +26,25 @@ These are the ones that neither SPEC.md nor README.md gives.
 Of completing:
 - An empty graph stays empty.
 - "a is an a" is a cycle, and is refused like any other.
-- If there are several cycles, the error names one, which may not be the shortest.
+- If there are several cycles, the error names one, with no name twice. It may not be the shortest.
 - Names are compared byte for byte, and any text is a name, even an empty one.
 - Labels needn't be unique. The nodes below `Arts & Crafts` and `Toys`, and below `Arts` and
   `Crafts & Toys`, have the same label, and an original may be named `(top)`.
 - An original node can be described too, and its description leaves out the node itself.
-- The order of an ordinary hierarchy's edges shouldn't decide whether it's quick.
+- `nodes()` lists the originals first, each before its ancestors, and then the added nodes. `fresh()`
+  keeps that order.
+- A small edit to an ordinary hierarchy shouldn't make it much slower, whatever the order of its edges.
+  That covers a common root, and more nodes that are below thousands of others. Not every graph has to
+  be quick, but README.md has to name the kinds that are known to be slow.
 
 Of revisions:
-- Of two namings that clash, the later is refused, even if it only repeats the earlier.
+- Nodes that are named together count each other as originals when they gain their edges.
+- Of two namings that clash, the later is refused, even if it only repeats the earlier. A name isn't
+  free for a naming because an unnaming or another change frees it.
 - A node can be named and unnamed in one revision, but not unnamed and then named.
 - Whether a node needs its name is judged in the old hierarchy, whatever later changes would do.
+- A refusal's `names` are the change's own. For `:already_named` and `:name_needed`, the name that the
+  node has comes first. So for `:not_named` there are none.
 - Naming a node that has a name is refused for that reason, even if the new name is taken too.
 - Renaming an unknown name is refused for that reason, even if the new name is the same, or is taken.
 - Unlinking an unknown name is refused as an edge that isn't stated.
@@ -44,5 +52,6 @@ Of revisions:
 - A naming or unnaming of another hierarchy's node panics, even if some other change would have been
   refused.
 - Removing b from a→b and b→a leaves a→a. That's a cycle, unless a later change takes it away.
+- A removed original has no counterpart even if its name is used again.
 - A node that's named and then removed has no counterpart. That doesn't cost the added nodes below it
   theirs, since the old hierarchy didn't describe them by it.
