@@ -31,7 +31,6 @@ pub fn find(nodes: NumberSet, beyond: [NumberSet], direction: Direction) -> List
   loop {
     // All that's left comes after what was found, and the first of it is at the front of each set.
     invariant every node in found { nodes.has(node) }
-    invariant are_in_turn(beyond, found, direction)
     invariant every node in found {
       every n: Int {
         if is_left(nodes, beyond, found, n) { direction.is_before(node, n) }

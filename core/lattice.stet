@@ -108,6 +108,8 @@ pub fn Lattice.new(order: Order, max_nodes: Size) -> Lattice fails TooLarge {
   var node = 0
   while node < lattice.cuts.size {
     invariant has_top(order, lattice.cuts) and 0 <= node <= lattice.cuts.size
+
+    // Once this is true of every cut, none is missing.
     invariant every done in 0..node { has_steps_down(order, lattice.cuts, lattice.cuts[done]) }
     decreases max_nodes - node
 
@@ -279,6 +281,5 @@ pub fn Lattice.originals_below(self, node: Size) -> NumberSet {
     result.has(n) == (n < @order.size and n != node and @lies_below(n, node))
   }
 
-  prove is_cut(@order, @cuts[node])
   @cuts[node].below.without(NumberSet.only(node))
 }

@@ -168,7 +168,6 @@ pub fn NumberSet.list(self) -> List<Size> {
 
   var numbers = List<Size>()
   for at, run in @runs[..] {
-    invariant numbers.all_distinct(n => n)
     invariant every n in numbers { at > 0 and n < @runs[at - 1].end }
 
     for number in Int(run.start)..Int(run.end) { numbers.push(number) }

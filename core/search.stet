@@ -40,12 +40,11 @@ pub fn postorder(children: [List<Size>], starts: [Size]) -> List<Size> fails Cir
   }
 
   var search = Search { marks: List.filled(children.size, Mark.unseen), path: [], finished: [] }
-  for at, start in starts {
+  for start in starts {
     invariant search.follows(children) and search.path.is_empty()
 
     if search.marks[start] is :unseen { search.enter(start) }
     while not search.path.is_empty() {
-      invariant every i in 0..=at { search.marks[starts[i]] is not :unseen }
       decreases (search.unseen_count(), search.path.size, search.children_left(children))
 
       search.advance(children)

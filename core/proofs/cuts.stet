@@ -85,8 +85,6 @@ pub proof fn originals_keep_order(lattice: Lattice) {
   require lattice.order.size <= lattice.cuts.size
   claim every a in 0..lattice.order.size {
     every b in 0..lattice.order.size { lattice.lies_below(a, b) == lattice.order.is_below(a, b) }
-  } by {
-    cut_describes(lattice, a, b)
   }
 }
 

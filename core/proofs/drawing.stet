@@ -105,8 +105,10 @@ proof fn unnaming_keeps_drawing(h: Hierarchy, before: Draft, after: Draft, node:
       every parent: Text { h.has_right_edge(after, child, parent) }
     } by {
       if after.number(child) is some(a) and after.number(parent) is some(b) {
-        // An edge is either an old one, or bridges two that met at the unnamed node.
+        // An edge may be an old one.
         prove h.has_right_edge(before, child, parent)
+
+        // Otherwise it bridges two that met at the unnamed node.
         prove h.has_right_edge(before, child, name) and h.has_right_edge(before, name, parent)
         lattice.is_partial_order(h.lattice)
         if h.are_next(after, a, b) { next_or_bridged(h, before, after, node, a, b) }

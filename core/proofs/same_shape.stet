@@ -216,12 +216,6 @@ proof fn meet_is_a_match(c: Correspondence, node: Size, originals: [Node?], meet
   prove every a in 0..c.places.size {
     c.after.is_under(a, meet) == c.before.lattice.lies_below(c.places[a], node)
   } by {
-    prove every n, original in originals {
-      if c.before.is_nearest_above(node, n) {
-        c.after.is_under(a, original) == c.before.lattice.lies_below(c.places[a], n)
-      }
-    }
-
     if c.after.is_under(a, meet) { nearest_decide(c.before, node, c.places[a]) }
   }
 }
@@ -278,12 +272,12 @@ proof fn matches_are_one_to_one(c: Correspondence, counterparts: [Node?]) {
   prove every became in 0..c.after.size() { indexes.has(became) } by {
     new_node_has_a_match(c, became)
 
-    // Two new nodes that match the same old one are each below the other.
+    // Only one new node can match an old one.
     prove every node in 0..c.before.size() {
       if c.matches(node, became) { indexes[node] == became }
     } by {
+      // Any two that do are each below the other.
       matches_keep_order(c, node, node, became, indexes[node])
-      matches_keep_order(c, node, node, indexes[node], became)
     }
   }
 
@@ -366,11 +360,9 @@ proof fn drawing_keeps_shape(
     if counterpart is some(became) {
       lattice.is_partial_order(before.lattice)
       place = c.places[became.index]
-      prove c.places.has(place) and c.matches(place, became.index)
 
       // The node and the place match the same original, so each is below the other.
       matches_keep_order(c, node, place, became.index, became.index)
-      matches_keep_order(c, place, node, became.index, became.index)
     }
   }
 }
