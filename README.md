@@ -1,14 +1,14 @@
 # hierarchy
-A type system or a taxonomy gets awkward when two things have several equally near parents. If cats and
-dogs are both mammals and both pets, no one node says what they have in common.
+A type system or a taxonomy gets awkward when two things have several equally near parents. If cats
+and dogs are both mammals and both pets, no one node says what they have in common.
 
-This Stet package adds the fewest nodes to an is-a hierarchy so that every pair has one nearest common
-ancestor, their *join*, and one nearest common descendant, their *meet*. The result is called the
-Dedekind-MacNeille completion. Your own nodes, the *originals*, keep their order.
+This Stet package adds the fewest nodes to an is-a hierarchy so that every pair has one nearest
+common ancestor, their *join*, and one nearest common descendant, their *meet*. The result is called
+the Dedekind-MacNeille completion. Your own nodes, the *originals*, keep their order.
 
 ## Completing a hierarchy
-Add the package to your project with `stet add PATH/TO/THIS/FOLDER local/hierarchy`. Then put this in
-src/main.stet, and run it with `stet run`.
+Add the package to your project with `stet add PATH/TO/THIS/FOLDER local/hierarchy`. Then put this
+in src/main.stet, and run it with `stet run`.
 
 ```stet
 import local/hierarchy
@@ -26,9 +26,10 @@ fn main() {
 }
 ```
 
-`complete(edges, nodes: [], max_nodes: 100_000)` returns a `Hierarchy`. Edges may be repeated or implied
-by others, and `nodes` is for any originals that have no edges. Unrelated nodes need a join and a meet
-too, so a hierarchy with several roots gains a top, and one with several leaves gains a bottom.
+`complete(edges, nodes: [], max_nodes: 100_000)` returns a `Hierarchy`. Edges may be repeated or
+implied by others, and `nodes` is for any originals that have no edges. Unrelated nodes need a join
+and a meet too, so a hierarchy with several roots gains a top, and one with several leaves gains a
+bottom.
 
 It fails with `Cycle { names }` if the edges lead around in a circle. Otherwise it fails with
 `TooLarge { max_nodes }` as soon as the result would have more nodes than that, counting your own.
@@ -48,11 +49,12 @@ It fails with `Cycle { names }` if the edges lead around in a circle. Otherwise 
 | `stated_edges()` | The edges that it was given, implied ones included, sorted and once each |
 | `lone_originals()` | The sorted names of the originals that are in no stated edge |
 
-To save a hierarchy, save those last two lists, and pass them to `complete` to get it back. They don't
-hold the limit, so if you gave `max_nodes`, pass it again.
+To save a hierarchy, save those last two lists, and pass them to `complete` to get it back. They
+don't hold the limit, so if you gave `max_nodes`, pass it again.
 
 ## Revising a hierarchy
-`revise` takes a list of changes, and returns a new completed hierarchy. The old one stays as it was.
+`revise` takes a list of changes, and returns a new completed hierarchy. The old one stays as it
+was.
 
 ```stet
 import local/hierarchy
@@ -101,64 +103,67 @@ A node can only be unnamed if it would be there without its name. It wouldn't be
 parent or just one child, counting added nodes, or is the only node.
 
 The `Revision` has the new `hierarchy`, and `counterpart(node)` says what an old node became. An
-original or a named node stays the same original through any renames, and has no counterpart once it's
-removed. An added or unnamed node becomes the meet of the counterparts of its nearest originals above,
-or the top if it had none. It has no counterpart if one of those has none, or nothing is left. `fresh()`
-lists the added nodes that are no old node's counterpart.
+original or a named node stays the same original through any renames, and has no counterpart once
+it's removed. An added or unnamed node becomes the meet of the counterparts of its nearest originals
+above, or the top if it had none. It has no counterpart if one of those has none, or nothing is
+left. `fresh()` lists the added nodes that are no old node's counterpart.
 
-`revise` fails with `Refused { position, reason, names }` for the first change that can't be made at its
-turn, counting positions from 0. The reason is `:unknown_name`, `:name_taken`, `:not_stated`,
-`:already_named`, `:not_named` or `:name_needed`. Otherwise it fails just as `complete` would for the end
-result. The limit is the old hierarchy's, unless you pass another `max_nodes`, which the new one keeps.
+`revise` fails with `Refused { position, reason, names }` for the first change that can't be made at
+its turn, counting positions from 0. The reason is `:unknown_name`, `:name_taken`, `:not_stated`,
+`:already_named`, `:not_named` or `:name_needed`. Otherwise it fails just as `complete` would for
+the end result. The limit is the old hierarchy's, unless you pass another `max_nodes`, which the new
+one keeps.
 
 ## What's proved
-For any input, `complete` comes to an end without a panic. It fails with `Cycle` exactly if your edges
-have one, and the cycle that it names is real. It fails with `TooLarge` only if no completion fits the
-limit. Otherwise it returns a hierarchy within the limit, for which all of this holds:
+For any input, `complete` comes to an end without a panic. It fails with `Cycle` exactly if your
+edges have one, and the cycle that it names is real. It fails with `TooLarge` only if no completion
+fits the limit. Otherwise it returns a hierarchy within the limit, for which all of this holds:
 - The originals are exactly your names, and one lies below another exactly if your edges lead there.
 - Every pair has exactly one join and one meet.
 - No completion has fewer nodes, so nothing is added if your hierarchy was already complete.
 - Each node is the meet of the originals above it and the join of those below it, and no two added
   nodes have the same description.
-- Each method returns what its row of the table says, apart from an added node's `label`. Given the
-  hierarchy's own nodes, it comes to an end without a panic.
+- Each method returns what its row of the table says, apart from `has` and an added node's `label`.
+  Given the hierarchy's own nodes, it comes to an end without a panic.
 
-Given the hierarchy's own nodes, `revise` also comes to an end without a panic. If it returns a revision,
-all of this holds:
+Given the hierarchy's own nodes, `revise` also comes to an end without a panic. If it returns a
+revision, all of this holds:
 - The new hierarchy is the very one that `complete` gives for its two saved lists and the limit.
 - The counterparts and the fresh nodes are the ones described above.
-- If the changes were all namings and unnamings, only those names change. The old and new nodes match one
-  to one, with the same order, joins and meets.
+- If the changes were all namings and unnamings, only those names change. The old and new nodes
+  match one to one, with the same order, joins and meets.
 - If you name some nodes, and a second revision succeeds in unnaming just those, you have the nodes,
   names and order that you began with.
 
-The helper that makes each kind of change is proved to follow its row of the table, and to refuse just
-when it has to.
+The helper that makes each kind of change is proved to follow its row of the table, and to refuse
+just when it has to.
 
 The proofs assume that Stet's standard library works as it says, and that memory doesn't run out.
 
 ## What's only tested
-- That `revise` hands each change to the right helper, the right way round and in its turn, is only
-  tested. So the proofs don't say which stated edges it leaves, when it fails or what its error holds.
-- That the names given in one revision can always be taken back in the next, which restores the labels,
-  is only tested.
-- So are an added node's `label`, the errors' messages and the default limit.
-- So is all that this page says about time and memory.
-- Whether a node is another hierarchy's is checked on every call, by a 64-bit hash. That different
-  hierarchies get different hashes is only tested, and chosen input could fool it.
+- Only tests show that `revise` hands each change to the right helper, the right way round and in
+  its turn. So the proofs don't say which stated edges it leaves, when it fails or what its error
+  holds.
+- Only tests show that the names given in one revision can always be taken back in the next, and
+  that this restores the labels.
+- An added node's `label`, the errors' messages and the default limit are only tested.
+- Nothing is proved about time or memory. Scripts check that everyday hierarchies and revisions are
+  quick.
+- `has` tells another hierarchy's node by a 64-bit hash. That different hierarchies get different
+  hashes is only tested, and chosen input could fool it.
 
-In case a claim says the wrong thing, the tests also check the rules by brute force on small graphs, and
-compare random revisions with a plain model.
+In case a claim says the wrong thing, the tests also check the rules by brute force on small graphs,
+and compare random revisions with a plain model.
 
 ## Limits
 ### A node belongs to one hierarchy
 A call panics if it's given a `Node` from a different hierarchy. `has(node)` and a revision's
-`is_old(node)` say whether it would. Two hierarchies count as the same if they have the same name and
-parents at every index, so don't rely on a panic if you forget `counterpart`. After cat and dog swap
-names, the new hierarchy may take the old cat and call it cat, though it became dog.
+`is_old(node)` say whether it would. Two hierarchies count as the same if they have the same name
+and parents at every index, so don't rely on a panic if you forget `counterpart`. After cat and dog
+swap names, the new hierarchy may take the old cat and call it cat, though it became dog.
 
-A node's `index` is below `size()`, so it can index a list of your own. But save names and not indexes,
-which may change with the order of the edges or the version of this package.
+A node's `index` is below `size()`, so it can index a list of your own. But save names and not
+indexes, which may change with the order of the edges or the version of this package.
 
 ### Naming can't always be undone
 Later changes can make a node need its name, as the hamster above leaves companion with one parent.
@@ -177,38 +182,40 @@ times are for one core.
 | 16 items, each of all but one of 16 kinds | 32 | 65,504 | 0.5 s | 78 MB |
 | A square grid | 99,856 | 0 | 5 s | 430 MB |
 
-Just 2n nodes can need 2^n, which is why there's a limit. But `max_nodes` only counts nodes, and time and
-memory can grow at least with its square. For input that you don't trust, set a lower limit, and make the
-call inside `tasks.isolated`, with limits on its CPU time and memory.
+Just 2n nodes can need 2^n, which is why there's a limit. But `max_nodes` only counts nodes, and
+time and memory can grow at least with its square. For input that you don't trust, set a lower
+limit, and make the call inside `tasks.isolated`, with limits on its CPU time and memory.
 
 These kinds of graph are known to be slow to complete:
-- **Nodes have thousands of ancestors, in different combinations.** The taxonomy above takes 40 s upside
-  down, so check that your edges are `(child, parent)`.
+- **Nodes have thousands of ancestors, in different combinations.** The taxonomy above takes 40 s
+  upside down, so check that your edges are `(child, parent)`.
 - **The graph is deep and randomly tangled.** One of 99,000 nodes took 6.6 GB before it was refused.
-- **A long line is tied to something else all along its length.** A line of 5,000 versions, each with a
-  feature above it and an app below, takes 15 s if one more node is below every feature. Two lines with
-  thousands of edges between them take 5 s for 25,000 nodes.
-- **Thousands of nodes are below one with thousands of parents,** which have deeper trees of their own. An
-  admin with 5,000 members takes 3 s if each of its 5,000 roles also has a user who has a child.
+- **A long line is tied to something else all along its length.** A line of 5,000 versions, each
+  with a feature above it and an app below, takes 15 s if one more node is below every feature. Two
+  lines with thousands of edges between them take 5 s for 25,000 nodes.
+- **Thousands of nodes are below one with thousands of parents,** which have deeper trees of their
+  own. An admin with 5,000 members takes 3 s if each of its 5,000 roles also has a user who has a
+  child.
 
-A revision usually takes one to two times as long as completing its result, even with tens of thousands
-of changes, and unnaming usually takes one to two times as long as removing. These are the exceptions:
-- **Naming can make the result slow to complete,** since it gives nodes more ancestors. Naming 5,000 of
-  the taxonomy's added nodes takes under 3 s, but 5,000 of the 16 kinds' takes 35 s.
-- **Finding the counterparts reads every old added node's description.** That matters if the result is far
-  smaller, or thousands of them each have thousands of nearest originals above. With 19,000 of each,
-  completing took 0.4 s and revising took 37 s.
+A revision usually takes one to two times as long as completing its result, even with tens of
+thousands of changes, and unnaming usually takes one to two times as long as removing. These are the
+exceptions:
+- **Naming can make the result slow to complete,** since it gives nodes more ancestors. Naming 5,000
+  of the taxonomy's added nodes takes under 3 s, but 5,000 of the 16 kinds' takes 35 s.
+- **Finding the counterparts reads every old added node's description.** That matters if the result
+  is far smaller, or thousands of them each have thousands of nearest originals above. With 19,000
+  of each, completing took 0.4 s and revising took 37 s.
 - **Removing many nodes may be slow where implied edges are stated.** It takes 39 s to remove every
-  other node of a chain of 3,000 that states them all. A few can be enough, if they differ from node to
-  node. Removing a line of 10,000, each with a leaf and its own 2 of 100 roots, takes 10 s, though the
-  result completes in 0.7 s.
+  other node of a chain of 3,000 that states them all. A few can be enough, if they differ from node
+  to node. Removing a line of 10,000, each with a leaf and its own 2 of 100 roots, takes 10 s,
+  though the result completes in 0.7 s.
 
-A removal or an unnaming states an edge for every pair of a child and a parent, however many that is.
-For one hub with 3,000 of each, it takes 1.5 GB.
+A removal or an unnaming states an edge for every pair of a child and a parent, however many that
+is. For one hub with 3,000 of each, it takes 1.5 GB.
 
 ## Working on the package
-Check a change with `stet prove --thorough`, and then `stet test --thorough --scripts`. NOTES.md has the
-rules that must always hold, and the fine points that this page leaves out.
+Check a change with `stet prove --thorough`, and then `stet test --thorough --scripts`. NOTES.md has
+the rules that must always hold, and the fine points that this page leaves out.
 
 | Where | What's there |
 |-|-|
