@@ -97,7 +97,7 @@ come next, and then the other changes, each in the order given.
 | `:rename(name, new_name)` | Renames an original, and keeps its edges |
 | `:remove(name)` | Removes an original, and links each of its stated children to each of its stated parents |
 | `:name(node, name)` | Makes an added node an original in the same place, with stated edges to and from its nearest originals |
-| `:unname(node)` | Makes any original an added node in the same place. Its stated edges change as for `:remove` |
+| `:unname(node)` | Makes an original an added node in the same place. Its stated edges change as for `:remove` |
 
 A node can only be unnamed if it would be there without its name. It wouldn't be if it has just one
 parent or just one child, counting added nodes, or is the only node.
